@@ -1,0 +1,84 @@
+// A building, and the robot and radios that are sent into it.
+
+pub type Decibels = Decimal(1)
+pub type Meters = Decimal(2)
+
+// These ranges are far beyond any real equipment. They keep the sums from overflowing.
+pub type Loss = Decibels where 0 <= it <= 1000
+pub type Signal = Decibels where -1000 <= it <= 1000
+pub type Length = Meters where 0.01 <= it <= 1000
+pub type Amount = Int where 0 <= it <= 1_000_000_000
+pub type MoveCost = Int where 1 <= it <= 1_000_000_000
+
+// A cell's position. All three count from 0 here, and from 1 wherever a user sees them.
+pub data Spot { floor: Int, row: Int, column: Int }
+
+pub fn Spot.label(self) -> Text { "{@floor + 1},{@row + 1},{@column + 1}" }
+
+pub type Ground = open | stairs | wall | blocked
+
+// `symbol` is the character that the cell was drawn with.
+pub data Tile { symbol: Char, ground: Ground, loss: Loss = 0 }
+
+pub data Room { symbol: Char, name: Text, spot: Spot }
+
+pub data Robot {
+  relays: Amount,
+  battery: Amount,
+  reserve: Amount = 0,
+  drive_cost: MoveCost = 1,
+  stairs_cost: MoveCost = 10,
+  drop_cost: Amount = 0,
+  inspect_cost: Amount = 0,
+}
+
+pub fn Robot.usable_battery(self) -> Int { @battery - @reserve }
+
+// The operator, the relays and the robot all have the same radio.
+pub data Radio {
+  signal_at_1m: Signal = -40,
+  weakest_signal: Signal = -85,
+  distance_loss: Loss = 20,  // for each tenfold distance
+  floor_loss: Loss = 20,
+}
+
+pub data Site {
+  floor_names: List<Text>,
+  rows: Size,
+  columns: Size,
+  tiles: List<Tile>,  // floor by floor, and then row by row
+  cell_size: Length = 1,
+  floor_height: Length = 3,
+  entrance: Spot,
+  rooms: List<Room>,
+  robot: Robot,
+  radio: Radio,
+}
+
+pub fn Site.contains(self, spot: Spot) -> Bool {
+  0 <= spot.floor < @floor_names.size and 0 <= spot.row < @rows and 0 <= spot.column < @columns
+}
+
+pub fn Site.index(self, spot: Spot) -> Int {
+  (spot.floor * @rows + spot.row) * @columns + spot.column
+}
+
+pub fn Site.tile(self, spot: Spot) -> Tile { @tiles[@index(spot)] }
+
+pub fn Site.is_passable(self, spot: Spot) -> Bool {
+  @contains(spot) and @tile(spot).ground is :open | :stairs
+}
+
+pub fn Site.is_stairs(self, spot: Spot) -> Bool {
+  @contains(spot) and @tile(spot).ground is :stairs
+}
+
+// Returns the battery that one move takes, or none if the robot can't make it.
+pub fn Site.move_cost(self, from: Spot, to: Spot) -> MoveCost? {
+  if not @is_passable(from) or not @is_passable(to) { return none }
+  across = (from.row - to.row).abs() + (from.column - to.column).abs()
+  up = (from.floor - to.floor).abs()
+  if across == 1 and up == 0 { return @robot.drive_cost }
+  if across == 0 and up == 1 and @is_stairs(from) and @is_stairs(to) { return @robot.stairs_cost }
+  none
+}
