@@ -1,0 +1,219 @@
+// Reads a site file. README.md describes the format.
+import unicode
+import ./site { Amount, Decibels, Length, Loss, Meters, MoveCost, Radio, Robot, Room, Signal }
+import ./site { Site, Spot, Tile }
+
+// `line` is none for a mistake that isn't on any one line.
+pub data Mistake { line: Int?, message: Text }
+
+// A grid or a printed map gives each of these a meaning of its own.
+const reserved_symbols = ".@^*~!0123456789"
+
+data Line { number: Int, text: Text }
+data Floor { name: Text, line: Int, rows: List<Line> = [] }
+type Meaning = material(Loss) | room(Text)
+data Symbol { line: Int, meaning: Meaning }
+
+// What the lines say, before they're checked against each other. So they can come in any order.
+data Draft {
+  settings: Set<Text> = Set(),
+  robot: Robot = Robot { relays: 0, battery: 0 },
+  radio: Radio = Radio {},
+  cell_size: Length = 1,
+  floor_height: Length = 3,
+  symbols: Map<Char, Symbol> = Map(),
+  floors: List<Floor> = [],
+}
+
+pub fn parse(text: Str) -> Site { read_lines(text).to_site() }
+
+fn reject(line: Int?, take message: Text) -> never { fail Mistake { line, message } }
+
+fn read_lines(text: Str) -> Draft {
+  var draft = Draft {}, open_floor: Floor? = none
+  for index, raw in text.lines() {
+    number = index + 1
+    if raw.chars.any(c => c != '\t' and c.is_unsafe_to_print()) {
+      reject(number, "there's a control character in this line")
+    }
+
+    // A grid has no comments, since / may be one of its symbols.
+    if edit open_floor is some(floor) and raw.trim() != "end" {
+      floor.rows.push(Line { number, text: raw.trim() })
+    } else if open_floor.take() is some(floor) {
+      draft.floors.push(floor)
+    } else {
+      words = raw.cut_text("//").0.words().list()
+      match words {
+        [] => {}
+        ["floor", ..] => open_floor = Floor { name: words[1..].join(" "), line: number }
+        [keyword, ..] => draft.read_statement(number, keyword, words[1..])
+      }
+    }
+  }
+
+  if open_floor is some(floor) { reject(floor.line, "this floor has no `end` line") }
+  draft
+}
+
+fn Draft.read_statement(edit self, line: Int, keyword: Str, values: [Str]) {
+  match keyword {
+    "material" => {
+      [symbol, loss, ..] = values else reject(line, "expected `material SYMBOL LOSS NAME`")
+      @declare(line, symbol, :material(read_loss(line, loss)))
+    }
+    "room" => {
+      if values.size < 2 { reject(line, "expected `room SYMBOL NAME`") }
+      @declare(line, values[0], :room(values[1..].join(" ")))
+    }
+    else => @read_setting(line, keyword, values.join(" "))
+  }
+}
+
+fn Draft.declare(edit self, line: Int, word: Str, take meaning: Meaning) {
+  [symbol] = word.char_list() else reject(line, "a symbol is one character, and `{word}` isn't")
+  if reserved_symbols.chars.has(symbol) {
+    reject(line, "`{symbol}` can't be a symbol, since {reserved_symbols} are reserved")
+  }
+
+  if symbol.is_space() or unicode.char_width(symbol) != 1 {
+    reject(line, "a symbol has to be visible, and one column wide")
+  }
+
+  if @symbols.get(symbol) is some(earlier) {
+    reject(line, "`{symbol}` was already declared on line {earlier.line}")
+  }
+
+  @symbols[symbol] = Symbol { line, meaning }
+}
+
+fn Draft.read_setting(edit self, line: Int, name: Str, value: Str) {
+  if @settings.has(name) { reject(line, "`{name}` is given twice") }
+  @settings.add(name)
+  match name {
+    "relays" => @robot.relays = read_amount(line, value)
+    "battery" => @robot.battery = read_amount(line, value)
+    "reserve" => @robot.reserve = read_amount(line, value)
+    "drive_cost" => @robot.drive_cost = read_move_cost(line, value)
+    "stairs_cost" => @robot.stairs_cost = read_move_cost(line, value)
+    "drop_cost" => @robot.drop_cost = read_amount(line, value)
+    "inspect_cost" => @robot.inspect_cost = read_amount(line, value)
+    "signal_at_1m" => @radio.signal_at_1m = read_signal(line, value)
+    "weakest_signal" => @radio.weakest_signal = read_signal(line, value)
+    "distance_loss" => @radio.distance_loss = read_loss(line, value)
+    "floor_loss" => @radio.floor_loss = read_loss(line, value)
+    "cell_size" => @cell_size = read_length(line, value)
+    "floor_height" => @floor_height = read_length(line, value)
+    else => reject(line, "`{name}` isn't a setting, `material`, `room` or `floor`")
+  }
+}
+
+fn read_amount(line: Int, word: Str) -> Amount {
+  if word.to_int() is some(number) and Amount.of(number) is some(amount) { return amount }
+  reject(line, "expected a whole number from 0 to 1000000000, but found `{word}`")
+}
+
+fn read_move_cost(line: Int, word: Str) -> MoveCost {
+  if word.to_int() is some(number) and MoveCost.of(number) is some(cost) { return cost }
+  reject(line, "expected a whole number from 1 to 1000000000, but found `{word}`")
+}
+
+fn read_loss(line: Int, word: Str) -> Loss {
+  if Decibels.read(word) is some(number) and Loss.of(number) is some(loss) { return loss }
+  reject(line, "expected a loss from 0 to 1000 dB, with at most one decimal, but found `{word}`")
+}
+
+fn read_signal(line: Int, word: Str) -> Signal {
+  if Decibels.read(word) is some(number) and Signal.of(number) is some(signal) { return signal }
+  reject(line, "expected -1000 to 1000 dBm, with at most one decimal, but found `{word}`")
+}
+
+fn read_length(line: Int, word: Str) -> Length {
+  if Meters.read(word) is some(number) and Length.of(number) is some(length) { return length }
+  reject(line, "expected 0.01 to 1000 meters, with at most two decimals, but found `{word}`")
+}
+
+fn Draft.to_site(self) -> Site {
+  for name in ["relays", "battery"] {
+    if not @settings.has(name) { reject(none, "there's no `{name}` line") }
+  }
+
+  if @robot.reserve > @robot.battery { reject(none, "the reserve is more than the battery") }
+
+  (rows, columns) = @grid_size()
+  var tiles = List<Tile>(), marked = Map<Char, Spot>()
+  for floor, drawn in @floors {
+    for row, line in drawn.rows {
+      for column, symbol in line.text.char_list() {
+        tile = @tile_for(symbol)
+          else reject(line.number, "`{symbol}` in column {column + 1} isn't a material or a room")
+        if tile.ground is :open and symbol != '.' {
+          if marked.get(symbol) is some(earlier) {
+            reject(line.number, "`{symbol}` is already at {earlier.label()}, and marks one cell")
+          }
+
+          marked[symbol] = Spot { floor, row, column }
+        }
+
+        tiles.push(tile)
+      }
+    }
+  }
+
+  entrance = marked.get('@') else reject(none, "no floor has an entrance, which is drawn as @")
+  Site {
+    floor_names: @floors.map(floor => floor.name),
+    rows,
+    columns,
+    tiles,
+    cell_size: @cell_size,
+    floor_height: @floor_height,
+    entrance,
+    rooms: @rooms(marked),
+    robot: @robot,
+    radio: @radio,
+  }
+}
+
+// Returns the rows and the columns, which every floor has to share so that they line up.
+fn Draft.grid_size(self) -> (Size, Size) {
+  first = @floors.first() else reject(none, "there's no `floor`")
+  top = first.rows.first() else reject(first.line, "this floor has no rows")
+  columns = top.text.char_count()
+  for floor in @floors {
+    for row in floor.rows {
+      if row.text.char_count() != columns {
+        reject(
+          row.number,
+          "expected {columns} cells in this row, but found {row.text.char_count()}",
+        )
+      }
+    }
+
+    if floor.rows.size != first.rows.size {
+      reject(floor.line, "this floor has to have as many rows as the first, {first.rows.size}")
+    }
+  }
+
+  (first.rows.size, columns)
+}
+
+fn Draft.tile_for(self, symbol: Char) -> Tile? {
+  if symbol is '.' | '@' { return Tile { symbol, ground: :open } }
+  if symbol == '^' { return Tile { symbol, ground: :stairs } }
+  match (try @symbols.get(symbol)).meaning {
+    :material(loss) => Tile { symbol, ground: :wall, loss }
+    :room(_) => Tile { symbol, ground: :open }
+  }
+}
+
+fn Draft.rooms(self, marked: Map<Char, Spot>) -> List<Room> {
+  var rooms = List<Room>()
+  for symbol, declared in @symbols {
+    :room(name) = declared.meaning else continue
+    spot = marked.get(symbol) else reject(declared.line, "room `{symbol}` isn't on any floor")
+    rooms.push(Room { symbol, name, spot })
+  }
+
+  rooms
+}

@@ -1,0 +1,109 @@
+const small = """
+  relays 2
+  battery 90  // mAh
+  material # 12.5 concrete
+  room ñ Baño de niños
+  floor Planta baja
+    @.#
+    .ñ#
+  end
+
+  """
+
+fn mistake_in(text: Str) -> Text {
+  _ = parse(text) catch e { return "{e.line else 0}: {e.message}" }
+  "none"
+}
+
+fn mistake_with(old_text: Str, new_text: Str) -> Text {
+  mistake_in(small.replace(old_text, new_text))
+}
+
+test "reads the grid, the materials and the rooms, with either line ending" {
+  site = parse(small.replace("\n", each("\n", "\r\n")))
+  expect site.floor_names == ["Planta baja"] and site.rows == 2 and site.columns == 3
+  expect site.entrance.label() == "1,1,1"
+  expect site.rooms
+    == [Room { symbol: 'ñ', name: "Baño de niños", spot: Spot { floor: 0, row: 1, column: 1 } }]
+  expect site.tiles.map(tile => tile.ground) == [:open, :open, :wall, :open, :open, :wall]
+  expect site.tiles[2].loss == 12.5
+  expect site.robot == Robot { relays: 2, battery: 90 } and site.radio == Radio {}
+}
+
+test "each setting reaches its own field" {
+  site = parse(
+    small + """
+      reserve 3
+      drive_cost 4
+      stairs_cost 5
+      drop_cost 6
+      inspect_cost 7
+      signal_at_1m -8.5
+      weakest_signal -9
+      distance_loss 10
+      floor_loss 11
+      cell_size 0.25
+      floor_height 2.4
+      """
+  )
+  expect site.robot == Robot {
+    relays: 2,
+    battery: 90,
+    reserve: 3,
+    drive_cost: 4,
+    stairs_cost: 5,
+    drop_cost: 6,
+    inspect_cost: 7,
+  }
+
+  expect site.radio
+    == Radio { signal_at_1m: -8.5, weakest_signal: -9, distance_loss: 10, floor_loss: 11 }
+  expect site.cell_size == 0.25 and site.floor_height == 2.4
+}
+
+test "mistakes in settings" {
+  expect mistake_in("") == "0: there's no `relays` line"
+  expect mistake_with("battery 90", "") == "0: there's no `battery` line"
+  expect mistake_in(small + "relays 1") == "9: `relays` is given twice"
+  expect mistake_in(small + "reserve 91") == "0: the reserve is more than the battery"
+  expect mistake_in(small + "speed 1").starts_with("9: `speed` isn't a setting")
+  expect mistake_with("90", each("-1", "1.5", "9 0", "", "99999999999999999999"))
+    .starts_with("2: expected a whole number from 0")
+  expect mistake_in(small + "drive_cost 0").starts_with("9: expected a whole number from 1")
+  expect mistake_in(small + "cell_size 0").starts_with("9: expected 0.01 to 1000 meters")
+  expect mistake_in(small + "weakest_signal x").starts_with("9: expected -1000 to 1000 dBm")
+}
+
+test "mistakes in symbols" {
+  expect mistake_with("12.5", each("-3", "12.55", "12,5")).starts_with("3: expected a loss")
+  expect mistake_in(small + "material %") == "9: expected `material SYMBOL LOSS NAME`"
+  expect mistake_in(small + "room A") == "9: expected `room SYMBOL NAME`"
+  expect mistake_in(small + "room AB Hall") == "9: a symbol is one character, and `AB` isn't"
+  expect mistake_in(small + "room 1 Hall").starts_with("9: `1` can't be a symbol")
+  expect mistake_in(small + "room 家 Hall") == "9: a symbol has to be visible, and one column wide"
+  expect mistake_in(small + "room # Hall") == "9: `#` was already declared on line 3"
+  expect mistake_in(small + "room A Hall") == "9: room `A` isn't on any floor"
+  expect mistake_with("Baño", "\u{1b}[2J") == "4: there's a control character in this line"
+}
+
+test "mistakes in grids" {
+  expect mistake_in("relays 1\nbattery 1") == "0: there's no `floor`"
+  expect mistake_in("relays 1\nbattery 1\nfloor\nend") == "3: this floor has no rows"
+  expect mistake_with("end", "") == "5: this floor has no `end` line"
+  expect mistake_with(".ñ#", ".ñ") == "7: expected 3 cells in this row, but found 2"
+  expect mistake_with(".ñ#", ".ñ%") == "7: `%` in column 3 isn't a material or a room"
+  expect mistake_with(".ñ#", "@ñ#") == "7: `@` is already at 1,1,1, and marks one cell"
+  expect mistake_with(".ñ#", "ññ#") == "7: `ñ` is already at 1,2,1, and marks one cell"
+  expect mistake_with("@", ".") == "0: no floor has an entrance, which is drawn as @"
+  expect mistake_in(small + "floor\n...\nend")
+    == "9: this floor has to have as many rows as the first, 2"
+}
+
+test "a damaged file is refused, or gives a whole site" (position: u16, new_byte: u8?) {
+  var bytes = copy small.bytes
+  index = Int(position) % bytes.size
+  if new_byte is some(byte) { bytes[index] = byte } else { _ = bytes.remove(index) }
+  site = parse(bytes.utf8_lossy()) catch _ { return }
+  expect site.tiles.size == site.floor_names.size * site.rows * site.columns
+  expect site.is_passable(site.entrance)
+}
