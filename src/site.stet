@@ -63,6 +63,15 @@ pub fn Site.index(self, spot: Spot) -> Int {
   (spot.floor * @rows + spot.row) * @columns + spot.column
 }
 
+// Returns every cell's position, in the order of `tiles`.
+pub fn Site.spots(self) -> List<Spot> {
+  List.filled_by(@tiles.size, index => Spot {
+    floor: index / (@rows * @columns),
+    row: index / @columns % @rows,
+    column: index % @columns,
+  })
+}
+
 pub fn Site.tile(self, spot: Spot) -> Tile { @tiles[@index(spot)] }
 
 pub fn Site.is_passable(self, spot: Spot) -> Bool {

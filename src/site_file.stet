@@ -13,6 +13,7 @@ data Line { number: Int, text: Text }
 data Floor { name: Text, line: Int, rows: List<Line> = [] }
 type Meaning = material(Loss) | room(Text)
 data Symbol { line: Int, meaning: Meaning }
+data Blockage { line: Int, material: Char, spot: Spot }
 
 // What the lines say, before they're checked against each other. So they can come in any order.
 data Draft {
@@ -23,9 +24,16 @@ data Draft {
   floor_height: Length = 3,
   symbols: Map<Char, Symbol> = Map(),
   floors: List<Floor> = [],
+  blockages: List<Blockage> = [],
 }
 
-pub fn parse(text: Str) -> Site { read_lines(text).to_site() }
+pub fn parse(text: Str) -> Site {
+  draft = read_lines(text)
+  var site = draft.to_site()
+  draft.check_stairs(site)
+  draft.block_passages(edit site)
+  site
+}
 
 fn reject(line: Int?, take message: Text) -> never { fail Mistake { line, message } }
 
@@ -66,12 +74,22 @@ fn Draft.read_statement(edit self, line: Int, keyword: Str, values: [Str]) {
       if values.size < 2 { reject(line, "expected `room SYMBOL NAME`") }
       @declare(line, values[0], :room(values[1..].join(" ")))
     }
+    "blocked" => {
+      if values.size < 2 {
+        reject(line, "expected `blocked MATERIAL FLOOR,ROW,COLUMN ...`")
+      }
+
+      material = read_symbol(line, values[0])
+      for word in values[1..] {
+        @blockages.push(Blockage { line, material, spot: read_spot(line, word) })
+      }
+    }
     else => @read_setting(line, keyword, values.join(" "))
   }
 }
 
 fn Draft.declare(edit self, line: Int, word: Str, take meaning: Meaning) {
-  [symbol] = word.char_list() else reject(line, "a symbol is one character, and `{word}` isn't")
+  symbol = read_symbol(line, word)
   if reserved_symbols.chars.has(symbol) {
     reject(line, "`{symbol}` can't be a symbol, since {reserved_symbols} are reserved")
   }
@@ -104,8 +122,19 @@ fn Draft.read_setting(edit self, line: Int, name: Str, value: Str) {
     "floor_loss" => @radio.floor_loss = read_loss(line, value)
     "cell_size" => @cell_size = read_length(line, value)
     "floor_height" => @floor_height = read_length(line, value)
-    else => reject(line, "`{name}` isn't a setting, `material`, `room` or `floor`")
+    else => reject(line, "`{name}` isn't a setting, `material`, `room`, `blocked` or `floor`")
   }
+}
+
+fn read_symbol(line: Int, word: Str) -> Char {
+  [symbol] = word.char_list() else reject(line, "a symbol is one character, and `{word}` isn't")
+  symbol
+}
+
+fn read_spot(line: Int, word: Str) -> Spot {
+  [some(floor), some(row), some(column)] = word.split(',').map(digits => digits.parse_digits(10))
+    else reject(line, "expected FLOOR,ROW,COLUMN, but found `{word}`")
+  Spot { floor: Int(floor) - 1, row: Int(row) - 1, column: Int(column) - 1 }
 }
 
 fn read_amount(line: Int, word: Str) -> Amount {
@@ -216,4 +245,31 @@ fn Draft.rooms(self, marked: Map<Char, Spot>) -> List<Room> {
   }
 
   rooms
+}
+
+// Stairs that lead nowhere usually mean that two floors were drawn out of line.
+fn Draft.check_stairs(self, site: Site) {
+  for spot in site.spots() {
+    if site.is_stairs(spot)
+        and not site.is_stairs(Spot { ..spot, floor: spot.floor + 1 })
+        and not site.is_stairs(Spot { ..spot, floor: spot.floor - 1 }) {
+      line = @floors[spot.floor].rows[spot.row].number
+      reject(line, "the stairs at {spot.label()} have no ^ directly above or below them")
+    }
+  }
+}
+
+fn Draft.block_passages(self, edit site: Site) {
+  for blockage in @blockages {
+    Blockage { line, material, spot } = blockage
+    some(Tile { ground: :wall, loss, .. }) =
+      @tile_for(material) else reject(line, "`{material}` isn't a material")
+    if not site.contains(spot) { reject(line, "{spot.label()} is outside the building") }
+    if spot == site.entrance { reject(line, "the entrance can't be blocked") }
+
+    // Such a position is probably mistyped, and the passage that was meant would stay open.
+    if not site.is_passable(spot) { reject(line, "{spot.label()} is a wall, or already blocked") }
+    index = site.index(spot)
+    site.tiles[index] = Tile { ..site.tiles[index], ground: :blocked, loss }
+  }
 }

@@ -107,3 +107,28 @@ test "a damaged file is refused, or gives a whole site" (position: u16, new_byte
   expect site.tiles.size == site.floor_names.size * site.rows * site.columns
   expect site.is_passable(site.entrance)
 }
+
+test "a blocked passage stops the robot, and has its material's loss" {
+  site = parse("blocked # 1,1,2 1,2,2\n" + small)
+  expect site.tiles.map(tile => tile.ground) == [:open, :blocked, :wall, :open, :blocked, :wall]
+  expect site.tiles[4] == Tile { symbol: 'ñ', ground: :blocked, loss: 12.5 }
+  expect site.rooms.size == 1
+}
+
+test "mistakes in blocked passages" {
+  expect mistake_in(small + "blocked 1,1,2").starts_with("9: expected `blocked MATERIAL")
+  expect mistake_in(small + "blocked ñ 1,1,2") == "9: `ñ` isn't a material"
+  expect mistake_in(small + "blocked # " + each("1,2", "1,1,-2", "1,1,99999999999999999999"))
+    .starts_with("9: expected FLOOR,ROW,COLUMN")
+  expect mistake_in(small + "blocked # " + each("0,1,2", "2,1,2", "1,1,9223372036854775807"))
+    .ends_with("is outside the building")
+  expect mistake_in(small + "blocked # 1,1,1") == "9: the entrance can't be blocked"
+  expect mistake_in(small + "blocked # 1,1,3") == "9: 1,1,3 is a wall, or already blocked"
+}
+
+test "stairs have to line up, though one end may be blocked" {
+  lower = small.replace("@.#", "@^#")
+  expect mistake_in(lower + "floor\n.^.\n...\nend\nblocked # 2,1,2") == "none"
+  expect mistake_in(lower + "floor\n..^\n...\nend")
+    == "6: the stairs at 1,1,2 have no ^ directly above or below them"
+}
