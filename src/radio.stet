@@ -1,0 +1,76 @@
+// How strong a link between two radios is. This is a multi-wall model: the signal fades with the
+// logarithm of the distance, and loses a fixed amount in each wall cell and floor on the way.
+import ./site { Decibels, Site, Spot }
+
+// Returns the signal that each end receives from the other, in dBm.
+pub fn strength(site: Site, a: Spot, b: Spot) -> Decibels {
+  unobstructed = site.radio.signal_at_1m - distance_loss(site, a, b)
+  unobstructed - slab_loss(site, a, b) - wall_loss(site, a, b)
+}
+
+pub fn is_linked(site: Site, a: Spot, b: Spot) -> Bool {
+  strength(site, a, b) >= site.radio.weakest_signal
+}
+
+// Rounds up, so that rounding never makes a link work.
+fn distance_loss(site: Site, a: Spot, b: Spot) -> Decibels {
+  down = F64(a.row - b.row) * F64(site.cell_size)
+  across = F64(a.column - b.column) * F64(site.cell_size)
+  up = F64(a.floor - b.floor) * F64(site.floor_height)
+  meters = max((down * down + across * across + up * up).sqrt(), 1.0)
+  tenths = (F64(site.radio.distance_loss.units) * meters.log10()).ceil()
+  Decibels.units(tenths.to_int() else panic("a distance within a building is finite"))
+}
+
+// A signal that goes straight up a stairwell meets no slab.
+fn slab_loss(site: Site, a: Spot, b: Spot) -> Decibels {
+  var loss: Decibels = 0
+  for floor in min(a.floor, b.floor)..max(a.floor, b.floor) {
+    is_stairwell = a.row == b.row
+      and a.column == b.column
+      and site.is_stairs(Spot { ..a, floor })
+      and site.is_stairs(Spot { ..a, floor: floor + 1 })
+    if not is_stairwell { loss += site.radio.floor_loss }
+  }
+
+  loss
+}
+
+// A grid doesn't say at what height a signal meets a wall, or on which side it passes a corner that
+// it grazes. So this takes the worst of the floors that the link spans, and of its two directions.
+fn wall_loss(site: Site, a: Spot, b: Spot) -> Decibels {
+  var worst: Decibels = 0
+  for floor in min(a.floor, b.floor)..=max(a.floor, b.floor) {
+    one_end = Spot { ..a, floor }
+    other_end = Spot { ..b, floor }
+    worst =
+      max(worst, max(line_loss(site, one_end, other_end), line_loss(site, other_end, one_end)))
+  }
+
+  worst
+}
+
+// Adds up the cells of Bresenham's line between two spots on one floor.
+fn line_loss(site: Site, from: Spot, to: Spot) -> Decibels {
+  down = ((to.row - from.row).abs(), (to.row - from.row).sign() * site.columns)
+  across = ((to.column - from.column).abs(), (to.column - from.column).sign())
+  (long, long_stride) = if down.0 > across.0 { down } else { across }
+  (short, short_stride) = if down.0 > across.0 { across } else { down }
+
+  var index = site.index(from), drift = long
+  var loss: Decibels = site.tiles[index].loss
+  for _ in 0..long {
+    drift += 2 * short
+    if drift >= 2 * long {
+      // Without this, a signal would slip between two cells of a wall that's drawn diagonally.
+      loss += min(site.tiles[index + long_stride].loss, site.tiles[index + short_stride].loss)
+      drift -= 2 * long
+      index += short_stride
+    }
+
+    index += long_stride
+    loss += site.tiles[index].loss
+  }
+
+  loss
+}
