@@ -1,0 +1,56 @@
+import ./helpers { at, site_of }
+
+// The radios reach 3 cells, so room A takes one relay.
+fn corridor(settings: Str) -> Site { site_of("weakest_signal -50, {settings}", ["@....A ####B."]) }
+
+// Each letter is an order: a compass direction, d to drop a relay, or a to inspect room A.
+fn orders(letters: Str) -> List<Order> {
+  var row = 1, column = 1
+  letters.bytes.map(letter => {
+    row += Int(letter == 's') - Int(letter == 'n')
+    column += Int(letter == 'e') - Int(letter == 'w')
+    match letter {
+      'd' => Order.drop
+      'a' => :inspect(0)
+      else => :move(at(1, row, column))
+    }
+  })
+}
+
+const there_and_back = "eeedeeawwwww"
+
+test "a safe route becomes a plan, with its links and battery" {
+  site = corridor("relays 1, battery 20, reserve 3, drop_cost 2, inspect_cost 5")
+  plan = follow(site, orders(there_and_back))
+  expect plan.steps.map(step => step.battery_left) == [20, 19, 18, 17, 15, 14, 13, 8, 7, 6, 5, 4, 3]
+  expect plan.steps[4].link == Link { via: none, signal: -49.6 }
+  expect plan.steps[7].link == Link { via: 4, signal: -46.1 }
+  expect plan.steps[7].link.weakest(plan.steps) == -49.6
+  expect plan.missed_rooms(site) == [1]
+}
+
+test "staying at the entrance is a plan" {
+  expect follow(corridor("relays 0, battery 0"), []).steps.size == 1
+}
+
+test "each rule refuses a route that breaks it" {
+  site = corridor("relays 1, battery 99")
+  expect follow(site, orders("eeeeedawwwww")) fails :out_of_contact
+  expect follow(site, orders("eeeewwww")) fails :out_of_contact
+  expect follow(site, orders("ededww")) fails :out_of_relays
+  expect follow(site, orders(each("sn", "we"))) fails :impossible_move
+  expect follow(site, [:move(at(1, 1, 3))]) fails :impossible_move
+  expect follow(site, orders("eaw")) fails :not_in_room
+  expect follow(site, [:inspect(2)]) fails :not_in_room
+  expect follow(site, orders("eeedeea")) fails :not_back_out
+  expect follow(
+    corridor("relays 1, battery 10, reserve 1"),
+    orders(there_and_back),
+  ) fails :out_of_battery
+}
+
+test "of two working chains, the one with the stronger weakest link is reported" {
+  plan = follow(corridor("relays 1, battery 99"), orders("edeewww"))
+  expect plan.steps[4].link == Link { via: 2, signal: -46.1 }
+  expect plan.steps[7].link == Link { via: none, signal: -40 }
+}
