@@ -1,3 +1,4 @@
+import random
 import ./site { Site, Spot }
 import ./site_file
 
@@ -16,4 +17,34 @@ pub fn site_of(settings: Str, floors: [Str]) -> Site {
 // Counts from 1, as a user does.
 pub fn at(floor: Int, row: Int, column: Int) -> Spot {
   Spot { floor: floor - 1, row: row - 1, column: column - 1 }
+}
+
+// Makes a site of one or two floors, with scattered walls, three rooms and short-range radios.
+pub fn random_site(edit rng: random.Rng, rows: Size, columns: Size) -> Site {
+  floor_count = 1 + rng.below(2)
+  area = rows * columns
+  var cells = List.filled_by(floor_count * area, _ => "........##==_".bytes[rng.below(13)])
+  var places = List.filled_by(cells.size, index => index)
+  rng.shuffle(edit places)
+  if floor_count == 2 {
+    stairs = rng.below(area)
+    cells[stairs] = '^'
+    cells[stairs + area] = '^'
+    places.retain(place => place % area != stairs)
+  }
+
+  for index, mark in "@ABC".bytes { cells[places[index]] = mark }
+
+  floors =
+    cells.chunks(area).map(floor => floor.chunks(columns).map(row => row.utf8_lossy()).join(" "))
+  settings = [
+    "relays {rng.below(4)}",
+    "battery {10 + rng.below(area * 3)}",
+    "reserve {rng.below(3)}",
+    "stairs_cost {1 + rng.below(4)}",
+    "drop_cost {rng.below(3)}",
+    "inspect_cost {rng.below(3)}",
+    "weakest_signal {-50 - rng.below(15)}",
+  ]
+  site_of(settings.join(", "), floors.map(floor => floor[..]))
 }

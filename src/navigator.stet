@@ -1,0 +1,159 @@
+// Finds the cheapest way between two nodes, given the radios that are in place.
+import ./radio
+import ./site { Site }
+import ./terrain { Landmark, Node, Terrain }
+
+// How many links a navigator remembers before it starts afresh. Each takes a byte.
+const link_memory = 32_000_000
+
+type Memory = unknown | linked | dead
+
+// What a path does about cells without contact: it avoids them, or counts each several times over.
+pub type DeadCells = avoid | weigh(Int)
+
+// A visit only counts if it's from the current search, so the list never needs clearing.
+data Visit { search: Int = 0, cost: Int = 0, came_from: Node = 0 }
+
+data Candidate { total: Int, cost: Int, node: Node }
+
+// Of two equally promising nodes, the one that's further along goes first. Otherwise, A* would fill
+// every open room that it crosses.
+fn goes_before(a: Candidate, b: Candidate) -> Bool {
+  a.total < b.total or (a.total == b.total and a.cost > b.cost)
+}
+
+pub type Navigator {
+  pub readonly site: read Site,
+  pub readonly terrain: read Terrain,
+  links: List<List<Memory>>,  // for each node that has held a radio, its link to each node
+  links_kept: Int = 0,
+  visits: List<Visit>,
+  searches: Int = 0,
+  queue: Heap<Candidate> = Heap(),
+}
+
+pub fn Navigator.new(site: Site, terrain: Terrain) -> Navigator {
+  nodes = terrain.spots.size
+  Navigator { site, terrain, links: List.filled(nodes, []), visits: List.filled(nodes, Visit {}) }
+}
+
+// `radios` has the operator's node, and then each relay's.
+pub fn Navigator.has_contact(edit self, radios: [Node], node: Node) -> Bool {
+  for placed in reverse radios {
+    if @links[placed].is_empty() { @make_room_for(placed) }
+    if @links[placed][node] is :unknown {
+      @links[placed][node] = if @is_linked(placed, node) { :linked } else { :dead }
+    }
+
+    if @links[placed][node] is :linked { return true }
+  }
+
+  false
+}
+
+// This remembers nothing, so it suits a spot that's only being considered for a relay.
+pub fn Navigator.is_linked(self, a: Node, b: Node) -> Bool {
+  radio.is_linked(@site, @terrain.spots[a], @terrain.spots[b])
+}
+
+fn Navigator.make_room_for(edit self, placed: Node) {
+  if @links_kept > link_memory {
+    for edit known in @links { known = [] }
+    @links_kept = 0
+  }
+
+  @links[placed] = List.filled(@links.size, Memory.unknown)
+  @links_kept += @links.size
+}
+
+// Returns the battery for the cheapest way that keeps contact, or none if that's over `limit`.
+pub fn Navigator.cost(edit self, radios: [Node], from: Node, to: Node, limit: Int) -> Int? {
+  if not @has_contact(radios, from) or not @has_contact(radios, to) { return none }
+  (try @search(radios, from, to, limit, :avoid)).cost
+}
+
+// Returns the nodes of the cheapest way, with both of its ends.
+pub fn Navigator.path(
+  edit self,
+  radios: [Node],
+  from: Node,
+  to: Node,
+  dead_cells: DeadCells,
+) -> List<Node>? {
+  Found { start, end, .. } = try @search(radios, from, to, Int.max_value(), dead_cells)
+  var nodes: List<Node> = [end], node = end
+  while node != start {
+    node = @visits[node].came_from
+    nodes.push(node)
+  }
+
+  if start == from { nodes.reverse() }
+  nodes
+}
+
+data Found { start: Node, end: Node, cost: Int }
+
+// This is A*. A way costs the same in both directions, so it's searched toward the landmark, whose
+// distances are a much better guide in that direction.
+fn Navigator.search(
+  edit self,
+  radios: [Node],
+  a: Node,
+  b: Node,
+  limit: Int,
+  dead_cells: DeadCells,
+) -> Found? {
+  terrain = @terrain
+  guide = best_landmark(terrain, a, b).distances
+  (start, end) = if guide[a] >= guide[b] { (a, b) } else { (b, a) }
+  if guide[start] - guide[end] > limit { return none }
+
+  @searches += 1
+  @visits[start] = Visit { search: @searches, cost: 0, came_from: start }
+  @queue.clear()
+  @queue.push(Candidate { total: 0, cost: 0, node: start }, goes_before)
+  while @queue.pop(goes_before) is some(here) {
+    if here.node == end { return Found { start, end, cost: here.cost } }
+    if here.cost > @visits[here.node].cost { continue }
+    for exit in terrain.exits[here.node] {
+      var cost = here.cost + exit.cost
+      if not @has_contact(radios, exit.to) {
+        :weigh(times) = dead_cells else continue
+        cost = here.cost + times * exit.cost
+      }
+
+      if @visits[exit.to].search == @searches and @visits[exit.to].cost <= cost { continue }
+      total = cost + max((guide[exit.to] - guide[end]).abs(), @cost_without_walls(exit.to, end))
+      if total > limit { continue }
+      @visits[exit.to] = Visit { search: @searches, cost, came_from: here.node }
+      @queue.push(Candidate { total, cost, node: exit.to }, goes_before)
+    }
+  }
+
+  none
+}
+
+fn Navigator.cost_without_walls(self, a: Node, b: Node) -> Int {
+  from = @terrain.spots[a]
+  to = @terrain.spots[b]
+  cells = (from.row - to.row).abs() + (from.column - to.column).abs()
+  cells * @site.robot.drive_cost + (from.floor - to.floor).abs() * @site.robot.stairs_cost
+}
+
+// The way between two nodes costs at least the difference of their distances to any landmark. This
+// picks the landmark with the largest difference, and of those the nearest.
+fn best_landmark(terrain: Terrain, a: Node, b: Node) -> read Landmark {
+  var best_room: Size? = none, best = merit(terrain.entrance, a, b)
+  for room, found in terrain.rooms {
+    if found is some(landmark) and merit(landmark, a, b) > best {
+      best = merit(landmark, a, b)
+      best_room = room
+    }
+  }
+
+  if best_room is some(room) { terrain.room(room) } else { terrain.entrance }
+}
+
+fn merit(landmark: Landmark, a: Node, b: Node) -> (Int, Int) {
+  ((landmark.distances[a] - landmark.distances[b]).abs(), -landmark.distances[a])
+}
