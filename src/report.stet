@@ -1,0 +1,144 @@
+// Writes a plan out for the people who will carry it out.
+import unicode
+import ./plan { Plan, Step }
+import ./site { Decibels, Room, Site, Spot }
+
+pub fn write(site: Site, plan: Plan, lists_steps: Bool) -> Text {
+  var sections: List<Text> = [summary(site, plan), route(site, plan.steps), links(site, plan.steps)]
+  sections.push(out_of_reach(site, plan))
+  if lists_steps { sections.push(step_table(site, plan.steps)) }
+  sections.filter(section => not section.is_empty()).join("\n")
+}
+
+fn summary(site: Site, plan: Plan) -> Text {
+  robot = site.robot
+  inspected = site.rooms.size - plan.missed_rooms(site).size
+  dropped = plan.steps.count(step => step.order is some(:drop))
+  left = plan.steps[plan.steps.size - 1].battery_left
+  """
+    Rooms:   {inspected} of {site.rooms.size} inspected
+    Relays:  {dropped} of {robot.relays} dropped
+    Battery: {robot.battery - left} of {robot.battery} used, {left} left (reserve {robot.reserve})
+    Signal:  {weakest_link(plan.steps, 0, plan.steps.size - 1)} dBm at worst (a link needs {site.radio.weakest_signal})
+
+    """
+}
+
+// Returns the weakest link in any chain from step `first` to step `last`.
+fn weakest_link(steps: [Step], first: Int, last: Int) -> Decibels {
+  steps[first..last + 1].map(step => step.link.weakest(steps)).min() else panic("first <= last")
+}
+
+fn route(site: Site, steps: [Step]) -> Text {
+  var text = "Route (north is the top of the map, and positions are floor,row,column)\n"
+  text.add("  Start at the entrance, {site.entrance.label()}.\n")
+  var last_stop = 0
+  for index, step in steps {
+    if step.order is none | some(:move(_)) { continue }
+    text.add(directions(steps, last_stop, index - 1))
+    text.add(
+      "  {action(site, steps, index)} at {step.spot.label()}, leaving {step.battery_left} battery.\n"
+    )
+    last_stop = index
+  }
+
+  text.add(directions(steps, last_stop, steps.size - 1))
+  text + "  Finish at the entrance.\n"
+}
+
+// Describes the moves after step `first`, up to step `last`.
+fn directions(steps: [Step], first: Int, last: Int) -> Text {
+  if first == last { return "" }
+  headings =
+    List.filled_by(last - first, n => heading(steps[first + n].spot, steps[first + n + 1].spot))
+  runs = headings.chunks_by(name => name).map(run => "{run.size} {run[0]}")
+  "    Drive {runs.join(", ")} (weakest link {weakest_link(steps, first + 1, last)} dBm).\n"
+}
+
+fn heading(from: Spot, to: Spot) -> Str {
+  match (to.floor - from.floor, to.row - from.row, to.column - from.column) {
+    (1, 0, 0) => "upstairs"
+    (-1, 0, 0) => "downstairs"
+    (0, -1, 0) => "north"
+    (0, 1, 0) => "south"
+    (0, 0, 1) => "east"
+    (0, 0, -1) => "west"
+    else => panic("a plan only moves to a neighboring cell")
+  }
+}
+
+fn action(site: Site, steps: [Step], index: Int) -> Text {
+  match steps[index].order {
+    none => "Start"
+    some(:move(to)) => "Drive {heading(steps[index - 1].spot, to)}"
+    some(:drop) => "Drop {radio_name(steps, index)}"
+    some(:inspect(room)) => "Inspect {room_name(site.rooms[room])}"
+  }
+}
+
+fn room_name(room: Room) -> Text { "{room.symbol} ({room.name})" }
+
+// Relays are numbered in the order that they're dropped.
+fn radio_name(steps: [Step], dropped_at: Size?) -> Text {
+  index = dropped_at else return "operator"
+  "R{steps[..index + 1].count(step => step.order is some(:drop))}"
+}
+
+fn links(site: Site, steps: [Step]) -> Text {
+  var rows: List<List<Text>> = [["From", "At", "To", "dBm", "To spare"]]
+  for index, step in steps {
+    name = match step.order {
+      some(:drop) => radio_name(steps, index)
+      some(:inspect(room)) => "robot in {room_name(site.rooms[room])}"
+      none | some(:move(_)) => continue
+    }
+
+    signal = step.link.signal
+    to = radio_name(steps, step.link.via)
+    rows.push([name, step.spot.label(), to, "{signal}", "{signal - site.radio.weakest_signal}"])
+  }
+
+  if rows.size == 1 { return "" }
+  titled_table("Links", rows, [:left, :left, :left, :right, :right])
+}
+
+fn out_of_reach(site: Site, plan: Plan) -> Text {
+  missed = plan.missed_rooms(site)
+  if missed.is_empty() { return "No room is out of reach.\n" }
+  var text = "Out of reach\n"
+  for room in missed {
+    text.add("  {room_name(site.rooms[room])} at {site.rooms[room].spot.label()}\n")
+  }
+
+  text
+}
+
+fn step_table(site: Site, steps: [Step]) -> Text {
+  var rows: List<List<Text>> = [["Step", "Action", "At", "Battery", "Chain (dBm)"]]
+  for index, step in steps {
+    label = step.spot.label()
+    rows.push([
+      "{index}",
+      action(site, steps, index),
+      label,
+      "{step.battery_left}",
+      chain(steps, index),
+    ])
+  }
+
+  titled_table("Every step", rows, [:right, :left, :left, :right, :left])
+}
+
+fn chain(steps: [Step], index: Int) -> Text {
+  var text = "robot", link = steps[index].link
+  loop {
+    text.add(" ({link.signal}) {radio_name(steps, link.via)}")
+    link = steps[link.via else return text].link
+  }
+}
+
+fn titled_table(title: Str, rows: [List<Text>], alignments: [unicode.Align]) -> Text {
+  var text = "{title}\n"
+  for line in unicode.format_table(rows, alignments).lines() { text.add("  {line}\n") }
+  text
+}

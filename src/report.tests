@@ -1,0 +1,64 @@
+import ./helpers { at, site_of }
+import ./plan { Order, follow }
+
+test "the whole report, for a route with two relays and stairs" {
+  site = site_of(
+    "relays 3, battery 40, reserve 3, drop_cost 1, inspect_cost 2, weakest_signal -55",
+    ["@.^#B #####", "##^## ##A##"],
+  )
+  orders: List<Order> = [
+    :move(at(1, 1, 2)),
+    :move(at(1, 1, 3)),
+    :drop,
+    :move(at(2, 1, 3)),
+    :drop,
+    :move(at(2, 2, 3)),
+    :inspect(0),
+    :move(at(2, 1, 3)),
+    :move(at(1, 1, 3)),
+    :move(at(1, 1, 2)),
+    :move(at(1, 1, 1)),
+  ]
+  expect write(site, follow(site, orders), true) == """
+    Rooms:   1 of 2 inspected
+    Relays:  2 of 3 dropped
+    Battery: 30 of 40 used, 10 left (reserve 3)
+    Signal:  -49.6 dBm at worst (a link needs -55.0)
+
+    Route (north is the top of the map, and positions are floor,row,column)
+      Start at the entrance, 1,1,1.
+        Drive 2 east (weakest link -46.1 dBm).
+      Drop R1 at 1,1,3, leaving 37 battery.
+        Drive 1 upstairs (weakest link -49.6 dBm).
+      Drop R2 at 2,1,3, leaving 26 battery.
+        Drive 1 south (weakest link -49.6 dBm).
+      Inspect A (Room A) at 2,2,3, leaving 23 battery.
+        Drive 1 north, 1 downstairs, 2 west (weakest link -49.6 dBm).
+      Finish at the entrance.
+
+    Links
+      From                 At     To          dBm  To spare
+      R1                   1,1,3  operator  -46.1       8.9
+      R2                   2,1,3  R1        -49.6       5.4
+      robot in A (Room A)  2,2,3  R2        -40.0      15.0
+
+    Out of reach
+      B (Room B) at 1,1,5
+
+    Every step
+      Step  Action              At     Battery  Chain (dBm)
+         0  Start               1,1,1       40  robot (-40.0) operator
+         1  Drive east          1,1,2       39  robot (-40.0) operator
+         2  Drive east          1,1,3       38  robot (-46.1) operator
+         3  Drop R1             1,1,3       37  robot (-46.1) operator
+         4  Drive upstairs      2,1,3       27  robot (-49.6) R1 (-46.1) operator
+         5  Drop R2             2,1,3       26  robot (-49.6) R1 (-46.1) operator
+         6  Drive south         2,2,3       25  robot (-40.0) R2 (-49.6) R1 (-46.1) operator
+         7  Inspect A (Room A)  2,2,3       23  robot (-40.0) R2 (-49.6) R1 (-46.1) operator
+         8  Drive north         2,1,3       22  robot (-49.6) R1 (-46.1) operator
+         9  Drive downstairs    1,1,3       12  robot (-46.1) operator
+        10  Drive west          1,1,2       11  robot (-40.0) operator
+        11  Drive west          1,1,1       10  robot (-40.0) operator
+
+    """
+}
