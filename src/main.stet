@@ -12,8 +12,12 @@ data Options {
   site: cli.FileOrDash,  // the site file, or - for standard input
   relays: Amount?,       // carry this many relays, whatever the file says
   battery: Amount?,      // start with this much battery, whatever the file says
+  effort: Effort = 10,   // how long to search: 1 is quick, and 100 may find a better plan
   steps: Bool,           // also list every step, with its whole chain
 }
+
+type Effort = Int where 1 <= it <= 1_000_000
+const rounds_per_effort = 300
 
 Options is cli.Cli { site as "SITE" }
 
@@ -45,7 +49,8 @@ fn main() -> u8 {
     return io.report(2, "relays: {system.unquoted_line(e.message)}")
   }
 
-  text = report.write(site, planner.make_plan(site), options.steps)
+  text =
+    report.write(site, planner.make_plan(site, options.effort * rounds_per_effort), options.steps)
   io.with_stdout(add => add(text)) catch e {
     return io.report(3, "relays: the output is incomplete: {e.text()}")
   }

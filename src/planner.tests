@@ -1,0 +1,86 @@
+import ./helpers { random_site, site_of }
+import ./radio
+import ./site { Spot }
+
+// The rooms inspected, the relays dropped and the battery used.
+fn score(site: Site, plan: Plan) -> (Int, Int, Int) {
+  (
+    site.rooms.size - plan.missed_rooms(site).size,
+    plan.steps.count(step => step.order is some(:drop)),
+    site.robot.battery - plan.steps[plan.steps.size - 1].battery_left,
+  )
+}
+
+// Relays and rooms are sets of bits. A relay's bit is its cell's index, so a site has to be small.
+data State { cell: Int, relays: u64, rooms: u64 }
+
+// Finds the best score there is, by trying every move, drop and inspection from every state.
+fn best_possible(site: Site) -> (Int, Int, Int) {
+  robot = site.robot
+  spots = site.spots()
+  home = site.index(site.entrance)
+  heard = spots.map(spot => {
+    var bits: u64 = 0
+    for cell, other in spots { bits |= u64(Int(radio.is_linked(site, spot, other))) << cell }
+    bits
+  })
+
+  var best = (0, 0, 0), done = Set<State>(), queue = Heap<(Int, Int, u64, u64)>()
+  queue.push((0, home, 0, 0), (a, b) => a < b)
+  while queue.pop((a, b) => a < b) is some((used, cell, relays, rooms)) {
+    if used > robot.battery - robot.reserve { break }
+    if (heard[cell] & (relays | (1 << home))) == 0 { continue }
+    if not done.add(State { cell, relays, rooms }) { continue }
+    dropped = Int(relays.count_ones())
+    if cell == home { best = max(best, (Int(rooms.count_ones()), -dropped, -used)) }
+
+    if dropped < robot.relays {
+      queue.push((used + robot.drop_cost, cell, relays | (1 << cell), rooms), (a, b) => a < b)
+    }
+
+    if site.rooms.find_where(room => room.spot == spots[cell]) is some(room) {
+      queue.push((used + robot.inspect_cost, cell, relays, rooms | (1 << room)), (a, b) => a < b)
+    }
+
+    for next, spot in spots {
+      cost = site.move_cost(spots[cell], spot) else continue
+      queue.push((used + cost, next, relays, rooms), (a, b) => a < b)
+    }
+  }
+
+  (best.0, -best.1, -best.2)
+}
+
+test "on small sites, the plan is the best that there is" {
+  set_time_limit(120s)
+  var rng = random.new(each(0..60))
+  site = random_site(edit rng, 4, 6)
+  expect score(site, make_plan(site, 300)) == best_possible(site)
+}
+
+// `make_plan` panics if the search proposes a route that breaks a rule.
+test "the search only proposes safe routes" (seed: u32) {
+  var rng = random.new(seed)
+  _ = make_plan(random_site(edit rng, 6, 9), 10)
+}
+
+fn planned(settings: Str, floors: [Str]) -> (Int, Int, Int) {
+  site = site_of(settings, floors)
+  score(site, make_plan(site, 100))
+}
+
+test "the only relay goes to the wing with more rooms" {
+  expect planned("relays 1, battery 99, weakest_signal -50", ["A...@...BC"]) == (2, 1, 10)
+}
+
+test "a near room is given up for two further ones" {
+  expect planned("relays 0, battery 10", ["A@...BC"]) == (2, 0, 10)
+}
+
+test "spare relays stay on the robot" {
+  expect planned("relays 1000000000, battery 1000000000", ["@..A"]) == (1, 0, 6)
+}
+
+test "with nowhere to go, the robot stays at the entrance" {
+  expect planned("relays 1, battery 9", [each("@", "@#A", "@....A")]) == (0, 0, 0)
+}
