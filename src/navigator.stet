@@ -29,12 +29,21 @@ pub type Navigator {
   links_kept: Int = 0,
   visits: List<Visit>,
   searches: Int = 0,
+  placed_in: List<Int>,     // for each node, the last search in which it held a radio
+  last_heard: List<Node?>,  // for each node, a radio that it's known to link to
   queue: Heap<Candidate> = Heap(),
 }
 
 pub fn Navigator.new(site: Site, terrain: Terrain) -> Navigator {
   nodes = terrain.spots.size
-  Navigator { site, terrain, links: List.filled(nodes, []), visits: List.filled(nodes, Visit {}) }
+  Navigator {
+    site,
+    terrain,
+    links: List.filled(nodes, []),
+    visits: List.filled(nodes, Visit {}),
+    placed_in: List.filled(nodes, 0),
+    last_heard: List.filled(nodes, none),
+  }
 }
 
 // `radios` has the operator's node, and then each relay's.
@@ -45,10 +54,19 @@ pub fn Navigator.has_contact(edit self, radios: [Node], node: Node) -> Bool {
       @links[placed][node] = if @is_linked(placed, node) { :linked } else { :dead }
     }
 
-    if @links[placed][node] is :linked { return true }
+    if @links[placed][node] is :linked {
+      @last_heard[node] = placed
+      return true
+    }
   }
 
   false
+}
+
+// The radio that served a node last time is usually still there, which saves asking all the others.
+fn Navigator.has_contact_in_search(edit self, radios: [Node], node: Node) -> Bool {
+  (@last_heard[node] is some(placed) and @placed_in[placed] == @searches)
+    or @has_contact(radios, node)
 }
 
 // This remembers nothing, so it suits a spot that's only being considered for a relay.
@@ -109,6 +127,7 @@ fn Navigator.search(
   if guide[start] - guide[end] > limit { return none }
 
   @searches += 1
+  for placed in radios { @placed_in[placed] = @searches }
   @visits[start] = Visit { search: @searches, cost: 0, came_from: start }
   @queue.clear()
   @queue.push(Candidate { total: 0, cost: 0, node: start }, goes_before)
@@ -116,15 +135,17 @@ fn Navigator.search(
     if here.node == end { return Found { start, end, cost: here.cost } }
     if here.cost > @visits[here.node].cost { continue }
     for exit in terrain.exits[here.node] {
+      visit = @visits[exit.to]
+      best = if visit.search == @searches { visit.cost } else { Int.max_value() }
       var cost = here.cost + exit.cost
-      if not @has_contact(radios, exit.to) {
+      if best <= cost { continue }
+      if not @has_contact_in_search(radios, exit.to) {
         :weigh(times) = dead_cells else continue
         cost = here.cost + times * exit.cost
       }
 
-      if @visits[exit.to].search == @searches and @visits[exit.to].cost <= cost { continue }
       total = cost + max((guide[exit.to] - guide[end]).abs(), @cost_without_walls(exit.to, end))
-      if total > limit { continue }
+      if best <= cost or total > limit { continue }
       @visits[exit.to] = Visit { search: @searches, cost, came_from: here.node }
       @queue.push(Candidate { total, cost, node: exit.to }, goes_before)
     }

@@ -4,12 +4,17 @@ import ./site { Decibels, Site, Spot }
 
 // Returns the signal that each end receives from the other, in dBm.
 pub fn strength(site: Site, a: Spot, b: Spot) -> Decibels {
-  unobstructed = site.radio.signal_at_1m - distance_loss(site, a, b)
-  unobstructed - slab_loss(site, a, b) - wall_loss(site, a, b)
+  strength_without_walls(site, a, b) - wall_loss(site, a, b, enough: none)
 }
 
+// The search mostly asks about links that are far from working, so this gives up as soon as it can.
 pub fn is_linked(site: Site, a: Spot, b: Spot) -> Bool {
-  strength(site, a, b) >= site.radio.weakest_signal
+  spare = strength_without_walls(site, a, b) - site.radio.weakest_signal
+  spare >= 0 and wall_loss(site, a, b, enough: spare) <= spare
+}
+
+fn strength_without_walls(site: Site, a: Spot, b: Spot) -> Decibels {
+  site.radio.signal_at_1m - distance_loss(site, a, b) - slab_loss(site, a, b)
 }
 
 // Rounds up, so that rounding never makes a link work.
@@ -38,20 +43,21 @@ fn slab_loss(site: Site, a: Spot, b: Spot) -> Decibels {
 
 // A grid doesn't say at what height a signal meets a wall, or on which side it passes a corner that
 // it grazes. So this takes the worst of the floors that the link spans, and of its two directions.
-fn wall_loss(site: Site, a: Spot, b: Spot) -> Decibels {
+// It may stop counting once the loss is over `enough`.
+fn wall_loss(site: Site, a: Spot, b: Spot, enough: Decibels?) -> Decibels {
   var worst: Decibels = 0
   for floor in min(a.floor, b.floor)..=max(a.floor, b.floor) {
-    one_end = Spot { ..a, floor }
-    other_end = Spot { ..b, floor }
-    worst =
-      max(worst, max(line_loss(site, one_end, other_end), line_loss(site, other_end, one_end)))
+    for (from, to) in [(a, b), (b, a)] {
+      worst = max(worst, line_loss(site, Spot { ..from, floor }, Spot { ..to, floor }, enough))
+      if enough is some(limit) and worst > limit { return worst }
+    }
   }
 
   worst
 }
 
 // Adds up the cells of Bresenham's line between two spots on one floor.
-fn line_loss(site: Site, from: Spot, to: Spot) -> Decibels {
+fn line_loss(site: Site, from: Spot, to: Spot, enough: Decibels? = none) -> Decibels {
   down = ((to.row - from.row).abs(), (to.row - from.row).sign() * site.columns)
   across = ((to.column - from.column).abs(), (to.column - from.column).sign())
   (long, long_stride) = if down.0 > across.0 { down } else { across }
@@ -70,6 +76,7 @@ fn line_loss(site: Site, from: Spot, to: Spot) -> Decibels {
 
     index += long_stride
     loss += site.tiles[index].loss
+    if enough is some(limit) and loss > limit { break }
   }
 
   loss

@@ -1,5 +1,5 @@
 import random
-import ./helpers { at, site_of }
+import ./helpers { at, random_site, site_of }
 
 const robot = "relays 0, battery 0"
 
@@ -85,4 +85,13 @@ test "a link matches a plain model, is the same both ways, and never gains from 
   expect strength(site, b, a) == before
   site.tiles[rng.below(spots.size)].loss += 5
   expect strength(site, a, b) <= before
+}
+
+test "the quick test for a link agrees with its strength" (seed: u32) {
+  var rng = random.new(seed)
+  site = random_site(edit rng, 6, 9)
+  for spot in site.spots() {
+    expect is_linked(site, site.entrance, spot)
+      == (strength(site, site.entrance, spot) >= site.radio.weakest_signal)
+  }
 }

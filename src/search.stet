@@ -110,7 +110,9 @@ fn add_rooms(edit navigator: Navigator, edit rng: Rng, goal: Goal, edit trip: Tr
     missing.retain(room => not trip.add_room(edit navigator, room))
   }
 
-  while failures < failures_per_round and missing.pop() is some(room) {
+  while trip.relay_count() < goal.relay_limit
+      and failures < failures_per_round
+      and missing.pop() is some(room) {
     if reach_room(edit navigator, edit rng, trip, room, missing, goal.relay_limit) is some(longer) {
       trip = longer
       missing.retain(other => not trip.add_room(edit navigator, other))
