@@ -1,4 +1,4 @@
-// Chooses a route and its relays.
+// Chooses a route and its relays, and says why any room was left out.
 import parallel
 import random
 import ./navigator { Navigator }
@@ -12,16 +12,55 @@ import ./trip { Trip, stay_put }
 // any number of cores.
 const searches = 8
 
-pub fn make_plan(site: Site, rounds: Int) -> Plan {
+// The first two are certain. The others only say what the search found for that room by itself.
+pub type Reason =
+  | no_passage
+  | too_far(battery: Int)
+  | no_contact
+  | own_trip(relays: Int, battery: Int)
+
+pub data Miss { room: Size, reason: Reason }
+pub data Outcome { plan: Plan, misses: List<Miss> }
+
+pub fn make_plan(site: Site, rounds: Int) -> Outcome {
+  // Each room is either inspected or reported, and never both.
+  claim every room in 0..site.rooms.size {
+    result.misses.any(miss => miss.room == room)
+      == not any step in result.plan.steps { step.order == :inspect(room) }
+  }
+
   terrain = survey(site)
-  rooms = List.filled_by(site.rooms.size, room => Size(room)).filter(room => {
-    terrain.round_trip(site, room) is some(least) and least <= site.robot.usable_battery()
+  own_trips = parallel.filled_by(site.rooms.size, room => own_trip(site, terrain, room, rounds))
+  plan = to_plan(site, terrain, best_trip(site, terrain, own_trips, rounds))
+  misses = plan.missed_rooms(site)
+    .map(room => Miss { room, reason: reason(site, terrain, room, own_trips[room]) })
+  Outcome { plan, misses }
+}
+
+// Returns a trip to just this room, with as few relays as can be found, however many that is. It's
+// none if the room can't be reached even without a radio.
+fn own_trip(site: Site, terrain: Terrain, room: Size, rounds: Int) -> Trip? {
+  if (try terrain.round_trip(site, room)) > site.robot.usable_battery() { return none }
+  goal = Goal { rooms: [room], relay_limit: Int.max_value() }
+  run_search(site, terrain, goal, stay_put(), room, rounds.ceil_div(20))
+}
+
+fn best_trip(site: Site, terrain: Terrain, own_trips: [Trip?], rounds: Int) -> Trip {
+  var goal = Goal { rooms: [], relay_limit: site.robot.relays }, starts: List<Trip> = [stay_put()]
+  for room, found in own_trips {
+    trip = found else continue
+    goal.rooms.push(room)
+    if trip.relay_count() <= goal.relay_limit { starts.push(trip) }
+  }
+
+  // The searches start from different rooms, spread from the easiest to the hardest. So the plan is
+  // never worse than the best trip to a single room.
+  starts.sort_with((a, b) => a.rank() > b.rank())
+  trips = parallel.filled_by(searches, seed => {
+    run_search(site, terrain, goal, starts[seed * starts.size / searches], seed, rounds)
   })
 
-  goal = Goal { rooms, relay_limit: site.robot.relays }
-  trips =
-    parallel.filled_by(searches, seed => run_search(site, terrain, goal, stay_put(), seed, rounds))
-  to_plan(site, terrain, trips.max_by(trip => trip.rank()) else panic("there are searches"))
+  trips.max_by(trip => trip.rank()) else panic("there's at least one search")
 }
 
 fn run_search(
@@ -41,4 +80,10 @@ fn to_plan(site: Site, terrain: Terrain, trip: Trip) -> Plan {
   plan.follow(site, trip.orders(edit navigator)) catch violation {
     panic("the search proposed an unsafe route: {violation}")
   }
+}
+
+fn reason(site: Site, terrain: Terrain, room: Size, own_trip: Trip?) -> Reason {
+  least = terrain.round_trip(site, room) else return :no_passage
+  trip = own_trip else return :too_far(least)
+  if trip.inspects(room) { :own_trip(trip.relay_count(), trip.battery) } else { :no_contact }
 }

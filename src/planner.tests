@@ -55,7 +55,7 @@ test "on small sites, the plan is the best that there is" {
   set_time_limit(120s)
   var rng = random.new(each(0..60))
   site = random_site(edit rng, 4, 6)
-  expect score(site, make_plan(site, 300)) == best_possible(site)
+  expect score(site, make_plan(site, 300).plan) == best_possible(site)
 }
 
 // `make_plan` panics if the search proposes a route that breaks a rule.
@@ -66,7 +66,7 @@ test "the search only proposes safe routes" (seed: u32) {
 
 fn planned(settings: Str, floors: [Str]) -> (Int, Int, Int) {
   site = site_of(settings, floors)
-  score(site, make_plan(site, 100))
+  score(site, make_plan(site, 100).plan)
 }
 
 test "the only relay goes to the wing with more rooms" {
@@ -83,4 +83,16 @@ test "spare relays stay on the robot" {
 
 test "with nowhere to go, the robot stays at the entrance" {
   expect planned("relays 1, battery 9", [each("@", "@#A", "@....A")]) == (0, 0, 0)
+}
+
+fn misses(settings: Str, floor: Str) -> List<(Size, Reason)> {
+  make_plan(site_of(settings, [floor]), 100).misses.map(miss => (miss.room, miss.reason))
+}
+
+test "each room that's left out has its reason" {
+  expect misses("relays 1, battery 20, weakest_signal -50", "D#E......A....@...BC.......F...")
+    == [(0, :own_trip(1, 10)), (3, :no_passage), (4, :too_far(24)), (5, :too_far(26))]
+  expect misses("relays 1, battery 99, weakest_signal -50", "@........A") == [(0, :own_trip(2, 18))]
+  expect misses("relays 9, battery 99, weakest_signal -45, cell_size 2", "@.A")
+    == [(0, :no_contact)]
 }

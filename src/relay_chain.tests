@@ -38,5 +38,5 @@ test "a relay goes off the path, where one does the work of several" {
 }
 
 test "no chain is found if even neighboring cells have no link" {
-  expect best_drops("relays 9, battery 99, weakest_signal -39", ["@.A"]) is none
+  expect best_drops("relays 9, battery 99, weakest_signal -45, cell_size 2", ["@.A"]) is none
 }

@@ -1,11 +1,13 @@
 // Writes a plan out for the people who will carry it out.
 import unicode
 import ./plan { Plan, Step }
-import ./site { Decibels, Room, Site, Spot }
+import ./planner { Miss, Outcome, Reason }
+import ./site { Decibels, Robot, Room, Site, Spot }
 
-pub fn write(site: Site, plan: Plan, lists_steps: Bool) -> Text {
+pub fn write(site: Site, outcome: Outcome, lists_steps: Bool) -> Text {
+  plan = outcome.plan
   var sections: List<Text> = [summary(site, plan), route(site, plan.steps), links(site, plan.steps)]
-  sections.push(out_of_reach(site, plan))
+  sections.push(out_of_reach(site, outcome.misses))
   if lists_steps { sections.push(step_table(site, plan.steps)) }
   sections.filter(section => not section.is_empty()).join("\n")
 }
@@ -102,15 +104,33 @@ fn links(site: Site, steps: [Step]) -> Text {
   titled_table("Links", rows, [:left, :left, :left, :right, :right])
 }
 
-fn out_of_reach(site: Site, plan: Plan) -> Text {
-  missed = plan.missed_rooms(site)
-  if missed.is_empty() { return "No room is out of reach.\n" }
+fn out_of_reach(site: Site, misses: [Miss]) -> Text {
+  if misses.is_empty() { return "No room is out of reach.\n" }
   var text = "Out of reach\n"
-  for room in missed {
-    text.add("  {room_name(site.rooms[room])} at {site.rooms[room].spot.label()}\n")
+  for miss in misses {
+    room = site.rooms[miss.room]
+    text.add("  {room_name(room)} at {room.spot.label()}: {explain(site.robot, miss.reason)}.\n")
   }
 
   text
+}
+
+fn explain(robot: Robot, reason: Reason) -> Text {
+  match reason {
+    :no_passage => "no open passage leads there"
+    :too_far(battery) =>
+      "the round trip takes at least {battery} battery, and {robot.usable_battery()} can be used"
+    :no_contact =>
+      "no route was found that keeps contact within the battery, with any number of relays"
+    :own_trip(relays, battery) => {
+      needs = "{relays.with_noun("relay", "relays")} and {battery} battery"
+      if relays <= robot.relays {
+        "it didn't fit in this trip, but a trip of its own would do, with {needs}"
+      } else {
+        "too few relays; the best route found to it alone takes {needs}"
+      }
+    }
+  }
 }
 
 fn step_table(site: Site, steps: [Step]) -> Text {

@@ -19,7 +19,8 @@ test "the whole report, for a route with two relays and stairs" {
     :move(at(1, 1, 2)),
     :move(at(1, 1, 1)),
   ]
-  expect write(site, follow(site, orders), true) == """
+  outcome = Outcome { plan: follow(site, orders), misses: [Miss { room: 1, reason: :no_passage }] }
+  expect write(site, outcome, true) == """
     Rooms:   1 of 2 inspected
     Relays:  2 of 3 dropped
     Battery: 30 of 40 used, 10 left (reserve 3)
@@ -43,7 +44,7 @@ test "the whole report, for a route with two relays and stairs" {
       robot in A (Room A)  2,2,3  R2        -40.0      15.0
 
     Out of reach
-      B (Room B) at 1,1,5
+      B (Room B) at 1,1,5: no open passage leads there.
 
     Every step
       Step  Action              At     Battery  Chain (dBm)
@@ -61,4 +62,13 @@ test "the whole report, for a route with two relays and stairs" {
         11  Drive west          1,1,1       10  robot (-40.0) operator
 
     """
+}
+
+test "each reason gives the figures that would change it" {
+  robot = Robot { relays: 1, battery: 50, reserve: 10 }
+  expect explain(robot, :too_far(41))
+    == "the round trip takes at least 41 battery, and 40 can be used"
+  expect explain(robot, :own_trip(1, 9)).ends_with("its own would do, with 1 relay and 9 battery")
+  expect explain(robot, :own_trip(2, 9))
+    == "too few relays; the best route found to it alone takes 2 relays and 9 battery"
 }

@@ -168,6 +168,9 @@ fn Draft.to_site(self) -> Site {
   }
 
   if @robot.reserve > @robot.battery { reject(none, "the reserve is more than the battery") }
+  if @radio.weakest_signal > @radio.signal_at_1m {
+    reject(none, "weakest_signal is above signal_at_1m, so no link could ever work")
+  }
 
   (rows, columns) = @grid_size()
   var tiles = List<Tile>(), marked = Map<Char, Spot>()

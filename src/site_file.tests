@@ -66,6 +66,7 @@ test "mistakes in settings" {
   expect mistake_with("battery 90", "") == "0: there's no `battery` line"
   expect mistake_in(small + "relays 1") == "9: `relays` is given twice"
   expect mistake_in(small + "reserve 91") == "0: the reserve is more than the battery"
+  expect mistake_in(small + "weakest_signal 85").starts_with("0: weakest_signal is above")
   expect mistake_in(small + "speed 1").starts_with("9: `speed` isn't a setting")
   expect mistake_with("90", each("-1", "1.5", "9 0", "", "99999999999999999999"))
     .starts_with("2: expected a whole number from 0")
