@@ -1,13 +1,19 @@
 // Writes a plan out for the people who will carry it out.
 import unicode
+import ./floor_map
 import ./plan { Plan, Step }
 import ./planner { Miss, Outcome, Reason }
 import ./site { Decibels, Robot, Room, Site, Spot }
 
 pub fn write(site: Site, outcome: Outcome, lists_steps: Bool) -> Text {
   plan = outcome.plan
-  var sections: List<Text> = [summary(site, plan), route(site, plan.steps), links(site, plan.steps)]
-  sections.push(out_of_reach(site, outcome.misses))
+  var sections: List<Text> = [
+    summary(site, plan),
+    floor_map.draw(site, plan),
+    route(site, plan.steps),
+    links(site, plan.steps),
+    out_of_reach(site, outcome.misses),
+  ]
   if lists_steps { sections.push(step_table(site, plan.steps)) }
   sections.filter(section => not section.is_empty()).join("\n")
 }

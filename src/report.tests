@@ -26,6 +26,19 @@ test "the whole report, for a route with two relays and stairs" {
     Battery: 30 of 40 used, 10 left (reserve 3)
     Signal:  -49.6 dBm at worst (a link needs -55.0)
 
+    Floor 1
+      1       5
+    1 @ * ^1##B!
+    2 ##########
+
+    Floor 2
+      1       5
+    1 ####^2####
+    2 ####A ####
+
+    @  entrance   ^  stairs   *  route   R1 relay 1 (A1 if it's in room A)   !! blocked passage
+    A  inspected room   A! room out of reach   ~  no signal, even with every relay in place
+
     Route (north is the top of the map, and positions are floor,row,column)
       Start at the entrance, 1,1,1.
         Drive 2 east (weakest link -46.1 dBm).
