@@ -12,6 +12,7 @@ data Options {
   site: cli.FileOrDash,  // the site file, or - for standard input
   relays: Amount?,       // carry this many relays, whatever the file says
   battery: Amount?,      // start with this much battery, whatever the file says
+  rooms: Text?,          // plan only for the rooms with these symbols, as in --rooms ABD
   effort: Effort = 10,   // how long to search: 1 is quick, and 100 may find a better plan
   steps: Bool,           // also list every step, with its whole chain
 }
@@ -19,7 +20,7 @@ data Options {
 type Effort = Int where 1 <= it <= 1_000_000
 const rounds_per_effort = 300
 
-Options is cli.Cli { site as "SITE" }
+Options is cli.Cli { site as "SITE", rooms as "--rooms SYMBOLS" }
 
 type BadInput { message: Text }
 
@@ -40,7 +41,24 @@ fn read_site(options: Options) -> Site {
     fail BadInput { message: "--battery is less than the reserve, {site.robot.reserve}" }
   }
 
+  if options.rooms is some(symbols) { keep_rooms(edit site, symbols) }
   site
+}
+
+fn keep_rooms(edit site: Site, symbols: Str) {
+  for symbol in symbols.chars {
+    if not site.rooms.any(room => room.symbol == symbol) {
+      fail BadInput { message: "--rooms has `{symbol}`, which isn't a room's symbol" }
+    }
+  }
+
+  // The other rooms become plain floor, or the map would show them as inspected.
+  for room in site.rooms {
+    index = site.index(room.spot)
+    if not symbols.chars.has(room.symbol) { site.tiles[index].symbol = '.' }
+  }
+
+  site.rooms.retain(room => symbols.chars.has(room.symbol))
 }
 
 fn main() -> u8 {

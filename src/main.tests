@@ -59,3 +59,12 @@ test "a reader that goes away ends the tool with 141" with scenarios {
     expect process.wait_for_exit(1m) == 141
   })
 }
+
+test "--rooms plans for just some rooms" with scenarios {
+  with_tool(() => {
+    result = run_command("flat --rooms A").stdout
+    expect result.starts_with("Rooms:   1 of 1 inspected\n") and not result.contains("Bodega")
+    expect result.contains("\n1 @ * * ##.\n2 ####A ####\n")
+    expect run_command("flat --rooms AZ") == refusal("--rooms has `Z`, which isn't a room's symbol")
+  })
+}
