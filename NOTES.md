@@ -17,3 +17,20 @@
 4. The robot can drive the route. It never jumps, and never enters a wall or a blocked passage.
 5. No room is forgotten. Each is either inspected, with the robot standing in it, or listed as out
    of reach.
+
+## Other rules that a user would notice
+- The robot moves north, south, east or west, never diagonally. Contact is checked in each cell, and
+  at both ends of a flight of stairs, but not partway up one.
+- The operator, the relays and the robot have the same radio, and a chain may have any number of
+  hops. A relay that's been dropped doesn't block the way.
+- Where several chains work, the one shown is the one whose weakest link is strongest.
+- Distance loss is rounded up to a tenth of a dB, and there's none within a meter. A line that
+  squeezes diagonally between two wall cells pays for the lighter one.
+- A symbol is one character, one column wide, and not a digit or one of `.@^*~!`.
+- These are refused as likely mistakes: blocking a wall, the entrance or the same cell twice, stairs
+  that line up with no others, and a `weakest_signal` above `signal_at_1m`.
+- Of the reasons for a missed room, "no open passage" and "the round trip takes at least" are
+  certain. The others report what a shorter search found for that room alone.
+- With `--rooms`, the other rooms are left out of the whole report, and drawn as plain floor.
+- On a map, relays 10 to 99 are shown as a bare number, and later ones as `R+`.
+- Counts and charges go up to a billion, losses to 1000 dB, and lengths to 1000 m.
