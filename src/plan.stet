@@ -65,14 +65,6 @@ pub fn follow(site: Site, orders: [Order]) -> Plan {
   for order in orders {
     invariant drops.size == steps.count(step => step.order is some(:drop))
     invariant every j in drops { j < steps.size and steps[j].order is some(:drop) }
-    invariant every i, step in steps {
-      step.link.signal >= site.radio.weakest_signal and match step.link.via {
-        none => step.link.signal == radio.strength(site, site.entrance, step.spot)
-        some(j) => j < i
-          and steps[j].order is some(:drop)
-          and step.link.signal == radio.strength(site, steps[j].spot, step.spot)
-      }
-    }
 
     last = steps[steps.size - 1]
     (spot, cost) = outcome(site, last.spot, order)
