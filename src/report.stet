@@ -23,11 +23,12 @@ fn summary(site: Site, plan: Plan) -> Text {
   inspected = site.rooms.size - plan.missed_rooms(site).size
   dropped = plan.steps.count(step => step.order is some(:drop))
   left = plan.steps[plan.steps.size - 1].battery_left
+  weakest = weakest_link(plan.steps, 0, plan.steps.size - 1)
   """
     Rooms:   {inspected} of {site.rooms.size} inspected
     Relays:  {dropped} of {robot.relays} dropped
     Battery: {robot.battery - left} of {robot.battery} used, {left} left (reserve {robot.reserve})
-    Signal:  {weakest_link(plan.steps, 0, plan.steps.size - 1)} dBm at worst (a link needs {site.radio.weakest_signal})
+    Signal:  {weakest} dBm at worst (a link needs {site.radio.weakest_signal})
 
     """
 }
@@ -44,9 +45,8 @@ fn route(site: Site, steps: [Step]) -> Text {
   for index, step in steps {
     if step.order is none | some(:move(_)) { continue }
     text.add(directions(steps, last_stop, index - 1))
-    text.add(
-      "  {action(site, steps, index)} at {step.spot.label()}, leaving {step.battery_left} battery.\n"
-    )
+    task = action(site, steps, index)
+    text.add("  {task} at {step.spot.label()}, leaving {step.battery_left} battery.\n")
     last_stop = index
   }
 
