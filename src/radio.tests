@@ -1,5 +1,8 @@
+import big
 import random
+import ./drawing { random_drawing }
 import ./helpers { at, random_site, site_of }
+import ./site { Meters }
 
 const robot = "relays 0, battery 0"
 
@@ -93,5 +96,45 @@ test "the quick test for a link agrees with its strength" (seed: u32) {
   for spot in site.spots() {
     expect is_linked(site, site.entrance, spot)
       == (strength(site, site.entrance, spot) >= site.radio.weakest_signal)
+  }
+}
+
+test "every link from a cell matches the drawing's own model, across floors too" (seed: u32) {
+  var rng = random.new(seed)
+  drawing = random_drawing(edit rng)
+  site = drawing.site()
+  spots = drawing.cells.keys()
+
+  // Few cells are stairs, so one end is often put there.
+  stairs = spots.filter(spot => drawing.cells[spot] == '^')
+  for a in [spots[rng.below(spots.size)], rng.choice(stairs) else spots[0]] {
+    for b in spots {
+      expected = drawing.signal(a, b)
+      expect strength(site, a, b) == expected
+      expect is_linked(site, a, b) == (expected >= drawing.radio.weakest_signal)
+    }
+  }
+}
+
+// Uses no floats. A loss of t tenths is enough if 10^t >= meters^rate, with the rate in tenths too.
+fn is_enough(loss: Decibels, rate: Decibels, square_centimeters: Int) -> Bool {
+  power_of_ten = big.Nat.from_u64(10).pow(2 * loss.units + 4 * rate.units)
+  power_of_ten.compare(big.Nat.from_u64(u64(square_centimeters)).pow(rate.units)) >= 0
+}
+
+test "distance loss is the exact figure, rounded up to a tenth of a dB" {
+  var site = site_of("{robot}, distance_loss {each("20", "33.3")}", ["@"])
+  site.cell_size = Meters.units(each(1, 10, 20, 40, 100, 250, 100_000))
+  site.floor_height = Meters.units(each(60, 300))
+  for floor in 0..3 {
+    for row in [0, 1, 3, 6, 30] {
+      for column in [0, 1, 4, 8, 10, 100] {
+        square = (row * row + column * column) * site.cell_size.units.pow(2)
+          + (floor * site.floor_height.units).pow(2)
+        loss = distance_loss(site, site.entrance, Spot { floor, row, column })
+        expect loss >= 0 and is_enough(loss, site.radio.distance_loss, square)
+        expect loss == 0 or not is_enough(loss - 0.1, site.radio.distance_loss, square)
+      }
+    }
   }
 }

@@ -1,0 +1,178 @@
+// A building as its owner drew it, with README.md's models written out the slow way. It borrows a
+// few plain records from the program, and none of its code, so the two can't share a slip.
+import random { Rng }
+import ./site { Decibels, Meters, Radio, Robot, Site, Spot }
+import ./site_file
+
+pub data Drawing {
+  floors: Int,
+  rows: Int,
+  columns: Int,
+  cells: Map<Spot, Char>,
+  blocked: Map<Spot, Char>,  // the material that blocks each passage
+  losses: Map<Char, Decibels>,
+  cell_size: Meters,
+  floor_height: Meters,
+  robot: Robot,
+  radio: Radio,
+}
+
+pub const room_symbols = "ABCñ"
+
+// Draws one to four floors, with every setting varied. A link reaches a few cells.
+pub fn random_drawing(edit rng: Rng) -> Drawing {
+  cell_size = Meters.units([50, 100, 100, 125, 200][rng.below(5)])
+  signal_at_1m = Decibels.units(rng.between(-450, -300))
+  reserve = rng.below(5)
+  var drawing = Drawing {
+    floors: 1 + rng.below(4),
+    rows: 3 + rng.below(3),
+    columns: 4 + rng.below(9),
+    cells: Map(),
+    blocked: Map(),
+    losses: Map.of_pairs([
+      ('#', Decibels.units(rng.between(100, 300))),
+      ('=', Decibels.units(rng.between(1, 80))),
+      ('_', Decibels.units(0)),
+    ]),
+    cell_size,
+    floor_height: Meters.units(rng.between(200, 400)),
+    robot: Robot {
+      relays: rng.below(6),
+      battery: reserve + rng.below(150),
+      reserve,
+      drive_cost: 1 + rng.below(3),
+      stairs_cost: 1 + rng.below(6),
+      drop_cost: rng.below(4),
+      inspect_cost: [0, 1, 3, 30][rng.below(4)],
+    },
+    radio: Radio {
+      signal_at_1m,
+      weakest_signal: signal_at_1m - Decibels.units(rng.between(90, 220)),
+      distance_loss: Decibels.units([200, 200, rng.between(150, 300)][rng.below(3)]),
+      floor_loss: Decibels.units(rng.between(0, 150)),
+    },
+  }
+
+  drawing.scatter_cells(edit rng)
+  drawing
+}
+
+fn Drawing.scatter_cells(edit self, edit rng: Rng) {
+  for floor in 0..@floors {
+    for row in 0..@rows {
+      for column in 0..@columns {
+        @cells[Spot { floor, row, column }] = Char("...........#=_".bytes[rng.below(14)])
+      }
+    }
+  }
+
+  // A stairwell may go on up, or the next flight may start somewhere else.
+  var stairs = (0, 0)
+  for floor in 1..@floors {
+    for flight in 0..=rng.below(2) {
+      if flight > 0 or rng.chance(0.6) { stairs = (rng.below(@rows), rng.below(@columns)) }
+      @cells[Spot { floor: floor - 1, row: stairs.0, column: stairs.1 }] = '^'
+      @cells[Spot { floor, row: stairs.0, column: stairs.1 }] = '^'
+    }
+  }
+
+  var places = @cells.keys().filter(spot => @cells[spot] != '^')
+  rng.shuffle(edit places)
+  for index, symbol in "@{room_symbols}".char_list() { @cells[places[index]] = symbol }
+  for spot in @cells.keys() {
+    if @is_open(spot) and @cells[spot] != '@' and rng.chance(0.05) {
+      @blocked[spot] = if rng.chance(0.5) { '#' } else { '=' }
+    }
+  }
+}
+
+pub fn position(spot: Spot) -> Text { "{spot.floor + 1},{spot.row + 1},{spot.column + 1}" }
+
+pub fn Drawing.site_text(self) -> Text {
+  var text = """
+    relays {@robot.relays}
+    battery {@robot.battery}
+    reserve {@robot.reserve}
+    drive_cost {@robot.drive_cost}
+    stairs_cost {@robot.stairs_cost}
+    drop_cost {@robot.drop_cost}
+    inspect_cost {@robot.inspect_cost}
+    cell_size {@cell_size}
+    floor_height {@floor_height}
+    signal_at_1m {@radio.signal_at_1m}
+    weakest_signal {@radio.weakest_signal}
+    distance_loss {@radio.distance_loss}
+    floor_loss {@radio.floor_loss}
+
+    """
+  for symbol, loss in @losses { text.add("material {symbol} {loss}\n") }
+  for symbol in room_symbols.chars { text.add("room {symbol} Sala\n") }
+  for spot, material in @blocked { text.add("blocked {material} {position(spot)}\n") }
+  for floor in 0..@floors {
+    text.add("floor\n")
+    for row in 0..@rows {
+      for column in 0..@columns { text.push_char(@cells[Spot { floor, row, column }]) }
+      text.add("\n")
+    }
+
+    text.add("end\n")
+  }
+
+  text
+}
+
+// This is what the program makes of the drawing.
+pub fn Drawing.site(self) -> Site {
+  site_file.parse(@site_text()) catch e { panic("the drawing is wrong: {e.message}") }
+}
+
+pub fn Drawing.is_open(self, spot: Spot) -> Bool {
+  @cells.get(spot) is some(symbol) and not @losses.has(symbol) and not @blocked.has(spot)
+}
+
+pub fn Drawing.has_stairs(self, spot: Spot) -> Bool { @is_open(spot) and @cells[spot] == '^' }
+
+pub fn Drawing.signal(self, a: Spot, b: Spot) -> Decibels {
+  (low, high) = (min(a.floor, b.floor), max(a.floor, b.floor))
+  var walls: Decibels = 0, slabs: Decibels = 0
+  for floor in low..=high {
+    (from, to) = (Spot { ..a, floor }, Spot { ..b, floor })
+    walls = max(walls, max(@walls_between(from, to), @walls_between(to, from)))
+    is_stairwell = from == to and @has_stairs(from) and @has_stairs(Spot { ..a, floor: floor + 1 })
+    if floor < high and not is_stairwell { slabs += @radio.floor_loss }
+  }
+
+  across = F64(a.row - b.row).hypot(F64(a.column - b.column)) * F64(@cell_size)
+  meters = across.hypot(F64(high - low) * F64(@floor_height))
+  fading = 10.0 * F64(@radio.distance_loss) * meters.ln() / F64(10).ln()
+
+  // The float's own error mustn't round a whole number of tenths up to the next.
+  tenths = if meters <= 1.0 { 0 } else { (fading - 1e-11).ceil().to_int_clamped(0, 99_999) }
+  @radio.signal_at_1m - Decibels.units(tenths) - slabs - walls
+}
+
+fn Drawing.walls_between(self, from: Spot, to: Spot) -> Decibels {
+  steps = max((to.row - from.row).abs(), (to.column - from.column).abs())
+  var loss = @loss_in(from), last = from
+  for step in 1..=steps {
+    row = from.row + nearest((to.row - from.row) * step, steps)
+    column = from.column + nearest((to.column - from.column) * step, steps)
+    if row != last.row and column != last.column {
+      loss += min(@loss_in(Spot { ..last, row }), @loss_in(Spot { ..last, column }))
+    }
+
+    last = Spot { ..last, row, column }
+    loss += @loss_in(last)
+  }
+
+  loss
+}
+
+fn nearest(numerator: Int, denominator: Int) -> Int {
+  (F64(numerator) / F64(denominator)).round().to_int_clamped(-999, 999)
+}
+
+fn Drawing.loss_in(self, spot: Spot) -> Decibels {
+  @losses.get(@blocked.get(spot) else @cells[spot]) else 0
+}
