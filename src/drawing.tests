@@ -176,3 +176,34 @@ fn nearest(numerator: Int, denominator: Int) -> Int {
 fn Drawing.loss_in(self, spot: Spot) -> Decibels {
   @losses.get(@blocked.get(spot) else @cells[spot]) else 0
 }
+
+pub fn Drawing.find(self, symbol: Char) -> Spot {
+  @cells.keys().first_where(spot => @cells[spot] == symbol) else panic("no cell is {symbol}")
+}
+
+// Tries the relays in every order, and returns the weakest link of the best chain to the operator.
+pub fn Drawing.strongest_chain(self, relays: [Spot], from: Spot) -> Decibels {
+  var best = @signal(from, @find('@'))
+  for index, relay in relays {
+    first_link = @signal(from, relay)
+    if first_link <= best { continue }
+    onward = @strongest_chain(relays[..index] + relays[index + 1..], relay)
+    best = max(best, min(first_link, onward))
+  }
+
+  best
+}
+
+// Returns each link's signal in a chain, where a hop is a relay's position, or none for the
+// operator. It's none unless the chain ends at the operator, and visits no radio twice.
+pub fn Drawing.signals_along(self, relays: [Spot], from: Spot, hops: [Size?]) -> List<Decibels>? {
+  if hops.last() is not some(none) or Set.of(hops).size < hops.size { return none }
+  var signals = List<Decibels>(), near = from
+  for hop in hops {
+    far = if hop is some(relay) { try relays.get(relay) } else { @find('@') }
+    signals.push(@signal(near, far))
+    near = far
+  }
+
+  signals
+}

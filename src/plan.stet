@@ -1,6 +1,6 @@
 // The safety rules. The search only proposes orders, and they become a Plan by being followed here.
-import ./radio
-import ./site { Decibels, Ground, Site, Spot }
+import ./network { Chain, Network, is_chain }
+import ./site { Ground, Site, Spot }
 
 // `inspect` holds the room's position in the site's list.
 pub type Order = move(Spot) | drop | inspect(Size)
@@ -13,12 +13,8 @@ pub type Violation =
   | not_in_room
   | not_back_out
 
-// The first link of a chain. `via` is the step that dropped the relay at its far end, or none if
-// the operator is there. The chain goes on by that step's own link.
-pub data Link { via: Size?, signal: Decibels }
-
 // The state after an order. A route's first step is at the entrance, and has no order.
-pub data Step { order: Order?, spot: Spot, link: Link, battery_left: Int }
+pub data Step { order: Order?, spot: Spot, chain: Chain, battery_left: Int }
 
 pub type Plan { pub readonly steps: List<Step> }
 
@@ -32,16 +28,11 @@ pub fn follow(site: Site, orders: [Order]) -> Plan {
       and every i in 0..orders.size { result.steps[i + 1].order == orders[i] }
   }
 
-  // Every step has a working link to the operator, or to a relay from an earlier step. That step
-  // has one too, so each chain ends at the operator.
+  // Every step has a chain of working links to the operator, through relays from earlier steps.
   claim if succeeds {
     every i, step in result.steps {
-      step.link.signal >= site.radio.weakest_signal and match step.link.via {
-        none => step.link.signal == radio.strength(site, site.entrance, step.spot)
-        some(j) => j < i
-          and result.steps[j].order is some(:drop)
-          and step.link.signal == radio.strength(site, result.steps[j].spot, step.spot)
-      }
+      is_chain(site, relays_down(result.steps[..i]), step.spot, step.chain.links)
+        and every link in step.chain.links { link.signal >= site.radio.weakest_signal }
     }
   }
 
@@ -60,23 +51,26 @@ pub fn follow(site: Site, orders: [Order]) -> Plan {
     every step in result.steps { step.battery_left >= site.robot.reserve }
   }
 
-  var steps = List<Step>(), drops = List<Size>()
-  steps.push(arrive(site, steps, drops, none, site.entrance, site.robot.battery))
+  var steps = List<Step>(), network = Network(site)
+  steps.push(arrive(site, network, none, site.entrance, site.robot.battery))
   for order in orders {
-    invariant drops.size == steps.count(step => step.order is some(:drop))
-    invariant every j in drops { j < steps.size and steps[j].order is some(:drop) }
+    invariant network.relays == relays_down(steps) and identical(network.site, site)
 
     last = steps[steps.size - 1]
     (spot, cost) = outcome(site, last.spot, order)
-    steps.push(arrive(site, steps, drops, order, spot, last.battery_left - cost))
+    steps.push(arrive(site, network, order, spot, last.battery_left - cost))
     if order is :drop {
-      if drops.size >= site.robot.relays { fail Violation.out_of_relays }
-      drops.push(steps.size - 1)
+      if network.relays.size >= site.robot.relays { fail Violation.out_of_relays }
+      network.add_relay(spot)
     }
   }
 
   if steps[steps.size - 1].spot != site.entrance { fail Violation.not_back_out }
   Plan { steps }
+}
+
+spec fn relays_down(steps: [Step]) -> [Spot] {
+  steps.filter(step => step.order is some(:drop)).map(step => step.spot)
 }
 
 // This says again what a move is, without `move_cost`, so that a slip there can't hide.
@@ -122,45 +116,11 @@ fn outcome(site: Site, from: Spot, order: Order) -> (Spot, Int) {
   }
 }
 
-fn arrive(
-  site: Site,
-  steps: [Step],
-  drops: [Size],
-  order: Order?,
-  spot: Spot,
-  battery_left: Int,
-) -> Step {
+fn arrive(site: Site, network: Network, order: Order?, spot: Spot, battery_left: Int) -> Step {
   if battery_left < site.robot.reserve { fail Violation.out_of_battery }
-  link = best_link(site, steps, drops, spot)
-  if link.signal < site.radio.weakest_signal { fail Violation.out_of_contact }
-  Step { order, spot, link, battery_left }
-}
-
-// Chooses the chain whose weakest link is strongest. A tie goes to the earlier radio.
-fn best_link(site: Site, steps: [Step], drops: [Size], spot: Spot) -> Link {
-  claim match result.via {
-    none => result.signal == radio.strength(site, site.entrance, spot)
-    some(j) => drops.has(j) and result.signal == radio.strength(site, steps[j].spot, spot)
-  }
-
-  var best = Link { via: none, signal: radio.strength(site, site.entrance, spot) }
-  for drop in drops {
-    link = Link { via: drop, signal: radio.strength(site, steps[drop].spot, spot) }
-    if link.weakest(steps) > best.weakest(steps) { best = link }
-  }
-
-  best
-}
-
-// Returns the signal of the weakest link in the whole chain.
-pub fn Link.weakest(self, steps: [Step]) -> Decibels {
-  var weakest = @signal, via = @via
-  while via is some(drop) {
-    weakest = min(weakest, steps[drop].link.signal)
-    via = steps[drop].link.via
-  }
-
-  weakest
+  chain = network.best_chain(spot)
+  if chain.weakest < site.radio.weakest_signal { fail Violation.out_of_contact }
+  Step { order, spot, chain, battery_left }
 }
 
 // Returns the positions of the rooms that the route doesn't inspect.

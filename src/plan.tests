@@ -1,4 +1,5 @@
 import ./helpers { at, site_of }
+import ./network { Link }
 
 // The radios reach 3 cells, so room A takes one relay.
 fn corridor(settings: Str) -> Site { site_of("weakest_signal -50, {settings}", ["@....A ####B."]) }
@@ -23,9 +24,10 @@ test "a safe route becomes a plan, with its links and battery" {
   site = corridor("relays 1, battery 20, reserve 3, drop_cost 2, inspect_cost 5")
   plan = follow(site, orders(there_and_back))
   expect plan.steps.map(step => step.battery_left) == [20, 19, 18, 17, 15, 14, 13, 8, 7, 6, 5, 4, 3]
-  expect plan.steps[4].link == Link { via: none, signal: -49.6 }
-  expect plan.steps[7].link == Link { via: 4, signal: -46.1 }
-  expect plan.steps[7].link.weakest(plan.steps) == -49.6
+  expect plan.steps[4].chain.links == [Link { via: none, signal: -49.6 }]
+  expect plan.steps[7].chain.links
+    == [Link { via: 0, signal: -46.1 }, Link { via: none, signal: -49.6 }]
+  expect plan.steps[7].chain.weakest == -49.6
   expect plan.missed_rooms(site) == [1]
 }
 
@@ -51,6 +53,15 @@ test "each rule refuses a route that breaks it" {
 
 test "of two working chains, the one with the stronger weakest link is reported" {
   plan = follow(corridor("relays 1, battery 99"), orders("edeewww"))
-  expect plan.steps[4].link == Link { via: 2, signal: -46.1 }
-  expect plan.steps[7].link == Link { via: none, signal: -40 }
+  expect plan.steps[4].chain.links
+    == [Link { via: 0, signal: -46.1 }, Link { via: none, signal: -40 }]
+  expect plan.steps[7].chain.links == [Link { via: none, signal: -40 }]
+}
+
+test "a step's chain goes through a later relay, if that's stronger" {
+  site = site_of("relays 2, battery 99, weakest_signal -60", ["@.......A"])
+  plan = follow(site, orders("eeeeeedwwwdeeeeeawwwwwwww"))
+  expect plan.steps[7].chain.weakest == -55.6
+  expect plan.steps[17].chain.links.map(link => link.via) == [0, 1, none]
+  expect plan.steps[17].chain.weakest == -49.6
 }

@@ -35,7 +35,7 @@ fn summary(site: Site, plan: Plan) -> Text {
 
 // Returns the weakest link in any chain from step `first` to step `last`.
 fn weakest_link(steps: [Step], first: Int, last: Int) -> Decibels {
-  steps[first..last + 1].map(step => step.link.weakest(steps)).min() else panic("first <= last")
+  steps[first..last + 1].map(step => step.chain.weakest).min() else panic("first <= last")
 }
 
 fn route(site: Site, steps: [Step]) -> Text {
@@ -79,7 +79,7 @@ fn action(site: Site, steps: [Step], index: Int) -> Text {
   match steps[index].order {
     none => "Start"
     some(:move(to)) => "Drive {heading(steps[index - 1].spot, to)}"
-    some(:drop) => "Drop {radio_name(steps, index)}"
+    some(:drop) => "Drop {dropped_relay(steps, index)}"
     some(:inspect(room)) => "Inspect {room_name(site.rooms[room])}"
   }
 }
@@ -87,22 +87,25 @@ fn action(site: Site, steps: [Step], index: Int) -> Text {
 fn room_name(room: Room) -> Text { "{room.symbol} ({room.name})" }
 
 // Relays are numbered in the order that they're dropped.
-fn radio_name(steps: [Step], dropped_at: Size?) -> Text {
-  index = dropped_at else return "operator"
-  "R{steps[..index + 1].count(step => step.order is some(:drop))}"
+fn radio_name(relay: Size?) -> Text {
+  if relay is some(index) { "R{index + 1}" } else { "operator" }
+}
+
+fn dropped_relay(steps: [Step], index: Int) -> Text {
+  radio_name(steps[..index].count(step => step.order is some(:drop)))
 }
 
 fn links(site: Site, steps: [Step]) -> Text {
   var rows: List<List<Text>> = [["From", "At", "To", "dBm", "To spare"]]
   for index, step in steps {
     name = match step.order {
-      some(:drop) => radio_name(steps, index)
+      some(:drop) => dropped_relay(steps, index)
       some(:inspect(room)) => "robot in {room_name(site.rooms[room])}"
       none | some(:move(_)) => continue
     }
 
-    signal = step.link.signal
-    to = radio_name(steps, step.link.via)
+    signal = step.chain.links[0].signal
+    to = radio_name(step.chain.links[0].via)
     rows.push([name, step.spot.label(), to, "{signal}", "{signal - site.radio.weakest_signal}"])
   }
 
@@ -142,25 +145,15 @@ fn explain(robot: Robot, reason: Reason) -> Text {
 fn step_table(site: Site, steps: [Step]) -> Text {
   var rows: List<List<Text>> = [["Step", "Action", "At", "Battery", "Chain (dBm)"]]
   for index, step in steps {
-    label = step.spot.label()
-    rows.push([
-      "{index}",
-      action(site, steps, index),
-      label,
-      "{step.battery_left}",
-      chain(steps, index),
-    ])
+    task = action(site, steps, index)
+    rows.push(["{index}", task, step.spot.label(), "{step.battery_left}", chain(step)])
   }
 
   titled_table("Every step", rows, [:right, :left, :left, :right, :left])
 }
 
-fn chain(steps: [Step], index: Int) -> Text {
-  var text = "robot", link = steps[index].link
-  loop {
-    text.add(" ({link.signal}) {radio_name(steps, link.via)}")
-    link = steps[link.via else return text].link
-  }
+fn chain(step: Step) -> Text {
+  "robot" + step.chain.links.map(link => " ({link.signal}) {radio_name(link.via)}").join("")
 }
 
 fn titled_table(title: Str, rows: [List<Text>], alignments: [unicode.Align]) -> Text {
