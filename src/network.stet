@@ -23,6 +23,15 @@ pub spec fn is_chain(site: Site, relays: [Spot], from: Spot, links: [Link]) -> B
   }
 }
 
+// No chain through these relays, in any order, has all of its links above `weakest`.
+pub spec fn is_unbeaten(site: Site, relays: [Spot], from: Spot, weakest: Decibels) -> Bool {
+  every links: List<Link> {
+    if is_chain(site, relays, from, links) {
+      any link in links { link.signal <= weakest }
+    }
+  }
+}
+
 fn direct_chain(signal: Decibels) -> Chain {
   Chain { links: [Link { via: none, signal }], weakest: signal }
 }
@@ -39,16 +48,52 @@ pub type Network {
   claim @chains.size == @relays.size
   claim every relay, chain in @chains { is_chain(@site, @relays, @relays[relay], chain.links) }
 
+  // No relay would gain by linking to the operator, or to another relay.
+  claim every relay, chain in @chains {
+    radio.strength(@site, @site.entrance, @relays[relay]) <= chain.weakest
+  }
+
+  claim every via in 0..@relays.size {
+    has_no_more_to_offer(@site, @relays, @chains, via, @relays.size)
+  }
+
+// None of the first `count` relays would have a stronger chain by linking to `via`.
+spec fn has_no_more_to_offer(
+  site: Site,
+  relays: [Spot],
+  chains: [Chain],
+  via: Int,
+  count: Int,
+) -> Bool {
+  require 0 <= via < relays.size and count <= relays.size and chains.size == relays.size
+
+  every relay in 0..count {
+    chains[via].weakest <= chains[relay].weakest
+      or radio.strength(site, relays[via], relays[relay]) <= chains[relay].weakest
+  }
+}
+
 pub fn Network.new(site: Site) -> Network { Network { site } }
 
 // Chooses the chain whose weakest link is strongest. A tie goes to the earlier radio.
 pub fn Network.best_chain(self, spot: Spot) -> Chain {
   claim is_chain(@site, @relays, spot, result.links)
+  claim is_unbeaten(@site, @relays, spot, result.weakest)
+  claim is_best_first_link(self, spot, result.weakest)
 
   var best = direct_chain(radio.strength(@site, @site.entrance, spot))
   for via, onward in @chains {
     signal = radio.strength(@site, @relays[via], spot)
     if min(signal, onward.weakest) > best.weakest { best = relayed_chain(via, signal, onward) }
+  }
+
+  prove is_best_first_link(self, spot, best.weakest)
+  prove every links: List<Link> {
+    if is_chain(@site, @relays, spot, links) {
+      any link in links { link.signal <= best.weakest }
+    }
+  } by {
+    no_chain_is_stronger(self, spot, best.weakest, links)
   }
 
   best
@@ -63,7 +108,19 @@ pub fn Network.add_relay(edit self, spot: Spot) {
   // The new relay may give earlier ones a stronger chain, and those may pass it on to others.
   var improved: List<Size> = [@relays.size - 1]
   while improved.pop() is some(via) {
+    invariant every other in 0..@relays.size {
+      improved.has(other) or has_no_more_to_offer(@site, @relays, @chains, other, @relays.size)
+    }
+
     for relay in 0..@relays.size {
+      invariant every other in 0..@relays.size {
+        other == via
+          or improved.has(other)
+          or has_no_more_to_offer(@site, @relays, @chains, other, @relays.size)
+      }
+
+      invariant has_no_more_to_offer(@site, @relays, @chains, via, relay)
+
       if @chains[via].weakest <= @chains[relay].weakest { continue }
       signal = radio.strength(@site, @relays[via], @relays[relay])
       if signal > @chains[relay].weakest {
@@ -83,5 +140,28 @@ proof fn chain_outlasts_a_drop(site: Site, relays: [Spot], added: Spot, from: Sp
 
   if links[0].via is some(via) {
     chain_outlasts_a_drop(site, relays, added, relays[via], links[1..])
+  }
+}
+
+// No first link from this spot, with the far end's own chain after it, is better than `weakest`.
+spec fn is_best_first_link(network: Network, from: Spot, weakest: Decibels) -> Bool {
+  radio.strength(network.site, network.site.entrance, from) <= weakest
+    and every via, onward in network.chains {
+      onward.weakest <= weakest
+        or radio.strength(network.site, network.relays[via], from) <= weakest
+    }
+}
+
+// If the first link is better than `weakest`, then the relay at its far end has no better chain.
+proof fn no_chain_is_stronger(network: Network, from: Spot, weakest: Decibels, links: [Link]) {
+  require is_best_first_link(network, from, weakest)
+  claim if is_chain(network.site, network.relays, from, links) {
+    any link in links { link.signal <= weakest }
+  }
+
+  if is_chain(network.site, network.relays, from, links)
+      and links[0].via is some(via)
+      and links[0].signal > weakest {
+    no_chain_is_stronger(network, network.relays[via], weakest, links[1..])
   }
 }

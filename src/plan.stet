@@ -1,5 +1,5 @@
 // The safety rules. The search only proposes orders, and they become a Plan by being followed here.
-import ./network { Chain, Network, is_chain }
+import ./network { Chain, Network, is_chain, is_unbeaten }
 import ./site { Ground, Site, Spot }
 
 // `inspect` holds the room's position in the site's list.
@@ -33,6 +33,13 @@ pub fn follow(site: Site, orders: [Order]) -> Plan {
     every i, step in result.steps {
       is_chain(site, relays_down(result.steps[..i]), step.spot, step.chain.links)
         and every link in step.chain.links { link.signal >= site.radio.weakest_signal }
+    }
+  }
+
+  // Of all the chains through those relays, it's one whose weakest link is strongest.
+  claim if succeeds {
+    every i, step in result.steps {
+      is_unbeaten(site, relays_down(result.steps[..i]), step.spot, step.chain.weakest)
     }
   }
 
