@@ -2,6 +2,7 @@
 import cli
 import io
 import system
+import ./plan { is_safe }
 import ./planner
 import ./report
 import ./site { Amount, Site }
@@ -21,6 +22,11 @@ type Effort = Int where 1 <= it <= 1_000_000
 const rounds_per_effort = 300
 
 Options is cli.Cli { site as "SITE", rooms as "--rooms SYMBOLS" }
+
+// A report is only written for the site that was read, and for a plan that's safe in it.
+claim before report.write(site, outcome, _) {
+  last read_site returned given and identical(site, given) and is_safe(site, outcome.plan.steps)
+}
 
 type BadInput { message: Text }
 

@@ -18,50 +18,60 @@ pub data Step { order: Order?, spot: Spot, chain: Chain, battery_left: Int }
 
 pub type Plan { pub readonly steps: List<Step> }
 
+// The first four rules in NOTES.md.
+pub spec fn is_safe(site: Site, steps: [Step]) -> Bool {
+  is_round_trip(site, steps)
+    and stays_in_contact(site, steps)
+    and steps.count(step => step.order is some(:drop)) <= site.robot.relays
+    and every step in steps { step.battery_left >= site.robot.reserve }
+}
+
+// The robot sets out from the entrance with a full battery, and each step can be made and is paid
+// for. It may not have come back yet, and the battery may have run out.
+pub spec fn is_route(site: Site, steps: [Step]) -> Bool {
+  steps.size > 0
+    and steps[0].order is none
+    and steps[0].spot == site.entrance
+    and steps[0].battery_left == site.robot.battery
+    and every i in 1..steps.size { is_next(site, steps[i - 1], steps[i]) }
+}
+
+pub spec fn is_round_trip(site: Site, steps: [Step]) -> Bool {
+  is_route(site, steps) and steps[steps.size - 1].spot == site.entrance
+}
+
+// Every step has a chain of working links to the operator, through relays from earlier steps.
+spec fn stays_in_contact(site: Site, steps: [Step]) -> Bool {
+  every i, step in steps {
+    is_chain(site, relays_down(steps[..i]), step.spot, step.chain.links)
+      and every link in step.chain.links { link.signal >= site.radio.weakest_signal }
+  }
+}
+
+// Of all the chains through those relays, each step has one whose weakest link is strongest.
+pub spec fn has_strongest_chains(site: Site, steps: [Step]) -> Bool {
+  every i, step in steps {
+    is_unbeaten(site, relays_down(steps[..i]), step.spot, step.chain.weakest)
+  }
+}
+
 pub fn follow(site: Site, orders: [Order]) -> Plan {
-  // The route is the one that was ordered, and starts and ends at the entrance.
+  claim if succeeds { is_safe(site, result.steps) }
+  claim if succeeds { has_strongest_chains(site, result.steps) }
+
+  // The route is the one that was ordered.
   claim if succeeds {
     result.steps.size == orders.size + 1
-      and result.steps[0].order is none
-      and result.steps[0].spot == site.entrance
-      and result.steps[orders.size].spot == site.entrance
       and every i in 0..orders.size { result.steps[i + 1].order == orders[i] }
-  }
-
-  // Every step has a chain of working links to the operator, through relays from earlier steps.
-  claim if succeeds {
-    every i, step in result.steps {
-      is_chain(site, relays_down(result.steps[..i]), step.spot, step.chain.links)
-        and every link in step.chain.links { link.signal >= site.radio.weakest_signal }
-    }
-  }
-
-  // Of all the chains through those relays, it's one whose weakest link is strongest.
-  claim if succeeds {
-    every i, step in result.steps {
-      is_unbeaten(site, relays_down(result.steps[..i]), step.spot, step.chain.weakest)
-    }
-  }
-
-  // The robot drops no more relays than it carries.
-  claim if succeeds {
-    result.steps.count(step => step.order is some(:drop)) <= site.robot.relays
-  }
-
-  // Each step can be made, and is paid for, and none of them touches the reserve.
-  claim if succeeds {
-    result.steps[0].battery_left == site.robot.battery
-      and every i in 1..result.steps.size { is_next(site, result.steps[i - 1], result.steps[i]) }
-  }
-
-  claim if succeeds {
-    every step in result.steps { step.battery_left >= site.robot.reserve }
   }
 
   var steps = List<Step>(), network = Network(site)
   steps.push(arrive(site, network, none, site.entrance, site.robot.battery))
   for order in orders {
     invariant network.relays == relays_down(steps) and identical(network.site, site)
+    invariant is_route(site, steps) and stays_in_contact(site, steps)
+    invariant network.relays.size <= site.robot.relays
+    invariant every step in steps { step.battery_left >= site.robot.reserve }
 
     last = steps[steps.size - 1]
     (spot, cost) = outcome(site, last.spot, order)

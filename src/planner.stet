@@ -2,7 +2,7 @@
 import parallel
 import random
 import ./navigator { Navigator }
-import ./plan { Plan }
+import ./plan { Plan, has_strongest_chains, is_safe }
 import ./search { Goal, improve }
 import ./site { Site }
 import ./terrain { Terrain, survey }
@@ -23,6 +23,9 @@ pub data Miss { room: Size, reason: Reason }
 pub data Outcome { plan: Plan, misses: List<Miss> }
 
 pub fn make_plan(site: Site, rounds: Int) -> Outcome {
+  claim is_safe(site, result.plan.steps)
+  claim has_strongest_chains(site, result.plan.steps)
+
   // Each room is either inspected or reported, and never both.
   claim every room in 0..site.rooms.size {
     result.misses.any(miss => miss.room == room)
