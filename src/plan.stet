@@ -1,6 +1,6 @@
 // The safety rules. The search only proposes orders, and they become a Plan by being followed here.
 import ./network { Chain, Network, is_chain, is_unbeaten }
-import ./site { Ground, Site, Spot }
+import ./site { Site, Spot, legal_cost }
 
 // `inspect` holds the room's position in the site's list.
 pub type Order = move(Spot) | drop | inspect(Size)
@@ -90,7 +90,6 @@ spec fn relays_down(steps: [Step]) -> [Spot] {
   steps.filter(step => step.order is some(:drop)).map(step => step.spot)
 }
 
-// This says again what a move is, without `move_cost`, so that a slip there can't hide.
 spec fn is_next(site: Site, before: Step, after: Step) -> Bool {
   from = before.spot
   to = after.spot
@@ -102,23 +101,8 @@ spec fn is_next(site: Site, before: Step, after: Step) -> Bool {
       and room < site.rooms.size
       and to == site.rooms[room].spot
       and spent == site.robot.inspect_cost
-    some(:move(target)) => to == target and match (ground(site, from), ground(site, to)) {
-      (some(:stairs), some(:stairs)) if from.floor != to.floor => (from.floor - to.floor).abs() == 1
-        and from.row == to.row
-        and from.column == to.column
-        and spent == site.robot.stairs_cost
-      (some(:open | :stairs), some(:open | :stairs)) => from.floor == to.floor
-        and (from.row - to.row).abs() + (from.column - to.column).abs() == 1
-        and spent == site.robot.drive_cost
-      else => false
-    }
+    some(:move(target)) => to == target and legal_cost(site, from, to) == spent
   }
-}
-
-spec fn ground(site: Site, spot: Spot) -> Ground? {
-  if not (0 <= spot.floor < site.floor_names.size) { return none }
-  if not (0 <= spot.row < site.rows and 0 <= spot.column < site.columns) { return none }
-  site.tiles.get((spot.floor * site.rows + spot.row) * site.columns + spot.column)?.ground
 }
 
 // Returns where an order leaves the robot, and the battery that it takes.

@@ -84,10 +84,32 @@ pub fn Site.is_stairs(self, spot: Spot) -> Bool {
 
 // Returns the battery that one move takes, or none if the robot can't make it.
 pub fn Site.move_cost(self, from: Spot, to: Spot) -> MoveCost? {
+  claim result == legal_cost(self, from, to)
+
   if not @is_passable(from) or not @is_passable(to) { return none }
   across = (from.row - to.row).abs() + (from.column - to.column).abs()
   up = (from.floor - to.floor).abs()
   if across == 1 and up == 0 { return @robot.drive_cost }
   if across == 0 and up == 1 and @is_stairs(from) and @is_stairs(to) { return @robot.stairs_cost }
   none
+}
+
+// This says again what a move is, without the code above, so that a slip there can't hide.
+pub spec fn legal_cost(site: Site, from: Spot, to: Spot) -> Int? {
+  match (ground(site, from), ground(site, to)) {
+    (some(:stairs), some(:stairs))
+      if (from.floor - to.floor).abs() == 1 and from.row == to.row and from.column == to.column =>
+        site.robot.stairs_cost
+    (some(:open | :stairs), some(:open | :stairs))
+      if from.floor == to.floor
+        and (from.row - to.row).abs() + (from.column - to.column).abs() == 1 =>
+          site.robot.drive_cost
+    else => none
+  }
+}
+
+spec fn ground(site: Site, spot: Spot) -> Ground? {
+  if not (0 <= spot.floor < site.floor_names.size) { return none }
+  if not (0 <= spot.row < site.rows and 0 <= spot.column < site.columns) { return none }
+  site.tiles.get((spot.floor * site.rows + spot.row) * site.columns + spot.column)?.ground
 }

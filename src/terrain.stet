@@ -1,5 +1,5 @@
 // The part of a site that the robot can drive to, as a graph. It knows nothing of the radio.
-import ./site { Site, Spot }
+import ./site { Site, Spot, legal_cost }
 
 // A position in `Terrain.spots`.
 pub type Node = Int
@@ -18,20 +18,91 @@ pub data Terrain {
   rooms: List<Landmark?>,  // in the site's order, with none for a room that no passage leads to
 }
 
+// No move leads out of the terrain, and each room that's in it has a landmark.
+pub spec fn is_survey(site: Site, terrain: Terrain) -> Bool {
+  terrain.spots.first() == site.entrance
+    and is_closed(site, terrain.spots)
+    and terrain.rooms.size == site.rooms.size
+    and every room, found in terrain.rooms {
+      match found {
+        none => not terrain.spots.has(site.rooms[room].spot)
+        some(mark) => never_overstates(site, terrain.spots, site.rooms[room].spot, mark.distances)
+      }
+    }
+}
+
+pub spec fn is_closed(site: Site, spots: [Spot]) -> Bool {
+  every from in spots {
+    every to: Spot {
+      if legal_cost(site, from, to) is not none { spots.has(to) }
+    }
+  }
+}
+
+// The distances start from 0 at the goal, and no move adds more to them than it costs.
+pub spec fn never_overstates(site: Site, spots: [Spot], goal: Spot, distances: [Int]) -> Bool {
+  distances.size == spots.size
+    and (every node, spot in spots {
+      if spot == goal { distances[node] == 0 }
+    })
+    and every a, from in spots {
+      every b, to in spots {
+        if legal_cost(site, from, to) is some(cost) { distances[b] <= distances[a] + cost }
+      }
+    }
+}
+
+spec fn has_exit(spots: [Spot], exits: [Exit], to: Spot, cost: Int) -> Bool {
+  any exit in exits { spots.get(exit.to) == to and exit.cost == cost }
+}
+
+spec fn has_every_move(site: Site, spots: [Spot], from: Spot, exits: [Exit]) -> Bool {
+  every to: Spot {
+    if legal_cost(site, from, to) is some(cost) { has_exit(spots, exits, to, cost) }
+  }
+}
+
+spec fn is_index(nodes: Map<Spot, Node>, spots: [Spot]) -> Bool {
+  (every node, spot in spots { nodes.get(spot) == node })
+    and every spot, node in nodes { spots.get(node) == spot }
+}
+
+// Each is a number of floors up, rows down and columns across.
+const directions = [(0, 0, 1), (0, 1, 0), (0, 0, -1), (0, -1, 0), (1, 0, 0), (-1, 0, 0)]
+
+spec fn is_toward(from: Spot, to: Spot, direction: (Int, Int, Int)) -> Bool {
+  to.floor == from.floor + direction.0
+    and to.row == from.row + direction.1
+    and to.column == from.column + direction.2
+}
+
 pub fn survey(site: Site) -> Terrain {
+  claim is_survey(site, result)
+
   var spots: List<Spot> = [site.entrance], exits = List<List<Exit>>()
   var nodes = Map.of_pairs([(site.entrance, entrance_node)])
   while exits.size < spots.size {
+    invariant exits.size <= spots.size and spots.first() == site.entrance and is_index(nodes, spots)
+    invariant every node, known in exits { has_every_move(site, spots, spots[node], known) }
+    invariant every known in exits {
+      every exit in known { exit.cost >= 0 }
+    }
+
     from = spots[exits.size]
     var found = List<Exit>()
-    for (up, down, across) in [
-      (0, 0, 1),
-      (0, 1, 0),
-      (0, 0, -1),
-      (0, -1, 0),
-      (1, 0, 0),
-      (-1, 0, 0),
-    ] {
+    for tried, (up, down, across) in directions {
+      invariant exits.size < spots.size and spots[exits.size] == from
+      invariant spots.first() == site.entrance and is_index(nodes, spots)
+      invariant every node, known in exits { has_every_move(site, spots, spots[node], known) }
+      invariant every exit in found { exit.cost >= 0 }
+      invariant every to: Spot {
+        every k in 0..tried {
+          if is_toward(from, to, directions[k]) and legal_cost(site, from, to) is some(cost) {
+            has_exit(spots, found, to, cost)
+          }
+        }
+      }
+
       to = Spot { floor: from.floor + up, row: from.row + down, column: from.column + across }
       cost = site.move_cost(from, to) else continue
       if not nodes.has(to) {
@@ -42,6 +113,13 @@ pub fn survey(site: Site) -> Terrain {
       found.push(Exit { to: nodes[to], cost })
     }
 
+    prove every to: Spot {
+      if legal_cost(site, from, to) is not none {
+        any k in 0..6 { is_toward(from, to, directions[k]) }
+      }
+    }
+
+    prove has_every_move(site, spots, from, found)
     exits.push(found)
   }
 
@@ -49,14 +127,52 @@ pub fn survey(site: Site) -> Terrain {
   Terrain { entrance: landmark(exits, entrance_node), spots, exits, rooms }
 }
 
+// None of these exits would shorten the distance to its far end.
+spec fn is_settled(distances: [Int], distance: Int, exits: [Exit]) -> Bool {
+  every exit in exits {
+    if distances.get(exit.to) is some(there) { there <= distance + exit.cost }
+  }
+}
+
 // This is Dijkstra's algorithm. A move costs the same both ways.
 fn landmark(exits: [List<Exit>], node: Node) -> Landmark {
+  proved require every known in exits {
+    every exit in known { exit.cost >= 0 }
+  }
+
+  claim result.distances.size == exits.size and result.distances.get(node) == 0
+  claim every from, distance in result.distances {
+    is_settled(result.distances, distance, exits[from])
+  }
+
   var distances = List.filled(exits.size, Int.max_value()), queue = Heap<(Int, Node)>()
   distances[node] = 0
   queue.push((0, node), (a, b) => a < b)
   while queue.pop((a, b) => a < b) is some((distance, from)) {
+    invariant distances.size == exits.size and distances.get(node) == 0
+    invariant every waiting in queue.items() {
+      distances.get(waiting.1) is some(known) and 0 <= known <= waiting.0
+    }
+
+    invariant every other, known in distances {
+      queue.items().has((known, other)) or is_settled(distances, known, exits[other])
+    }
+
     if distance > distances[from] { continue }
-    for exit in exits[from] {
+    for tried, exit in exits[from] {
+      invariant distances.size == exits.size and distances.get(node) == 0
+      invariant distances[from] == distance
+        and is_settled(distances, distance, exits[from][..tried])
+      invariant every waiting in queue.items() {
+        distances.get(waiting.1) is some(known) and 0 <= known <= waiting.0
+      }
+
+      invariant every other, known in distances {
+        other == from
+          or queue.items().has((known, other))
+          or is_settled(distances, known, exits[other])
+      }
+
       if distance + exit.cost < distances[exit.to] {
         distances[exit.to] = distance + exit.cost
         queue.push((distance + exit.cost, exit.to), (a, b) => a < b)
