@@ -207,3 +207,43 @@ pub fn Drawing.signals_along(self, relays: [Spot], from: Spot, hops: [Size?]) ->
 
   signals
 }
+
+// The words that the directions use, each with its floors up, rows down and columns across.
+pub table Heading | up: Int | down: Int | across: Int {
+  north           | 0       | -1        | 0
+  south           | 0       | 1         | 0
+  east            | 0       | 0         | 1
+  west            | 0       | 0         | -1
+  upstairs        | 1       | 0         | 0
+  downstairs      | -1      | 0         | 0
+}
+
+// Returns where a move ends and the battery that it takes, or none if the robot can't make it.
+pub fn Drawing.drive(self, from: Spot, heading: Heading) -> (Spot, Int)? {
+  to = Spot {
+    floor: from.floor + heading.up,
+    row: from.row + heading.down,
+    column: from.column + heading.across,
+  }
+
+  if not @is_open(to) { return none }
+  if heading.up == 0 { return (to, @robot.drive_cost) }
+  if @has_stairs(from) and @has_stairs(to) { (to, @robot.stairs_cost) } else { none }
+}
+
+// Returns the least battery to drive to a room, inspect it and drive back, with no radio.
+pub fn Drawing.round_trip(self, room: Char) -> Int? {
+  var costs = Map.of_pairs([(@find('@'), 0)]), has_changed = true
+  while replace(edit has_changed, false) {
+    for from in costs.keys() {
+      for heading in Heading.all {
+        (to, cost) = @drive(from, heading) else continue
+        if costs.get(to) is some(known) and known <= costs[from] + cost { continue }
+        costs[to] = costs[from] + cost
+        has_changed = true
+      }
+    }
+  }
+
+  2 * (try costs.get(@find(room))) + @robot.inspect_cost
+}

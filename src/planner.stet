@@ -3,9 +3,10 @@ import parallel
 import random
 import ./navigator { Navigator }
 import ./plan { Plan, has_strongest_chains, is_safe }
+import ./reach { is_cut_off, round_trip, takes_at_least }
 import ./search { Goal, improve }
 import ./site { Site }
-import ./terrain { Terrain, survey }
+import ./terrain { Terrain, is_survey, survey }
 import ./trip { Trip, stay_put }
 
 // The number of searches is fixed, and each has its own seed, so that a site gets the same plan on
@@ -18,6 +19,15 @@ pub type Reason =
   | too_far(battery: Int)
   | no_contact
   | own_trip(relays: Int, battery: Int)
+
+spec fn is_certain(site: Site, room: Size, reason: Reason) -> Bool {
+  match reason {
+    :no_passage => is_cut_off(site, room)
+    :too_far(battery) =>
+      takes_at_least(site, room, battery) and battery > site.robot.battery - site.robot.reserve
+    :no_contact | :own_trip(_, _) => true
+  }
+}
 
 pub data Miss { room: Size, reason: Reason }
 pub data Outcome { plan: Plan, misses: List<Miss> }
@@ -32,6 +42,9 @@ pub fn make_plan(site: Site, rounds: Int) -> Outcome {
       == not any step in result.plan.steps { step.order == :inspect(room) }
   }
 
+  // A room that's reported as having no passage, or as too far, is so.
+  claim every miss in result.misses { is_certain(site, miss.room, miss.reason) }
+
   terrain = survey(site)
   own_trips = parallel.filled_by(site.rooms.size, room => own_trip(site, terrain, room, rounds))
   plan = to_plan(site, terrain, best_trip(site, terrain, own_trips, rounds))
@@ -43,7 +56,12 @@ pub fn make_plan(site: Site, rounds: Int) -> Outcome {
 // Returns a trip to just this room, with as few relays as can be found, however many that is. It's
 // none if the room can't be reached even without a radio.
 fn own_trip(site: Site, terrain: Terrain, room: Size, rounds: Int) -> Trip? {
-  if (try terrain.round_trip(site, room)) > site.robot.usable_battery() { return none }
+  proved require is_survey(site, terrain)
+  claim if result is none and round_trip(site, terrain, room) is some(least) {
+    least > site.robot.usable_battery()
+  }
+
+  if (try round_trip(site, terrain, room)) > site.robot.usable_battery() { return none }
   goal = Goal { rooms: [room], relay_limit: Int.max_value() }
   run_search(site, terrain, goal, stay_put(), room, rounds.ceil_div(20))
 }
@@ -86,7 +104,14 @@ fn to_plan(site: Site, terrain: Terrain, trip: Trip) -> Plan {
 }
 
 fn reason(site: Site, terrain: Terrain, room: Size, own_trip: Trip?) -> Reason {
-  least = terrain.round_trip(site, room) else return :no_passage
+  proved require is_survey(site, terrain)
+  proved require if own_trip is none and round_trip(site, terrain, room) is some(least) {
+    least > site.robot.usable_battery()
+  }
+
+  claim is_certain(site, room, result)
+
+  least = round_trip(site, terrain, room) else return :no_passage
   trip = own_trip else return :too_far(least)
   if trip.inspects(room) { :own_trip(trip.relay_count(), trip.battery) } else { :no_contact }
 }

@@ -1,3 +1,4 @@
+import ./drawing { random_drawing }
 import ./helpers { random_site, site_of }
 import ./radio
 import ./site { Spot }
@@ -95,4 +96,35 @@ test "each room that's left out has its reason" {
   expect misses("relays 1, battery 99, weakest_signal -50", "@........A") == [(0, :own_trip(2, 18))]
   expect misses("relays 9, battery 99, weakest_signal -45, cell_size 2", "@.A")
     == [(0, :no_contact)]
+}
+
+// The claims only say that a certain reason is true. They'd allow a vaguer one, or a lower figure.
+test "a certain reason is given wherever there's one, with the exact figure" (seed: u32) {
+  var rng = random.new(seed)
+  drawing = random_drawing(edit rng)
+  site = drawing.site()
+  reasons = Map.of(make_plan(site, 1).misses, miss => (miss.room, miss.reason))
+  for index, room in site.rooms {
+    match drawing.round_trip(room.symbol) {
+      none => expect reasons.get(index) == :no_passage
+      some(least) if least > drawing.robot.battery - drawing.robot.reserve =>
+        expect reasons.get(index) == :too_far(least)
+      else => expect reasons.get(index) is none | some(:no_contact | :own_trip(_, _))
+    }
+  }
+}
+
+test "a room's own trip is safe, and takes the relays and battery that its reason gives" (
+  seed: u32,
+) {
+  var rng = random.new(seed)
+  var site = random_drawing(edit rng).site()
+  site.robot.relays = 1000
+  terrain = survey(site)
+  for room in 0..site.rooms.size {
+    trip = own_trip(site, terrain, room, 100) else continue
+    :own_trip(relays, battery) = reason(site, terrain, room, trip) else continue
+    plan = to_plan(site, terrain, trip)
+    expect not plan.missed_rooms(site).has(room) and score(site, plan) == (1, relays, battery)
+  }
 }

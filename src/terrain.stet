@@ -187,8 +187,3 @@ fn landmark(exits: [List<Exit>], node: Node) -> Landmark {
 pub fn Terrain.room(self, room: Size) -> read Landmark {
   @rooms[room] else panic("only rooms that the robot can drive to are searched for")
 }
-
-// Returns the least battery that any trip to a room takes, or none if no passage leads to it.
-pub fn Terrain.round_trip(self, site: Site, room: Size) -> Int? {
-  2 * (try @rooms[room]).distances[entrance_node] + site.robot.inspect_cost
-}

@@ -1,9 +1,10 @@
 import ./helpers { site_of }
+import ./reach { round_trip }
 
 fn round_trips(settings: Str, floors: [Str]) -> List<Int?> {
   site = site_of("relays 0, battery 0, {settings}", floors)
   terrain = survey(site)
-  List.filled_by(site.rooms.size, room => terrain.round_trip(site, room))
+  List.filled_by(site.rooms.size, room => round_trip(site, terrain, room))
 }
 
 test "a round trip goes around walls and blocked passages" {
