@@ -1,5 +1,8 @@
 // These tests run the real main on a simulated machine.
+import random
 import server/scenarios { CommandResult, run_command, start_command }
+import ./drawing { random_drawing, room_symbols }
+import ./rehearsal { rehearse }
 
 const flat = """
   relays 1
@@ -66,5 +69,31 @@ test "--rooms plans for just some rooms" with scenarios {
     expect result.starts_with("Rooms:   1 of 1 inspected\n") and not result.contains("Bodega")
     expect result.contains("\n1 @ * * ##.\n2 ####A ####\n")
     expect run_command("flat --rooms AZ") == refusal("--rooms has `Z`, which isn't a room's symbol")
+  })
+}
+
+test "the printed plan can be carried out on the drawing, whatever the options" (seed: u32)
+    with scenarios {
+  set_time_limit(120s)
+  var rng = random.new(seed)
+  var drawing = random_drawing(edit rng)
+  var command = "- --effort 1 --steps"
+  var rooms: Text = room_symbols
+  input = drawing.site_text()
+  if rng.chance(0.3) {
+    drawing.robot.relays = rng.below(6)
+    drawing.robot.battery = drawing.robot.reserve + rng.below(300)
+    command.add(" --relays {drawing.robot.relays} --battery {drawing.robot.battery}")
+  }
+
+  if rng.chance(0.3) {
+    rooms = ["A", "BC", "ACñ"][rng.below(3)]
+    command.add(" --rooms {rooms}")
+  }
+
+  with_tool(() => {
+    result = run_command(command, input: input)
+    expect result.exit_code == 0 and result.stderr == ""
+    _ = rehearse(drawing, rooms, result.stdout)
   })
 }

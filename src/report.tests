@@ -1,5 +1,8 @@
+import random
+import ./drawing { Drawing, Heading, random_drawing, room_symbols }
 import ./helpers { at, site_of }
 import ./plan { Order, follow }
+import ./rehearsal { rehearse }
 
 test "the whole report, for a route with two relays and stairs" {
   site = site_of(
@@ -84,4 +87,43 @@ test "each reason gives the figures that would change it" {
   expect explain(robot, :own_trip(1, 9)).ends_with("its own would do, with 1 relay and 9 battery")
   expect explain(robot, :own_trip(2, 9))
     == "too few relays; the best route found to it alone takes 2 relays and 9 battery"
+}
+
+// Returns orders that keep contact and come back, but drop relays in places that no search would.
+fn aimless_orders(drawing: Drawing, edit rng: random.Rng) -> List<Order> {
+  var orders = List<Order>(), trail: List<Spot> = [drawing.find('@')], relays = List<Spot>()
+  for _ in 0..rng.below(50) {
+    here = trail[trail.size - 1]
+    if relays.size < drawing.robot.relays and rng.chance(0.15) {
+      orders.push(:drop)
+      relays.push(here)
+    } else if room_symbols.char_list().find(drawing.cells[here]) is some(room)
+        and not orders.has(:inspect(room))
+        and rng.chance(0.5) {
+      orders.push(:inspect(room))
+    } else if drawing.drive(here, Heading.all[rng.below(6)]) is some((to, _))
+        and drawing.strongest_chain(relays, to) >= drawing.radio.weakest_signal {
+      orders.push(:move(to))
+      trail.push(to)
+    }
+  }
+
+  orders + trail.reversed()[1..].map(spot => Order.move(spot))
+}
+
+test "the printed directions give the checked route, step for step" (seed: u32) {
+  set_time_limit(120s)
+  var rng = random.new(seed)
+  var drawing = random_drawing(edit rng)
+  drawing.robot.battery = 10_000
+  site = drawing.site()
+  plan = follow(site, aimless_orders(drawing, edit rng))
+  misses = plan.missed_rooms(site).map(room => {
+    is_open = drawing.round_trip(site.rooms[room].symbol) is not none
+    Miss { room, reason: if is_open { :no_contact } else { :no_passage } }
+  })
+
+  visits = rehearse(drawing, room_symbols, write(site, Outcome { plan, misses }, true)).visits
+  expect visits.map(visit => (visit.spot, visit.battery, visit.weakest))
+    == plan.steps.map(step => (step.spot, step.battery_left, step.chain.weakest))
 }

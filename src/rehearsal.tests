@@ -1,0 +1,158 @@
+// Does what an operator does: drives by a report's printed directions, on the drawing. Then it
+// checks the rest of the report against that drive. It uses none of the program's code.
+import ./drawing { Drawing, Heading, position }
+import ./site { Decibels, Spot }
+
+// The state after an action. `relays` were down before it, and give a chain as good as `weakest`.
+pub data Visit { action: Text, spot: Spot, battery: Int, relays: List<Spot>, weakest: Decibels }
+
+pub data Rehearsal {
+  drawing: Drawing,
+  rooms: List<Char>,  // the rooms that were asked for
+  visits: List<Visit> = [],
+  relays: List<Spot> = [],
+  inspected: List<Char> = [],
+}
+
+// The report has to be one that lists every step.
+pub fn rehearse(drawing: Drawing, rooms: Str, report: Str) -> Rehearsal {
+  var rehearsal = Rehearsal { drawing, rooms: rooms.char_list() }
+  rehearsal.follow_directions(section(report, "Route"))
+  rehearsal.check_summary(report)
+  rehearsal.check_steps_and_links(report)
+  rehearsal.check_missed_rooms(section(report, "Out of reach"))
+  expect report.contains("No room is out of reach.") == rehearsal.missed().is_empty()
+  rehearsal
+}
+
+// Returns the lines below a title, without their indentation.
+fn section(report: Str, title: Str) -> List<Str> {
+  found = report.split_text("\n\n").first_where(part => part.starts_with(title)) else return []
+  found.lines()[1..].map(line => line.trim())
+}
+
+fn Rehearsal.here(self) -> read Visit { @visits[@visits.size - 1] }
+
+fn Rehearsal.missed(self) -> List<Char> { @rooms.filter(room => not @inspected.has(room)) }
+
+fn Rehearsal.arrive(edit self, action: Str, spot: Spot, cost: Int) {
+  battery = (@visits.last()?.battery else @drawing.robot.battery) - cost
+  weakest = @drawing.strongest_chain(@relays, spot)
+  expect battery >= @drawing.robot.reserve and weakest >= @drawing.radio.weakest_signal
+  @visits.push(Visit { action, spot, battery, relays: @relays, weakest })
+}
+
+fn Rehearsal.follow_directions(edit self, lines: [Str]) {
+  entrance = @drawing.find('@')
+  expect lines.first() == "Start at the entrance, {position(entrance)}."
+  @arrive("Start", entrance, 0)
+  for line in lines[1..lines.size - 1] {
+    if line.starts_with("Drive ") {
+      @drive(line)
+      continue
+    }
+
+    if line.starts_with("Drop ") { @drop_relay() } else { @inspect_room() }
+    Visit { action, spot, battery, .. } = @here()
+    expect line == "{action} at {position(spot)}, leaving {battery} battery."
+  }
+
+  expect lines.last() == "Finish at the entrance." and @here().spot == entrance
+}
+
+fn Rehearsal.drive(edit self, line: Str) {
+  (runs, signal) = line.trim_prefix("Drive ").cut_text(" (weakest link ")
+  first = @visits.size
+  for run in runs.split_text(", ") {
+    [digits, word] = run.words().list() else panic("can't read `{run}`")
+    (some(count), some(heading)) =
+      (digits.to_int(), Heading.from_name(word)) else panic("can't read `{run}`")
+    for _ in 0..count {
+      (to, cost) =
+        @drawing.drive(@here().spot, heading) else panic("the robot is stuck in `{line}`")
+      @arrive("Drive {word}", to, cost)
+    }
+  }
+
+  expect signal == "{weakest_of(@visits[first..])} dBm)."
+}
+
+fn weakest_of(visits: [Visit]) -> Decibels {
+  visits.map(visit => visit.weakest).min() else panic("there's nowhere to drive")
+}
+
+fn Rehearsal.drop_relay(edit self) {
+  expect @relays.size < @drawing.robot.relays
+  spot = @here().spot
+  @arrive("Drop R{@relays.size + 1}", spot, @drawing.robot.drop_cost)
+  @relays.push(spot)
+}
+
+fn Rehearsal.inspect_room(edit self) {
+  spot = @here().spot
+  room = @drawing.cells[spot]
+  expect @missed().has(room)
+  @arrive("Inspect {room} (Sala)", spot, @drawing.robot.inspect_cost)
+  @inspected.push(room)
+}
+
+fn Rehearsal.check_summary(self, report: Str) {
+  robot = @drawing.robot
+  left = @here().battery
+  expect report.lines()[..4] == [
+    "Rooms:   {@inspected.size} of {@rooms.size} inspected",
+    "Relays:  {@relays.size} of {robot.relays} dropped",
+    "Battery: {robot.battery - left} of {robot.battery} used, {left} left (reserve {robot.reserve})",
+    "Signal:  {weakest_of(@visits)} dBm at worst (a link needs {@drawing.radio.weakest_signal})",
+  ]
+}
+
+// Returns a table's rows, without its heading, and with one space between words.
+fn table_rows(report: Str, title: Str) -> List<Text> {
+  rows = section(report, title).map(line => line.words().list().join(" "))
+  if rows.is_empty() { [] } else { rows[1..] }
+}
+
+fn Rehearsal.check_steps_and_links(self, report: Str) {
+  rows = table_rows(report, "Every step")
+  expect rows.size == @visits.size
+  var links = List<Text>()
+  for index, visit in @visits {
+    (state, chain) = rows[index].cut_text(" robot ")
+    expect state == "{index} {visit.action} {position(visit.spot)} {visit.battery}"
+    (to, signal) = @check_chain(visit, chain else "")
+    link = "{position(visit.spot)} {to} {signal} {signal - @drawing.radio.weakest_signal}"
+    if visit.action.strip_prefix("Drop ") is some(relay) { links.push("{relay} {link}") }
+    if visit.action.strip_prefix("Inspect ") is some(room) { links.push("robot in {room} {link}") }
+  }
+
+  expect table_rows(report, "Links") == links
+}
+
+// Checks a chain such as "(-40.0) R1 (-46.1) operator", and returns its first radio and signal.
+fn Rehearsal.check_chain(self, visit: Visit, chain: Str) -> (Text, Decibels) {
+  names = chain.words().filter(word => not word.starts_with("("))
+  hops = names.map(name => if name == "operator" { none } else { relay_index(name) })
+  signals = @drawing.signals_along(visit.relays, visit.spot, hops) else panic("no chain: {chain}")
+  expect chain == List.filled_by(names.size, hop => "({signals[hop]}) {names[hop]}").join(" ")
+  expect signals.min() == visit.weakest
+  (names[0], signals[0])
+}
+
+fn relay_index(name: Str) -> Size? {
+  (name.strip_prefix("R")?.to_int() else panic("`{name}` isn't a radio")) - 1
+}
+
+fn Rehearsal.check_missed_rooms(self, lines: [Str]) {
+  expect lines.size == @missed().size
+  usable = @drawing.robot.battery - @drawing.robot.reserve
+  for index, room in @missed() {
+    (place, reason) = lines[index].cut_text(": ")
+    expect place == "{room} (Sala) at {position(@drawing.find(room))}"
+    least = @drawing.round_trip(room)
+    expect (reason == "no open passage leads there.") == (least is none)
+    if least is some(battery) and battery > usable {
+      expect reason == "the round trip takes at least {battery} battery, and {usable} can be used."
+    }
+  }
+}
