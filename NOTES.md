@@ -23,7 +23,9 @@
   at both ends of a flight of stairs, but not partway up one.
 - The operator, the relays and the robot have the same radio, and a chain may have any number of
   hops. A relay that's been dropped doesn't block the way.
-- Where several chains work, the one shown is the one whose weakest link is strongest.
+- Where several chains work, the one shown is the one whose weakest link is strongest. It may go
+  through the relays that are down in any order. The Links table gives each relay's link at the
+  moment that it's dropped, though a later relay may then serve it better.
 - Distance loss is rounded up to a tenth of a dB, and there's none within a meter. A line that
   squeezes diagonally between two wall cells pays for the lighter one.
 - A symbol is one character, one column wide, and not a digit or one of `.@^*~!`.
@@ -32,5 +34,6 @@
 - Of the reasons for a missed room, "no open passage" and "the round trip takes at least" are
   certain. The others report what a shorter search found for that room alone.
 - With `--rooms`, the other rooms are left out of the whole report, and drawn as plain floor.
-- On a map, relays 10 to 99 are shown as a bare number, and later ones as `R+`.
+- On a map, relays 10 to 99 are shown as a bare number, and later ones as `R+`. A relay in a room
+  that's out of reach, or in another relay's cell, is named on a line below its floor.
 - Counts and charges go up to a billion, losses to 1000 dB, and lengths to 1000 m.

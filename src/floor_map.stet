@@ -33,7 +33,7 @@ pub fn draw(site: Site, plan: Plan) -> Text {
       text.add("{"{row + 1}".pad_start(margin)} {cells.join("").trim_end()}\n")
     }
 
-    text.add("\n")
+    text.add("{hidden_relays(marks, floor)}\n")
   }
 
   text + legend
@@ -43,6 +43,18 @@ pub fn draw(site: Site, plan: Plan) -> Text {
 fn ruler(columns: Size) -> Text {
   var text = "1"
   for column in 5..=columns by 5 { text = text.pad_end(2 * (column - 1)) + "{column}" }
+  text
+}
+
+// A cell has room for one mark, and a missed room's or an earlier relay's comes first.
+fn hidden_relays(marks: Marks, floor: Int) -> Text {
+  var text = ""
+  for index, spot in marks.relays {
+    if spot.floor == floor and (marks.missed_rooms.has(spot) or marks.relays[..index].has(spot)) {
+      text.add("R{index + 1} is at {spot.label()}, under another mark.\n")
+    }
+  }
+
   text
 }
 

@@ -31,3 +31,19 @@ test "a map marks the route, the relays, the rooms, the blockages and the dead c
 test "a relay's mark always fits its cell" {
   expect [9, 10, 99, 100].map(number => relay_mark('^', number)) == ["^9", "10", "99", "R+"]
 }
+
+test "a relay that another mark hides is named below its floor" {
+  site = site_of("relays 3, battery 99", ["@A."])
+  there: List<Order> = [:move(at(1, 1, 2)), :drop, :move(at(1, 1, 3)), :drop, :drop]
+  expect draw(site, follow(site, there + [:move(at(1, 1, 2)), :move(at(1, 1, 1))]))
+    == """
+      Floor 1
+        1
+      1 @ A!R2
+      R1 is at 1,1,2, under another mark.
+      R3 is at 1,1,3, under another mark.
+
+
+      """
+      + legend
+}

@@ -19,6 +19,7 @@ pub fn rehearse(drawing: Drawing, rooms: Str, report: Str) -> Rehearsal {
   var rehearsal = Rehearsal { drawing, rooms: rooms.char_list() }
   rehearsal.follow_directions(section(report, "Route"))
   rehearsal.check_summary(report)
+  rehearsal.check_maps(report)
   rehearsal.check_steps_and_links(report)
   rehearsal.check_missed_rooms(section(report, "Out of reach"))
   expect report.contains("No room is out of reach.") == rehearsal.missed().is_empty()
@@ -155,4 +156,35 @@ fn Rehearsal.check_missed_rooms(self, lines: [Str]) {
       expect reason == "the round trip takes at least {battery} battery, and {usable} can be used."
     }
   }
+}
+
+fn Rehearsal.check_maps(self, report: Str) {
+  for floor in 0..@drawing.floors {
+    var expected = List<Text>()
+    for row in 0..@drawing.rows {
+      marks = List.filled_by(@drawing.columns, column => @mark(Spot { floor, row, column }))
+      expected.push("{row + 1} {marks.join("")}".trim())
+    }
+
+    for index, spot in @relays {
+      if spot.floor == floor and not @mark(spot).ends_with("{index + 1}") {
+        expected.push("R{index + 1} is at {position(spot)}, under another mark.")
+      }
+    }
+
+    expect section(report, "Floor {floor + 1}")[1..].join("\n") == expected.join("\n")
+  }
+}
+
+// What the legend says that a cell should show.
+fn Rehearsal.mark(self, spot: Spot) -> Text {
+  drawn = @drawing.cells[spot]
+  is_named = drawn is '@' | '^' or @rooms.has(drawn)
+  if @missed().has(drawn) { return "{drawn}!" }
+  if @drawing.blocked.has(spot) { return "!!" }
+  if not @drawing.is_open(spot) { return "{drawn}{drawn}" }
+  if @relays.find(spot) is some(index) { return "{if is_named { drawn } else { 'R' }}{index + 1}" }
+  if is_named { return "{drawn} " }
+  if @visits.any(visit => visit.spot == spot) { return "* " }
+  if @drawing.strongest_chain(@relays, spot) >= @drawing.radio.weakest_signal { ". " } else { "~ " }
 }
