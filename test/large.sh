@@ -1,7 +1,8 @@
 #!/bin/sh
-# Plans a building of three floors of 37 by 61 cells, with 30 rooms, and checks the printed steps
-# against the rules without using any of the program's code.
+# Plans a building of three floors of 37 by 61 cells, with 30 rooms, and works the printed steps out
+# again from the site file, without using any of the program's code. Then does so for the example.
 set -eu
+folder=$(dirname "$0")
 
 awk 'BEGIN {
   print "relays 8\nbattery 900\nreserve 50\ndrop_cost 2\ninspect_cost 5"
@@ -34,26 +35,17 @@ awk 'BEGIN {
 "$PROGRAM" site --effort 2 --steps > again
 cmp plan again
 
-awk '
-  function refuse(why) { print why ": " $0; failed = 1; exit 1 }
-  /^Out of reach/ { section = "missed"; next }
-  /^Every step/ { section = "steps"; next }
-  section == "missed" && NF > 0 { missed++ }
-  section == "steps" && $1 ~ /^[0-9]+$/ {
-    for (i = 1; $i != "robot"; i++) {}
-    place = $(i - 2)
-    if ($(i - 1) < 50) refuse("into the reserve")
-    for (i++; i < NF; i += 2) {
-      if (substr($i, 2) + 0 < -85) refuse("a dead link")
-      if ($(i + 1) != "operator" && !($(i + 1) in dropped)) refuse("a relay that is not there yet")
-    }
-    if ($NF != "operator") refuse("no chain")
-    if ($2 == "Drop") { dropped[$3] = 1; relays++ }
-    if ($2 == "Inspect") inspected++
-  }
-  END {
-    if (failed) exit 1
-    print inspected " inspected, " missed " missed, " relays " relays, ending at " place
-    exit !(place == "1,21,1" && relays <= 8 && inspected + missed == 30 && inspected >= 15)
-  }
-' plan
+check() { awk -f "$folder/check_plan.awk" "$@"; }
+
+verdict=$(check site plan) || { echo "$verdict"; exit 1; }
+echo "$verdict"
+[ "${verdict%% *}" -ge 15 ]
+
+# A checker that believed the printed figures would accept these too.
+for change in 's/material = 5/material = 5.1/' 's/drop_cost 2/drop_cost 3/' 's/relays 8/relays 1/'; do
+  sed "$change" site > other
+  if check other plan > /dev/null; then echo "the checker missed $change"; exit 1; fi
+done
+
+"$PROGRAM" "$folder/../examples/school.txt" --steps > school
+check "$folder/../examples/school.txt" school
