@@ -1,16 +1,34 @@
 // How strong a link between two radios is. This is a multi-wall model: the signal fades with the
 // logarithm of the distance, and loses a fixed amount in each wall cell and floor on the way.
+import ./radio_model { has_slab_above, length, slabs, walls, worst_walls }
 import ./site { Decibels, Site, Spot }
 
 // Returns the signal that each end receives from the other, in dBm.
 pub fn strength(site: Site, a: Spot, b: Spot) -> Decibels {
+  claim result.units == modeled_strength(site, a, b)
+
   strength_without_walls(site, a, b) - wall_loss(site, a, b, enough: none)
 }
 
 // The search mostly asks about links that are far from working, so this gives up as soon as it can.
 pub fn is_linked(site: Site, a: Spot, b: Spot) -> Bool {
+  claim result == (modeled_strength(site, a, b) >= site.radio.weakest_signal.units)
+
   spare = strength_without_walls(site, a, b) - site.radio.weakest_signal
   spare >= 0 and wall_loss(site, a, b, enough: spare) <= spare
+}
+
+// In tenths of a dB. The loss for distance is the code's own, and is only tested.
+spec fn modeled_strength(site: Site, a: Spot, b: Spot) -> Int {
+  site.radio.signal_at_1m.units
+    - distance_loss(site, a, b).units
+    - slabs(site, a, b)
+    - worst_walls(site, a, b, max(a.floor, b.floor))
+}
+
+// A count that may stop once it's over `enough` is either whole, or already too much.
+spec fn is_counted(count: Decibels, whole: Int, enough: Decibels?) -> Bool {
+  count.units == whole or (enough is some(limit) and count > limit and count.units <= whole)
 }
 
 fn strength_without_walls(site: Site, a: Spot, b: Spot) -> Decibels {
@@ -29,8 +47,14 @@ fn distance_loss(site: Site, a: Spot, b: Spot) -> Decibels {
 
 // A signal that goes straight up a stairwell meets no slab.
 fn slab_loss(site: Site, a: Spot, b: Spot) -> Decibels {
+  claim result.units == slabs(site, a, b)
+
   var loss: Decibels = 0
   for floor in min(a.floor, b.floor)..max(a.floor, b.floor) {
+    invariant loss.units
+      == site.radio.floor_loss.units
+        * range_list(min(a.floor, b.floor), floor).count(below => has_slab_above(site, a, b, below))
+
     is_stairwell = a.row == b.row
       and a.column == b.column
       and site.is_stairs(Spot { ..a, floor })
@@ -45,9 +69,22 @@ fn slab_loss(site: Site, a: Spot, b: Spot) -> Decibels {
 // it grazes. So this takes the worst of the floors that the link spans, and of its two directions.
 // It may stop counting once the loss is over `enough`.
 fn wall_loss(site: Site, a: Spot, b: Spot, enough: Decibels?) -> Decibels {
+  claim is_counted(result, worst_walls(site, a, b, max(a.floor, b.floor)), enough)
+
   var worst: Decibels = 0
   for floor in min(a.floor, b.floor)..=max(a.floor, b.floor) {
-    for (from, to) in [(a, b), (b, a)] {
+    invariant worst.units == worst_walls(site, a, b, floor - 1)
+
+    for done, (from, to) in [(a, b), (b, a)] {
+      invariant worst.units == max(
+        worst_walls(site, a, b, floor - 1),
+        max(
+          if done >= 1 { walls(site, floor, a, b, length(a, b)) } else { 0 },
+          if done >= 2 { walls(site, floor, b, a, length(a, b)) } else { 0 },
+        ),
+      )
+
+      proof radio_model.walls_ignore_the_ends_floors(site, floor, from, to, length(a, b))
       worst = max(worst, line_loss(site, Spot { ..from, floor }, Spot { ..to, floor }, enough))
       if enough is some(limit) and worst > limit { return worst }
     }
@@ -58,6 +95,8 @@ fn wall_loss(site: Site, a: Spot, b: Spot, enough: Decibels?) -> Decibels {
 
 // Adds up the cells of Bresenham's line between two spots on one floor.
 fn line_loss(site: Site, from: Spot, to: Spot, enough: Decibels? = none) -> Decibels {
+  claim is_counted(result, walls(site, from.floor, from, to, length(from, to)), enough)
+
   down = ((to.row - from.row).abs(), (to.row - from.row).sign() * site.columns)
   across = ((to.column - from.column).abs(), (to.column - from.column).sign())
   (long, long_stride) = if down.0 > across.0 { down } else { across }
@@ -65,17 +104,32 @@ fn line_loss(site: Site, from: Spot, to: Spot, enough: Decibels? = none) -> Deci
 
   var index = site.index(from), drift = long
   var loss: Decibels = site.tiles[index].loss
-  for _ in 0..long {
+  spec var bends = 0
+  for step in 0..long {
+    invariant (long == 0 or 0 <= drift < 2 * long)
+      and 2 * long * bends + drift == long + 2 * short * step
+      and bends >= 0
+    invariant index == site.index(from) + step * long_stride + bends * short_stride
+    invariant loss.units == walls(site, from.floor, from, to, step)
+
+    spec bends_before = bends
     drift += 2 * short
     if drift >= 2 * long {
       // Without this, a signal would slip between two cells of a wall that's drawn diagonally.
       loss += min(site.tiles[index + long_stride].loss, site.tiles[index + short_stride].loss)
       drift -= 2 * long
       index += short_stride
+      spec bends += 1
     }
 
     index += long_stride
     loss += site.tiles[index].loss
+    prove (2 * short * step + long) / (2 * long) == bends_before
+    prove (2 * short * (step + 1) + long) / (2 * long) == bends
+    prove (2 * long * step + long) / (2 * long) == step
+    prove (2 * long * (step + 1) + long) / (2 * long) == step + 1
+    prove loss.units == walls(site, from.floor, from, to, step + 1)
+    proof radio_model.walls_only_grow(site, from.floor, from, to, step + 1, long)
     if enough is some(limit) and loss > limit { break }
   }
 

@@ -96,7 +96,10 @@ pub fn Site.move_cost(self, from: Spot, to: Spot) -> MoveCost? {
 
 // This says again what a move is, without the code above, so that a slip there can't hide.
 pub spec fn legal_cost(site: Site, from: Spot, to: Spot) -> Int? {
-  match (ground(site, from), ground(site, to)) {
+  match (
+    ground(site, from.floor, from.row, from.column),
+    ground(site, to.floor, to.row, to.column),
+  ) {
     (some(:stairs), some(:stairs))
       if (from.floor - to.floor).abs() == 1 and from.row == to.row and from.column == to.column =>
         site.robot.stairs_cost
@@ -108,8 +111,8 @@ pub spec fn legal_cost(site: Site, from: Spot, to: Spot) -> Int? {
   }
 }
 
-spec fn ground(site: Site, spot: Spot) -> Ground? {
-  if not (0 <= spot.floor < site.floor_names.size) { return none }
-  if not (0 <= spot.row < site.rows and 0 <= spot.column < site.columns) { return none }
-  site.tiles.get((spot.floor * site.rows + spot.row) * site.columns + spot.column)?.ground
+pub spec fn ground(site: Site, floor: Int, row: Int, column: Int) -> Ground? {
+  if not (0 <= floor < site.floor_names.size) { return none }
+  if not (0 <= row < site.rows and 0 <= column < site.columns) { return none }
+  site.tiles.get((floor * site.rows + row) * site.columns + column)?.ground
 }
