@@ -87,7 +87,6 @@ pub fn Network.best_chain(self, spot: Spot) -> Chain {
     if min(signal, onward.weakest) > best.weakest { best = relayed_chain(via, signal, onward) }
   }
 
-  prove is_best_first_link(self, spot, best.weakest)
   prove every links: List<Link> {
     if is_chain(@site, @relays, spot, links) {
       any link in links { link.signal <= best.weakest }
@@ -108,6 +107,7 @@ pub fn Network.add_relay(edit self, spot: Spot) {
   // The new relay may give earlier ones a stronger chain, and those may pass it on to others.
   var improved: List<Size> = [@relays.size - 1]
   while improved.pop() is some(via) {
+    // Only a relay that's waiting here can still strengthen another's chain.
     invariant every other in 0..@relays.size {
       improved.has(other) or has_no_more_to_offer(@site, @relays, @chains, other, @relays.size)
     }

@@ -73,8 +73,6 @@ fn wall_loss(site: Site, a: Spot, b: Spot, enough: Decibels?) -> Decibels {
 
   var worst: Decibels = 0
   for floor in min(a.floor, b.floor)..=max(a.floor, b.floor) {
-    invariant worst.units == worst_walls(site, a, b, floor - 1)
-
     for done, (from, to) in [(a, b), (b, a)] {
       invariant worst.units == max(
         worst_walls(site, a, b, floor - 1),
@@ -104,7 +102,7 @@ fn line_loss(site: Site, from: Spot, to: Spot, enough: Decibels? = none) -> Deci
 
   var index = site.index(from), drift = long
   var loss: Decibels = site.tiles[index].loss
-  spec var bends = 0
+  spec var bends = 0  // the steps so far that were diagonal
   for step in 0..long {
     invariant (long == 0 or 0 <= drift < 2 * long)
       and 2 * long * bends + drift == long + 2 * short * step
@@ -124,6 +122,8 @@ fn line_loss(site: Site, from: Spot, to: Spot, enough: Decibels? = none) -> Deci
 
     index += long_stride
     loss += site.tiles[index].loss
+
+    // The model finds the same cells by dividing.
     prove (2 * short * step + long) / (2 * long) == bends_before
     prove (2 * short * (step + 1) + long) / (2 * long) == bends
     prove (2 * long * step + long) / (2 * long) == step

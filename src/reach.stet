@@ -36,12 +36,11 @@ pub fn round_trip(site: Site, terrain: Terrain, room: Size) -> Int? {
     some(battery) => takes_at_least(site, room, battery)
   }
 
+  // A route starts in the terrain, and no move leads out of it.
   prove every steps: List<Step> {
     if is_route(site, steps) {
       every step in steps { terrain.spots.has(step.spot) }
     }
-  } by {
-    stays_inside(site, terrain.spots, steps, steps.size - 1)
   }
 
   distances = (try terrain.rooms[room]).distances
@@ -54,14 +53,6 @@ pub fn round_trip(site: Site, terrain: Terrain, room: Size) -> Int? {
   }
 
   2 * distances[entrance_node] + site.robot.inspect_cost
-}
-
-proof fn stays_inside(site: Site, spots: [Spot], steps: [Step], last: Int) {
-  require is_route(site, steps) and 0 <= last < steps.size
-  require spots.has(site.entrance) and is_closed(site, spots)
-  claim every i in 0..last + 1 { spots.has(steps[i].spot) }
-
-  if last > 0 { stays_inside(site, spots, steps, last - 1) }
 }
 
 // Before the inspection, the robot has paid for however much nearer to the room it has come. After

@@ -84,17 +84,10 @@ pub fn survey(site: Site) -> Terrain {
   while exits.size < spots.size {
     invariant exits.size <= spots.size and spots.first() == site.entrance and is_index(nodes, spots)
     invariant every node, known in exits { has_every_move(site, spots, spots[node], known) }
-    invariant every known in exits {
-      every exit in known { exit.cost >= 0 }
-    }
 
     from = spots[exits.size]
     var found = List<Exit>()
     for tried, (up, down, across) in directions {
-      invariant exits.size < spots.size and spots[exits.size] == from
-      invariant spots.first() == site.entrance and is_index(nodes, spots)
-      invariant every node, known in exits { has_every_move(site, spots, spots[node], known) }
-      invariant every exit in found { exit.cost >= 0 }
       invariant every to: Spot {
         every k in 0..tried {
           if is_toward(from, to, directions[k]) and legal_cost(site, from, to) is some(cost) {
@@ -119,7 +112,6 @@ pub fn survey(site: Site) -> Terrain {
       }
     }
 
-    prove has_every_move(site, spots, from, found)
     exits.push(found)
   }
 
@@ -149,7 +141,6 @@ fn landmark(exits: [List<Exit>], node: Node) -> Landmark {
   distances[node] = 0
   queue.push((0, node), (a, b) => a < b)
   while queue.pop((a, b) => a < b) is some((distance, from)) {
-    invariant distances.size == exits.size and distances.get(node) == 0
     invariant every waiting in queue.items() {
       distances.get(waiting.1) is some(known) and 0 <= known <= waiting.0
     }
@@ -163,9 +154,6 @@ fn landmark(exits: [List<Exit>], node: Node) -> Landmark {
       invariant distances.size == exits.size and distances.get(node) == 0
       invariant distances[from] == distance
         and is_settled(distances, distance, exits[from][..tried])
-      invariant every waiting in queue.items() {
-        distances.get(waiting.1) is some(known) and 0 <= known <= waiting.0
-      }
 
       invariant every other, known in distances {
         other == from
