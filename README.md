@@ -59,20 +59,44 @@ own radios and walls, and set that figure above the level at which they fail.
 
 ## What's proved and what's tested
 
-Every route goes through a checker (src/plan.stet) before it's printed, and the program stops rather
-than print one that's refused. So these rules are checked on every run, and it's proved that the
-checker accepts no route that breaks them:
+**Checked on every run, by a proved checker.** Every route goes through a checker (src/plan.stet),
+and the program stops rather than print one that's refused. It's proved that a report is only written
+for a plan that keeps these rules, on the site as it was read, with the options applied:
 
 - Every step, including the way out, has a chain of working links to the operator, using only relays
-  that were dropped earlier. "Working" is by the radio model, whose arithmetic is only tested.
+  that were dropped earlier.
 - The robot drops no more relays than it carries.
 - The route starts and ends at the entrance. Each move, drop and inspection is paid for, and the
   battery never goes below the reserve.
 - Each move is to a neighboring open cell or along stairs, and the robot is in a room to inspect it.
 
-It's also proved that a room is on the planner's out-of-reach list exactly when the route doesn't
-inspect it.
+That the search proposes a route which the checker accepts is only tested.
 
-The rest is only tested: reading the file, the radio model, the reasons for missed rooms, the printed
-maps and tables, and that the search finds good routes which the checker accepts. On 60 small
-buildings, its plan is compared with the best of all possible routes.
+**Proved,** for any run that finishes:
+
+- At each step, no chain through the relays that are down has a stronger weakest link than the one in
+  the plan.
+- A room is on the planner's out-of-reach list exactly when the route doesn't inspect it.
+- If the planner's reason is "no open passage", no route at all enters that room. If it's "the round
+  trip takes at least" some battery, every trip that inspects the room takes that much, and that's
+  more than can be used.
+- A link's losses in slabs and walls are those of the model above, which src/radio_model.stet spells
+  out. The quick test that the search and the maps use agrees with the link's strength. The loss for
+  distance is only tested.
+
+The proofs start after the file is read and the options are applied, and stop before the plan is
+turned into text. They can't say whether the radio model fits a real building.
+
+**Only tested:**
+
+- Reading the file, the options, and all that's printed. On generated buildings of up to four floors,
+  a test drives by the printed directions, with its own models of the robot and the radio. It checks
+  every position, battery figure, chain and map mark against that drive.
+- test/large.sh works out every step's position, battery and links again from the site file, for the
+  example and for three floors of 37 by 61 cells.
+- The loss for distance, against exact arithmetic and on generated buildings.
+- That a certain reason is given wherever one applies, with the exact figure, and that a room's own
+  trip takes the relays and battery that are stated. "No route was found" and "too few relays" only
+  say what the search found.
+- That the search finds good routes. On 60 small buildings, its plan is compared with the best of all
+  possible routes.
