@@ -22,6 +22,11 @@ printf 'relays 0\nbattery 9\nroom A Hall\nfloor\n@..A\nend\n' > site
 expect_exit 0 "$PROGRAM" site
 expect_text out 'Inspect A (Hall) at 1,1,4, leaving 6 battery.'
 
+if [ -w /dev/full ]; then
+  expect_exit 3 sh -c '"$PROGRAM" site > /dev/full'
+  expect_text err 'the output is incomplete'
+fi
+
 expect_exit 2 "$PROGRAM" missing
 expect_text err 'no such file or folder'
 
