@@ -60,8 +60,8 @@ own radios and walls, and set that figure above the level at which they fail.
 ## What's proved and what's tested
 
 **Checked on every run, by a proved checker.** Every route goes through a checker (src/plan.stet),
-and the program stops rather than print one that's refused. It's proved that a report is only written
-for a plan that keeps these rules, on the site as it was read, with the options applied:
+and the program stops rather than print one that's refused. It's proved that a report is only
+written for a plan that keeps these rules, on the site as it was read, with the options applied:
 
 - Every step, including the way out, has a chain of working links to the operator, using only relays
   that were dropped earlier.
@@ -74,8 +74,8 @@ That the search proposes a route which the checker accepts is only tested.
 
 **Proved,** for any run that finishes:
 
-- At each step, no chain through the relays that are down has a stronger weakest link than the one in
-  the plan.
+- At each step, no chain through the relays that are down has a stronger weakest link than the one
+  in the plan.
 - A room is on the planner's out-of-reach list exactly when the route doesn't inspect it.
 - If the planner's reason is "no open passage", no route at all enters that room. If it's "the round
   trip takes at least" some battery, every trip that inspects the room takes that much, and that's
@@ -89,14 +89,14 @@ turned into text. They can't say whether the radio model fits a real building.
 
 **Only tested:**
 
-- Reading the file, the options, and all that's printed. On generated buildings of up to four floors,
-  a test drives by the printed directions, with its own models of the robot and the radio. It checks
-  every position, battery figure, chain and map mark against that drive.
+- Reading the file, the options, and all that's printed. On generated buildings of up to four
+  floors, a test drives by the printed directions, with its own models of the robot and the radio.
+  It checks every position, battery figure, chain and map mark against that drive.
 - test/large.sh works out every step's position, battery and links again from the site file, for the
   example and for three floors of 37 by 61 cells.
 - The loss for distance, against exact arithmetic and on generated buildings.
 - That a certain reason is given wherever one applies, with the exact figure, and that a room's own
   trip takes the relays and battery that are stated. "No route was found" and "too few relays" only
   say what the search found.
-- That the search finds good routes. On 60 small buildings, its plan is compared with the best of all
-  possible routes.
+- That the search finds good routes. On 60 small buildings, its plan is compared with the best of
+  all possible routes.

@@ -33,7 +33,7 @@ function walls(floor, a, b,    count, n, row, column, last_row, last_column, tot
   return total
 }
 
-function signal(from, to,    a, b, floor, top, worst, slabs, shaft, meters, fading) {
+function signal(from, to,    a, b, floor, top, worst, slabs, shaft, has_stairs, meters, fading) {
   split(from, a, ",")
   split(to, b, ",")
   top = max(a[1], b[1])
@@ -41,8 +41,8 @@ function signal(from, to,    a, b, floor, top, worst, slabs, shaft, meters, fadi
   for (floor = min(a[1], b[1]); floor <= top; floor++) {
     worst = max(worst, max(walls(floor, a, b), walls(floor, b, a)))
     if (floor == top) break
-    if (a[2] == b[2] && a[3] == b[3] && is_stairs(floor shaft) && is_stairs((floor + 1) shaft)) continue
-    slabs += tenths(setting["floor_loss"])
+    has_stairs = is_stairs(floor shaft) && is_stairs((floor + 1) shaft)
+    if (a[2] != b[2] || a[3] != b[3] || !has_stairs) slabs += tenths(setting["floor_loss"])
   }
   meters = ((a[2] - b[2]) ^ 2 + (a[3] - b[3]) ^ 2) * setting["cell_size"] ^ 2
   meters = sqrt(meters + ((a[1] - b[1]) * setting["floor_height"]) ^ 2)

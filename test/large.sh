@@ -42,7 +42,7 @@ echo "$verdict"
 [ "${verdict%% *}" -ge 15 ]
 
 # A checker that believed the printed figures would accept these too.
-for change in 's/material = 5/material = 5.1/' 's/drop_cost 2/drop_cost 3/' 's/relays 8/relays 1/'; do
+for change in 's/5 brick/5.1 brick/' 's/drop_cost 2/drop_cost 3/' 's/relays 8/relays 1/'; do
   sed "$change" site > other
   if check other plan > /dev/null; then echo "the checker missed $change"; exit 1; fi
 done
