@@ -43,6 +43,10 @@ test "between floors there's a slab, except in a stairwell, and the worse floor'
   expect strength(site, at(1, 1, 2), at(3, 1, 2)) == -60
 }
 
+test "a link between floors pays for a wall on each of them" {
+  expect signal("distance_loss 0", ["@#......", "......=A"]) == -96
+}
+
 test "a link works down to exactly the weakest signal" {
   (weakest, works) = each(("-70", true), ("-69.9", false))
   site = site_of("{robot}, distance_loss 0, weakest_signal {weakest}", ["@#A"])
