@@ -173,7 +173,7 @@ fn nearest(numerator: Int, denominator: Int) -> Int {
   (F64(numerator) / F64(denominator)).round().to_int_clamped(-999, 999)
 }
 
-fn Drawing.loss_in(self, spot: Spot) -> Decibels {
+pub fn Drawing.loss_in(self, spot: Spot) -> Decibels {
   @losses.get(@blocked.get(spot) else @cells[spot]) else 0
 }
 

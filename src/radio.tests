@@ -1,6 +1,6 @@
 import big
 import random
-import ./drawing { random_drawing }
+import ./drawing { Drawing, random_drawing }
 import ./helpers { at, random_site, site_of }
 import ./site { Meters }
 
@@ -116,6 +116,40 @@ test "every link from a cell matches the drawing's own model, across floors too"
       expected = drawing.signal(a, b)
       expect strength(site, a, b) == expected
       expect is_linked(site, a, b) == (expected >= drawing.radio.weakest_signal)
+    }
+  }
+}
+
+// Holds each radio at some height on its floor, and adds up the cells whose middles the straight
+// line between them goes through. No rule for corners or for floors can excuse one of those.
+fn walls_pierced(drawing: Drawing, edit rng: random.Rng, a: Spot, b: Spot) -> Decibels {
+  steps = max((b.row - a.row).gcd(b.column - a.column), 1)
+  start = 100 * a.floor + rng.below(100)
+  end = 100 * b.floor + rng.below(100)
+  var loss: Decibels = 0
+  for step in 1..steps {
+    loss += drawing.loss_in(Spot {
+      floor: (start * (steps - step) + end * step) / (100 * steps),
+      row: a.row + (b.row - a.row) / steps * step,
+      column: a.column + (b.column - a.column) / steps * step,
+    })
+  }
+
+  loss
+}
+
+test "a link pays for every wall that it goes through, however high the radios are" (seed: u32) {
+  var rng = random.new(seed)
+  var drawing = random_drawing(edit rng)
+  drawing.radio.distance_loss = 0
+  drawing.radio.floor_loss = 0
+  site = drawing.site()
+  spots = drawing.cells.keys().filter(spot => drawing.is_open(spot))
+  for _ in 0..5 {
+    a = spots[rng.below(spots.size)]
+    for b in spots {
+      expect drawing.radio.signal_at_1m - strength(site, a, b)
+        >= walls_pierced(drawing, edit rng, a, b)
     }
   }
 }
