@@ -53,9 +53,10 @@ lowest up, all the same size. Floors, rows and columns count from 1.
 | `floor_loss` | 20 | the dB lost in each slab between floors, except straight up a stairwell |
 
 A link's strength is `signal_at_1m`, less the losses for its distance, its slabs and each wall cell
-on the straight line between its ends. Between floors, the walls are those of the worst floor that
-it spans. **This is an estimate, and plans use links right down to `weakest_signal`.** Measure your
-own radios and walls, and set that figure above the level at which they fail.
+on the straight line between its ends. Between floors, each cell on that line counts as the heaviest
+one in its place on any floor that the link spans. **This is an estimate, and plans use links right
+down to `weakest_signal`.** Measure your own radios and walls, and set that figure above the level at
+which they fail.
 
 ## What's proved and what's tested
 

@@ -135,12 +135,12 @@ pub fn Drawing.has_stairs(self, spot: Spot) -> Bool { @is_open(spot) and @cells[
 
 pub fn Drawing.signal(self, a: Spot, b: Spot) -> Decibels {
   (low, high) = (min(a.floor, b.floor), max(a.floor, b.floor))
-  var walls: Decibels = 0, slabs: Decibels = 0
-  for floor in low..=high {
+  walls = max(@walls_between(a, b), @walls_between(b, a))
+  var slabs: Decibels = 0
+  for floor in low..high {
     (from, to) = (Spot { ..a, floor }, Spot { ..b, floor })
-    walls = max(walls, max(@walls_between(from, to), @walls_between(to, from)))
     is_stairwell = from == to and @has_stairs(from) and @has_stairs(Spot { ..a, floor: floor + 1 })
-    if floor < high and not is_stairwell { slabs += @radio.floor_loss }
+    if not is_stairwell { slabs += @radio.floor_loss }
   }
 
   across = F64(a.row - b.row).hypot(F64(a.column - b.column)) * F64(@cell_size)
@@ -154,16 +154,19 @@ pub fn Drawing.signal(self, a: Spot, b: Spot) -> Decibels {
 
 fn Drawing.walls_between(self, from: Spot, to: Spot) -> Decibels {
   steps = max((to.row - from.row).abs(), (to.column - from.column).abs())
-  var loss = @loss_in(from), last = from
+  var loss = @heaviest(from, to.floor), last = from
   for step in 1..=steps {
     row = from.row + nearest((to.row - from.row) * step, steps)
     column = from.column + nearest((to.column - from.column) * step, steps)
     if row != last.row and column != last.column {
-      loss += min(@loss_in(Spot { ..last, row }), @loss_in(Spot { ..last, column }))
+      loss += min(
+        @heaviest(Spot { ..last, row }, to.floor),
+        @heaviest(Spot { ..last, column }, to.floor),
+      )
     }
 
     last = Spot { ..last, row, column }
-    loss += @loss_in(last)
+    loss += @heaviest(last, to.floor)
   }
 
   loss
@@ -171,6 +174,16 @@ fn Drawing.walls_between(self, from: Spot, to: Spot) -> Decibels {
 
 fn nearest(numerator: Int, denominator: Int) -> Int {
   (F64(numerator) / F64(denominator)).round().to_int_clamped(-999, 999)
+}
+
+// Returns the greatest loss in a spot, or in any straight above or below it as far as `last_floor`.
+fn Drawing.heaviest(self, spot: Spot, last_floor: Int) -> Decibels {
+  var loss: Decibels = 0
+  for floor in min(spot.floor, last_floor)..=max(spot.floor, last_floor) {
+    loss = max(loss, @loss_in(Spot { ..spot, floor }))
+  }
+
+  loss
 }
 
 pub fn Drawing.loss_in(self, spot: Spot) -> Decibels {

@@ -1,7 +1,7 @@
 // How strong a link between two radios is. This is a multi-wall model: the signal fades with the
 // logarithm of the distance, and loses a fixed amount in each wall cell and floor on the way.
-import ./radio_model { has_slab_above, length, slabs, walls, worst_walls }
-import ./site { Decibels, Site, Spot }
+import ./radio_model { has_slab_above, heaviest, length, slabs, walls, worst_walls }
+import ./site { Decibels, Loss, Site, Spot }
 
 // Returns the signal that each end receives from the other, in dBm.
 pub fn strength(site: Site, a: Spot, b: Spot) -> Decibels {
@@ -23,7 +23,7 @@ spec fn modeled_strength(site: Site, a: Spot, b: Spot) -> Int {
   site.radio.signal_at_1m.units
     - distance_loss(site, a, b).units
     - slabs(site, a, b)
-    - worst_walls(site, a, b, max(a.floor, b.floor))
+    - worst_walls(site, a, b)
 }
 
 // A count that may stop once it's over `enough` is either whole, or already too much.
@@ -65,73 +65,78 @@ fn slab_loss(site: Site, a: Spot, b: Spot) -> Decibels {
   loss
 }
 
-// A grid doesn't say at what height a signal meets a wall, or on which side it passes a corner that
-// it grazes. So this takes the worst of the floors that the link spans, and of its two directions.
-// It may stop counting once the loss is over `enough`.
+// A grid doesn't say on which side a signal passes a corner that it grazes. So this takes the worse
+// of the link's two directions. It may stop counting once the loss is over `enough`.
 fn wall_loss(site: Site, a: Spot, b: Spot, enough: Decibels?) -> Decibels {
-  claim is_counted(result, worst_walls(site, a, b, max(a.floor, b.floor)), enough)
+  claim is_counted(result, worst_walls(site, a, b), enough)
 
-  var worst: Decibels = 0
-  for floor in min(a.floor, b.floor)..=max(a.floor, b.floor) {
-    for done, (from, to) in [(a, b), (b, a)] {
-      invariant worst.units == max(
-        worst_walls(site, a, b, floor - 1),
-        max(
-          if done >= 1 { walls(site, floor, a, b, length(a, b)) } else { 0 },
-          if done >= 2 { walls(site, floor, b, a, length(a, b)) } else { 0 },
-        ),
-      )
-
-      proof radio_model.walls_ignore_the_ends_floors(site, floor, from, to, length(a, b))
-      worst = max(worst, line_loss(site, Spot { ..from, floor }, Spot { ..to, floor }, enough))
-      if enough is some(limit) and worst > limit { return worst }
-    }
-  }
-
-  worst
+  there = line_loss(site, a, b, enough)
+  if enough is some(limit) and there > limit { return there }
+  max(there, line_loss(site, b, a, enough))
 }
 
-// Adds up the cells of Bresenham's line between two spots on one floor.
+// Adds up the cells of Bresenham's line between two spots, as seen from above.
 fn line_loss(site: Site, from: Spot, to: Spot, enough: Decibels? = none) -> Decibels {
-  claim is_counted(result, walls(site, from.floor, from, to, length(from, to)), enough)
+  claim is_counted(result, walls(site, from, to, length(from, to)), enough)
 
   down = ((to.row - from.row).abs(), (to.row - from.row).sign() * site.columns)
   across = ((to.column - from.column).abs(), (to.column - from.column).sign())
   (long, long_stride) = if down.0 > across.0 { down } else { across }
   (short, short_stride) = if down.0 > across.0 { across } else { down }
+  (low, high) = (min(from.floor, to.floor), max(from.floor, to.floor))
 
-  var index = site.index(from), drift = long
-  var loss: Decibels = site.tiles[index].loss
+  var cell = from.row * site.columns + from.column, drift = long
+  var loss: Decibels = cell_loss(site, low, high, cell)
   spec var bends = 0  // the steps so far that were diagonal
   for step in 0..long {
     invariant (long == 0 or 0 <= drift < 2 * long)
       and 2 * long * bends + drift == long + 2 * short * step
       and bends >= 0
-    invariant index == site.index(from) + step * long_stride + bends * short_stride
-    invariant loss.units == walls(site, from.floor, from, to, step)
+    invariant cell
+      == from.row * site.columns + from.column + step * long_stride + bends * short_stride
+    invariant loss.units == walls(site, from, to, step)
 
     spec bends_before = bends
     drift += 2 * short
     if drift >= 2 * long {
       // Without this, a signal would slip between two cells of a wall that's drawn diagonally.
-      loss += min(site.tiles[index + long_stride].loss, site.tiles[index + short_stride].loss)
+      loss += min(
+        cell_loss(site, low, high, cell + long_stride),
+        cell_loss(site, low, high, cell + short_stride),
+      )
       drift -= 2 * long
-      index += short_stride
+      cell += short_stride
       spec bends += 1
     }
 
-    index += long_stride
-    loss += site.tiles[index].loss
+    cell += long_stride
+    loss += cell_loss(site, low, high, cell)
 
     // The model finds the same cells by dividing.
     prove (2 * short * step + long) / (2 * long) == bends_before
     prove (2 * short * (step + 1) + long) / (2 * long) == bends
     prove (2 * long * step + long) / (2 * long) == step
     prove (2 * long * (step + 1) + long) / (2 * long) == step + 1
-    prove loss.units == walls(site, from.floor, from, to, step + 1)
-    proof radio_model.walls_only_grow(site, from.floor, from, to, step + 1, long)
+    prove loss.units == walls(site, from, to, step + 1)
+    proof radio_model.walls_only_grow(site, from, to, step + 1, long)
     if enough is some(limit) and loss > limit { break }
   }
 
   loss
+}
+
+// A grid doesn't say at what height a signal crosses a cell, so this takes the worst of the floors
+// from `low` to `high`. `cell` counts row by row, within a floor.
+fn cell_loss(site: Site, low: Int, high: Int, cell: Int) -> Loss {
+  claim result.units == heaviest(site, low, high, cell)
+
+  area = site.rows * site.columns
+  var worst = site.tiles[low * area + cell].loss
+  for below in low..high {
+    invariant worst.units == heaviest(site, low, below, cell)
+
+    worst = max(worst, site.tiles[(below + 1) * area + cell].loss)
+  }
+
+  worst
 }

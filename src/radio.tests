@@ -33,7 +33,7 @@ test "a slanting line pays once for a thin wall, and can't slip through a diagon
   expect signal("distance_loss 0", [each("@#. ..A", "@.. .#A")]) == -70
 }
 
-test "between floors there's a slab, except in a stairwell, and the worse floor's walls" {
+test "between floors there's a slab, except in a stairwell, and the walls of any floor" {
   expect signal("floor_height 10, floor_loss 7", ["@", "A"]) == -67
   expect signal("distance_loss 0", ["@=.", "...", ".#A"]) == -110
   expect signal("distance_loss 0", ["@=.", ".#.", "..A"]) == -110

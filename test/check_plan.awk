@@ -13,22 +13,26 @@ function tenths(decibels) { return nearest(10 * decibels) }
 function is_open(at) { return (at in cell) && !(cell[at] in material) && !(at in blocked) }
 function is_stairs(at) { return is_open(at) && cell[at] == "^" }
 
-function loss(floor, row, column,    at, symbol) {
-  at = floor "," row "," column
-  symbol = (at in blocked) ? blocked[at] : cell[at]
-  return (symbol in material) ? material[symbol] : 0
+# The heaviest cell in this row and column, on the floors from a's to b's.
+function loss(a, b, row, column,    floor, at, symbol, worst) {
+  for (floor = min(a[1], b[1]); floor <= max(a[1], b[1]); floor++) {
+    at = floor "," row "," column
+    symbol = (at in blocked) ? blocked[at] : cell[at]
+    if (symbol in material) worst = max(worst, material[symbol])
+  }
+  return worst + 0
 }
 
-function walls(floor, a, b,    count, n, row, column, last_row, last_column, total) {
+function walls(a, b,    count, n, row, column, last_row, last_column, total) {
   count = max(abs(b[2] - a[2]), abs(b[3] - a[3]))
-  total = loss(floor, last_row = a[2], last_column = a[3])
+  total = loss(a, b, last_row = a[2], last_column = a[3])
   for (n = 1; n <= count; n++) {
     row = a[2] + nearest((b[2] - a[2]) * n / count)
     column = a[3] + nearest((b[3] - a[3]) * n / count)
     if (row != last_row && column != last_column) {
-      total += min(loss(floor, row, last_column), loss(floor, last_row, column))
+      total += min(loss(a, b, row, last_column), loss(a, b, last_row, column))
     }
-    total += loss(floor, last_row = row, last_column = column)
+    total += loss(a, b, last_row = row, last_column = column)
   }
   return total
 }
@@ -38,9 +42,8 @@ function signal(from, to,    a, b, floor, top, worst, slabs, shaft, has_stairs, 
   split(to, b, ",")
   top = max(a[1], b[1])
   shaft = "," a[2] "," a[3]
-  for (floor = min(a[1], b[1]); floor <= top; floor++) {
-    worst = max(worst, max(walls(floor, a, b), walls(floor, b, a)))
-    if (floor == top) break
+  worst = max(walls(a, b), walls(b, a))
+  for (floor = min(a[1], b[1]); floor < top; floor++) {
     has_stairs = is_stairs(floor shaft) && is_stairs((floor + 1) shaft)
     if (a[2] != b[2] || a[3] != b[3] || !has_stairs) slabs += tenths(setting["floor_loss"])
   }
