@@ -100,6 +100,23 @@ test "mistakes in grids" {
     == "9: this floor has to have as many rows as the first, 2"
 }
 
+test "a row that starts further in or out than the first is refused" {
+  z_shaped = """
+    relays 0
+    battery 99
+    material # 30
+    room A Aula
+    floor
+      @...#
+      ###.#
+        #.###
+        #..A#
+    end
+    """
+  expect mistake_in(z_shaped)
+    == "8: this row is indented differently from its floor's first, and a space isn't a cell"
+}
+
 test "a damaged file is refused, or gives a whole site" (position: u16, new_byte: u8?) {
   var bytes = copy small.bytes
   index = Int(position) % bytes.size
