@@ -1,3 +1,6 @@
+import random
+import ./drawing { random_drawing }
+
 const small = """
   relays 2
   battery 90  // mAh
@@ -115,6 +118,31 @@ test "a row that starts further in or out than the first is refused" {
     """
   expect mistake_in(z_shaped)
     == "8: this row is indented differently from its floor's first, and a space isn't a cell"
+}
+
+test "a site is read if its rows line up on the page, and only then" (seed: u32) {
+  var rng = random.new(seed)
+  drawing = random_drawing(edit rng)
+  margins: List<Text> = ["", " ", "  ", "    ", "\t"]
+  var text = "", margin: Text? = none, lines_up = true, starts = Set<Text>()
+  for line in drawing.site_text().lines() {
+    var start = margins[rng.below(margins.size)]
+    if line == "floor" {
+      margin = start
+      starts = Set()
+    } else if line == "end" {
+      margin = none
+    } else if margin is some(usual) {
+      if rng.chance(0.9) { start = usual }
+      starts.add(start)
+      if starts.size > 1 { lines_up = false }
+    }
+
+    text.add("{start}{line}{margins[rng.below(margins.size)]}\n")
+  }
+
+  expect (mistake_in(text) == "none") == lines_up
+  if lines_up { expect parse(text) == drawing.site() }
 }
 
 test "a damaged file is refused, or gives a whole site" (position: u16, new_byte: u8?) {
