@@ -37,7 +37,8 @@ and with 3 if the output couldn't be written.
 In a grid, `.` is open floor, `@` is the entrance, and `^` is stairs, which lead to a `^` directly
 above or below. A room's symbol marks the one cell that it's inspected from. The robot can't enter
 any material, so draw a hole or the outdoors as a material that loses 0 dB. List the floors from the
-lowest up, all the same size. Floors, rows and columns count from 1.
+lowest up, all the same size. Indent all of a floor's rows alike, with no blank lines or comments
+among them or on its `end` line. Floors, rows and columns count from 1.
 
 | Setting | Default | Meaning |
 |-|-|-|

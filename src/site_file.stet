@@ -9,7 +9,7 @@ pub data Mistake { line: Int?, message: Text }
 // A grid or a printed map gives each of these a meaning of its own.
 const reserved_symbols = ".@^*~!0123456789"
 
-data Line { number: Int, text: Text }
+data Line { number: Int, indent: Text, text: Text }
 data Floor { name: Text, line: Int, rows: List<Line> = [] }
 type Meaning = material(Loss) | room(Text)
 data Symbol { line: Int, meaning: Meaning }
@@ -47,7 +47,8 @@ fn read_lines(text: Str) -> Draft {
 
     // A grid has no comments, since / may be one of its symbols.
     if edit open_floor is some(floor) and raw.trim() != "end" {
-      floor.rows.push(Line { number, text: raw.trim() })
+      indent = raw[..raw.size - raw.trim_start().size]
+      floor.rows.push(Line { number, indent, text: raw.trim() })
     } else if open_floor.take() is some(floor) {
       draft.floors.push(floor)
     } else {
@@ -218,6 +219,14 @@ fn Draft.grid_size(self) -> (Size, Size) {
         reject(
           row.number,
           "expected {columns} cells in this row, but found {row.text.char_count()}",
+        )
+      }
+
+      // Such a row would end up in other columns than the ones that it was drawn in.
+      if row.indent != floor.rows[0].indent {
+        reject(
+          row.number,
+          "this row is indented differently from its floor's first, and a space isn't a cell",
         )
       }
     }
