@@ -94,8 +94,12 @@ test "the printed plan can be carried out on the drawing, whatever the options" 
   }
 
   if rng.chance(0.3) {
-    rooms = ["A", "BC", "ACñ"][rng.below(3)]
-    command.add(" --rooms {rooms}")
+    choices = List.filled_by(1 + rng.below(3), _ => ["A", "ñ", "CB", "ACñ"][rng.below(4)])
+    for symbols in choices { command.add(" --rooms {symbols}") }
+    rooms = ""
+    for room in room_symbols.chars {
+      if choices.any(symbols => symbols.chars.has(room)) { rooms.push_char(room) }
+    }
   }
 
   with_tool(() => {
