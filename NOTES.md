@@ -33,7 +33,8 @@
   that line up with no others, and a `weakest_signal` above `signal_at_1m`.
 - Of the reasons for a missed room, "no open passage" and "the round trip takes at least" are
   certain. The others report what a shorter search found for that room alone.
-- With `--rooms`, the other rooms are left out of the whole report, and drawn as plain floor.
+- With `--rooms`, the other rooms are left out of the whole report, and drawn as plain floor. If
+  it's given several times, all the rooms that they name count. An empty one is refused.
 - On a map, relays 10 to 99 are shown as a bare number, and later ones as `R+`. A relay in a room
   that's out of reach, or in another relay's cell, is named on a line below its floor.
 - Counts and charges go up to a billion, losses to 1000 dB, and lengths to 1000 m.

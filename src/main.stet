@@ -13,11 +13,12 @@ data Options {
   site: cli.FileOrDash,  // the site file, or - for standard input
   relays: Amount?,       // carry this many relays, whatever the file says
   battery: Amount?,      // start with this much battery, whatever the file says
-  rooms: Text?,          // plan only for the rooms with these symbols, as in --rooms ABD
+  rooms: List<Symbols>,  // plan only for the rooms with these symbols, as in --rooms ABD
   effort: Effort = 10,   // how long to search: 1 is quick, and 100 may find a better plan
   steps: Bool,           // also list every step, with its whole chain
 }
 
+type Symbols = Text where not it.is_empty(), "needs at least one symbol"
 type Effort = Int where 1 <= it <= 1_000_000
 const rounds_per_effort = 300
 
@@ -47,7 +48,7 @@ fn read_site(options: Options) -> Site {
     fail BadInput { message: "--battery is less than the reserve, {site.robot.reserve}" }
   }
 
-  if options.rooms is some(symbols) { keep_rooms(edit site, symbols) }
+  if not options.rooms.is_empty() { keep_rooms(edit site, options.rooms.join("")) }
   site
 }
 

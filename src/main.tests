@@ -75,7 +75,8 @@ test "--rooms plans for just some rooms" with scenarios {
 test "--rooms may be given twice, but not left empty" with scenarios {
   with_tool(() => {
     expect run_command("flat --rooms B --rooms A") == run_command("flat --rooms AB")
-    expect run_command("flat --rooms=") == refusal("--rooms needs at least one symbol (see --help)")
+    expect run_command("flat --rooms=")
+      == refusal("--rooms: needs at least one symbol (see --help)")
   })
 }
 
