@@ -1,6 +1,7 @@
 import ./drawing { random_drawing }
 import ./helpers { random_site, site_of }
 import ./radio
+import ./report
 import ./site { Spot }
 
 // The rooms inspected, the relays dropped and the battery used.
@@ -127,4 +128,21 @@ test "a room's own trip is safe, and takes the relays and battery that its reaso
     plan = to_plan(site, terrain, trip)
     expect not plan.missed_rooms(site).has(room) and score(site, plan) == (1, relays, battery)
   }
+}
+
+// Whether the report, with the room inspected or not, stops short of saying that it can't be done.
+fn leaves_hope(site: Site, outcome: Outcome, room: Size) -> Bool {
+  place = "at {site.rooms[room].spot.label()}: "
+  (_, some(reason)) = report.write(site, outcome, false).cut_text(place) else return true
+  reason.starts_with("it didn't fit in this trip") or reason.starts_with("no route was found")
+}
+
+fn with_one_room(site: Site, room: Size) -> Site { Site { ..site, rooms: [site.rooms[room]] } }
+
+test "the relays aren't called too few just because a short search needed more" {
+  site = site_of("relays 1, battery 200, weakest_signal -60, material % 20, material - 10", [
+    "@..-..-.....- -.......B-..- %.%%.%%.%%.%% -..-.A-.....- -........-..-",
+  ])
+  expect make_plan(with_one_room(site, 0), 300).misses.is_empty()
+  expect leaves_hope(site, make_plan(site, 300), 0)
 }
