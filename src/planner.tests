@@ -146,3 +146,18 @@ test "the relays aren't called too few just because a short search needed more" 
   expect make_plan(with_one_room(site, 0), 300).misses.is_empty()
   expect leaves_hope(site, make_plan(site, 300), 0)
 }
+
+// The robot has just the relays of a known route to the room, which a single round often misses.
+test "a room that some route can inspect is never called impossible" (seed: u32) {
+  set_time_limit(120s)
+  var rng = random.new(seed)
+  var site = random_site(edit rng, 10, 16)
+  site.robot.relays = 9
+  for room in 0..site.rooms.size {
+    alone = with_one_room(site, room)
+    (1, relays, _) = score(alone, make_plan(alone, 20).plan) else continue
+    var tight = copy site
+    tight.robot.relays = relays
+    expect leaves_hope(tight, make_plan(tight, 1), room)
+  }
+}
