@@ -14,6 +14,9 @@ the best plan, and `--effort 100` searches ten times as long as usual. Three flo
 take some 10 seconds, and five of 100 by 100 about a minute, so use `--effort 1` or larger cells
 beyond that. The same file and options always give the same plan.
 
+The reason for a missed room comes from a short search. If "no route was found" to a room that
+matters, ask for it alone with `--rooms`, which gives it the whole search.
+
 It exits with 0 if it printed a plan, even one that misses rooms, with 2 for a mistake in the input,
 and with 3 if the output couldn't be written.
 
@@ -98,7 +101,7 @@ turned into text. They can't say whether the radio model fits a real building.
   example and for three floors of 37 by 61 cells.
 - The loss for distance, against exact arithmetic and on generated buildings.
 - That a certain reason is given wherever one applies, with the exact figure, and that a room's own
-  trip takes the relays and battery that are stated. "No route was found" and "too few relays" only
-  say what the search found.
+  trip takes the relays and battery that are stated. "No route was found" doesn't mean that there's
+  none.
 - That the search finds good routes. On 60 small buildings, its plan is compared with the best of
   all possible routes.

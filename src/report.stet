@@ -136,7 +136,8 @@ fn explain(robot: Robot, reason: Reason) -> Text {
       if relays <= robot.relays {
         "it didn't fit in this trip, but a trip of its own would do, with {needs}"
       } else {
-        "too few relays; the best route found to it alone takes {needs}"
+        carried = robot.relays.with_noun("relay", "relays")
+        "no route was found with {carried}; the best one found to it alone takes {needs}"
       }
     }
   }

@@ -86,7 +86,7 @@ test "each reason gives the figures that would change it" {
     == "the round trip takes at least 41 battery, and 40 can be used"
   expect explain(robot, :own_trip(1, 9)).ends_with("its own would do, with 1 relay and 9 battery")
   expect explain(robot, :own_trip(2, 9))
-    == "too few relays; the best route found to it alone takes 2 relays and 9 battery"
+    == "no route was found with 1 relay; the best one found to it alone takes 2 relays and 9 battery"
 }
 
 // Returns orders that keep contact and come back, but drop relays in places that no search would.
