@@ -10,9 +10,10 @@ directions, each link's strength, and the rooms that stay out of reach, with the
     ./relays examples/school.txt --rooms TM --steps          # two rooms, with every step's chain
 
 It looks for the most rooms, then the fewest relays, and then the least battery. The search may miss
-the best plan, and `--effort 100` searches ten times as long as usual. Three floors of 40 by 60 cells
-take some 10 seconds, and five of 100 by 100 about a minute, so use `--effort 1` or larger cells
-beyond that. The same file and options always give the same plan.
+the best plan, and `--effort 100` searches ten times as long as usual. With 8 relays, three floors of
+40 by 60 cells take some 10 seconds, and five of 100 by 100 about a minute. 30 relays take several
+times as long, so use `--effort 1` or larger cells beyond that. The same file and options always
+give the same plan.
 
 The reason for a missed room comes from a short search. If "no route was found" to a room that
 matters, ask for it alone with `--rooms`, which gives it the whole search.
@@ -75,7 +76,8 @@ written for a plan that keeps these rules, on the site as it was read, with the 
   battery never goes below the reserve.
 - Each move is to a neighboring open cell or along stairs, and the robot is in a room to inspect it.
 
-That the search proposes a route which the checker accepts is only tested.
+A step is a whole move, so contact is checked in each cell, and not between two. That the search
+proposes a route which the checker accepts is only tested.
 
 **Proved,** for any run that finishes:
 
@@ -100,6 +102,8 @@ turned into text. They can't say whether the radio model fits a real building.
 - test/large.sh works out every step's position, battery and links again from the site file, for the
   example and for three floors of 37 by 61 cells.
 - The loss for distance, against exact arithmetic and on generated buildings.
+- That the model charges for each wall cell whose middle a link goes through, however high the
+  radios are held.
 - That a certain reason is given wherever one applies, with the exact figure, and that a room's own
   trip takes the relays and battery that are stated. "No route was found" doesn't mean that there's
   none.
