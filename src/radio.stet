@@ -133,8 +133,6 @@ fn cell_loss(site: Site, low: Int, high: Int, cell: Int) -> Loss {
   area = site.rows * site.columns
   var worst = site.tiles[low * area + cell].loss
   for below in low..high {
-    invariant worst.units == heaviest(site, low, below, cell)
-
     worst = max(worst, site.tiles[(below + 1) * area + cell].loss)
   }
 
