@@ -7,9 +7,9 @@
 - Is the rule for walls between floors too cautious? A link pays in each cell for the heaviest wall
   on any floor that it spans, even one that it may pass above or below. Knowing how high the radios
   are would allow a few more rooms.
-- Does contact have to be checked during a move? Here it's checked in each cell, so at both ends of a
-  flight of stairs, but not partway up, and the two ends may use different radios. The alternative is
-  to ask for one radio that serves both.
+- Does contact have to be checked during a move? Here it's checked in each cell, so at both ends of
+  a flight of stairs, but not partway up, and the two ends may use different radios. The alternative
+  is to ask for one radio that serves both.
 - Can a flight of stairs fall while both of its landings stay open? Here a `^` above a `^` is always
   a flight, and the only way to close it is to block a landing, which closes its other flight too.
 - Does the robot use battery while it waits, or more over debris? Here only moves, drops and

@@ -60,8 +60,8 @@ among them or on its `end` line. Floors, rows and columns count from 1.
 A link's strength is `signal_at_1m`, less the losses for its distance, its slabs and each wall cell
 on the straight line between its ends. Between floors, each cell on that line counts as the heaviest
 one in its place on any floor that the link spans. **This is an estimate, and plans use links right
-down to `weakest_signal`.** Measure your own radios and walls, and set that figure above the level at
-which they fail.
+down to `weakest_signal`.** Measure your own radios and walls, and set that figure above the level
+at which they fail.
 
 ## What's proved and what's tested
 
