@@ -1,51 +1,61 @@
 # Notes
 
 ## Open questions about the spec
-- The spec gives no file format, radio model or battery model. README.md has the ones that were
-  chosen. The default radio figures are typical of 2.4 GHz, and haven't been measured on the group's
-  radios.
-- Is the rule for walls between floors too cautious? A link pays in each cell for the heaviest wall
-  on any floor that it spans, even one that it may pass above or below. Knowing how high the radios
-  are would allow a few more rooms.
-- Does contact have to be checked during a move? Here it's checked in each cell, so at both ends of
-  a flight of stairs, but not partway up, and the two ends may use different radios. The alternative
-  is to ask for one radio that serves both.
-- Can a flight of stairs fall while both of its landings stay open? Here a `^` above a `^` is always
-  a flight, and the only way to close it is to block a landing, which closes its other flight too.
-- Does the robot use battery while it waits, or more over debris? Here only moves, drops and
-  inspections cost any, each at one rate, so `reserve` has to cover the rest.
-- Does the robot pick its relays up again? Here it doesn't: a relay stays where it's dropped, and
-  works until the robot is out.
-- Are some rooms more urgent than others? Here they all count the same.
+- What if the robot is inside, and its battery is already below the reserve? Here that's refused as
+  a mistake, with 2, as it is at the entrance. Lowering `reserve` gives a plan that spends it.
 
 ## Rules that must always hold
-1. The robot is never out of contact. At every step, on the way out too, it has a chain of working
-   links to the operator, through relays that it has already dropped.
-2. The robot never drops more relays than it carries.
+1. The robot is never out of contact. From wherever it starts, and on the way out too, every step
+   has a chain of working links to the operator, through relays that are down and not buried.
+2. The robot never drops more relays than it carries now.
 3. The robot always gets back out. The route ends at the entrance, and the whole of it, with every
-   drop and inspection, fits in the battery without touching the reserve.
+   drop and inspection, fits in the battery without touching the reserve. With no such route, no
+   plan is printed.
 4. The robot can drive the route. It never jumps, and never enters a wall or a blocked passage.
-5. No room is forgotten. Each is either inspected, with the robot standing in it, or listed as out
-   of reach.
+5. No room is forgotten. Each that's still to do is either inspected, with the robot standing in it,
+   or listed as out of reach.
+6. If the robot can get out in contact through the relays already down, within the battery that can
+   be used, a plan is always printed, at any effort.
 
 ## Other rules that a user would notice
 - The robot moves north, south, east or west, never diagonally.
+- A `^` above a `^` is always a flight of stairs, and only blocking a landing closes it. Its two
+  ends may be served by different radios.
+- Only moves, drops and inspections cost battery, each at one rate. Waiting and debris cost none.
+- All rooms count the same.
+- A relay stays where it's dropped, and works until the robot is out.
+- Relays already down (`dropped`) are R1, R2 and so on, in the order written, and new ones are
+  numbered after them. They cost no battery, and serve from the first step. One with no working
+  chain serves nobody until a new relay joins it up. One in a blocked cell is buried: it keeps its
+  number, and never serves.
+- The aims, and the reasons for missed rooms, count only new relays. A round trip, or a room's own
+  trip, runs from the robot, by the room, to the entrance.
+- With no safe way out, the exit code is 4, and the reason is the first that applies: no contact, no
+  open passage, too little battery for the cheapest drive, or no way found that keeps contact.
+- A `robot` line that names the entrance is the same as none.
 - The operator, the relays and the robot have the same radio, and a chain may have any number of
   hops. A relay that's been dropped doesn't block the way.
 - Where several chains work, the one shown is the one whose weakest link is strongest. It may go
   through the relays that are down in any order. The Links table gives each relay's link at the
-  moment that it's dropped, though a later relay may then serve it better.
+  moment that it's dropped, though a later relay may then serve it better. It begins with each relay
+  already down, as it is at the start, with `none` if it's buried or has no working chain.
+- The summary counts the relays already down, buried ones too, if there are any.
 - Distance loss is rounded up to a tenth of a dB, and there's none within a meter. A line that
   squeezes diagonally between two wall cells pays for the lighter one, and one that only clips a
   wall's corner may pay nothing for it.
 - A symbol is one character, one column wide, and not a digit or one of `.@^*~!`.
 - These are refused as likely mistakes: blocking a wall, the entrance or the same cell twice, stairs
-  that line up with no others, and a `weakest_signal` above `signal_at_1m`.
+  that line up with no others, and a `weakest_signal` above `signal_at_1m`. So are a `dropped`,
+  `inspected` or `robot` with nothing after it, a position outside the building or in a wall, the
+  robot in a blocked cell, a second `robot` line and an unknown room. Two relays may share a cell,
+  and a room may be named twice.
 - Of the reasons for a missed room, "no open passage" and "the round trip takes at least" are
   certain. The others report what a shorter search found for that room alone.
 - With `--rooms`, the other rooms are left out of the whole report, and drawn as plain floor. If
-  it's given several times, all the rooms that they name count. An empty one is refused.
+  it's given several times, all the rooms that they name count. An empty one is refused. Without
+  it, the rooms already done (`inspected`) are left out in the same way.
 - On a map, relays 10 to 99 are shown as a bare number, and later ones as `R+`, in place of the
-  cell's symbol. A relay in a room that's out of reach, or in another relay's cell, is named on a
-  line below its floor.
+  cell's symbol. A relay that's buried, in a room that's out of reach, or in another relay's cell,
+  is named on a line below its floor. A cell has signal only from a radio with a working chain at
+  the route's end.
 - Counts and charges go up to a billion, losses to 1000 dB, and lengths to 1000 m.
