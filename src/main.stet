@@ -48,7 +48,8 @@ fn read_site(options: Options) -> Site {
     fail BadInput { message: "--battery is less than the reserve, {site.robot.reserve}" }
   }
 
-  if not options.rooms.is_empty() { keep_rooms(edit site, options.rooms.join("")) }
+  still_to_do = site.rooms.filter(room => not room.is_done).map(room => "{room.symbol}").join("")
+  keep_rooms(edit site, if options.rooms.is_empty() { still_to_do } else { options.rooms.join("") })
   site
 }
 

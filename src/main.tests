@@ -80,6 +80,16 @@ test "--rooms may be given twice, but not left empty" with scenarios {
   })
 }
 
+test "a room already done is left out, unless --rooms names it" with scenarios {
+  with_tool(() => {
+    expect run_command("-", input: flat + "inspected B") == run_command("flat --rooms A")
+    expect run_command("- --rooms A", input: flat + "inspected A") == run_command("flat --rooms A")
+    expect run_command("- --rooms AB", input: flat + "inspected A B") == run_command("flat")
+    expect run_command("-", input: flat + "inspected A B").stdout
+      .starts_with("Rooms:   0 of 0 inspected\n")
+  })
+}
+
 test "the printed plan can be carried out on the drawing, whatever the options" (seed: u32)
     with scenarios {
   set_time_limit(120s)

@@ -20,7 +20,8 @@ pub type Ground = open | stairs | wall | blocked
 // `symbol` is the character that the cell was drawn with.
 pub data Tile { symbol: Char, ground: Ground, loss: Loss = 0 }
 
-pub data Room { symbol: Char, name: Text, spot: Spot }
+// A room is done if it was inspected before this plan.
+pub data Room { symbol: Char, name: Text, spot: Spot, is_done: Bool = false }
 
 pub data Robot {
   relays: Amount,

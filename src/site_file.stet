@@ -14,6 +14,7 @@ data Floor { name: Text, line: Int, rows: List<Line> = [] }
 type Meaning = material(Loss) | room(Text)
 data Symbol { line: Int, meaning: Meaning }
 data Blockage { line: Int, material: Char, spot: Spot }
+data DoneRoom { line: Int, symbol: Char }
 
 // What the lines say, before they're checked against each other. So they can come in any order.
 data Draft {
@@ -25,6 +26,7 @@ data Draft {
   symbols: Map<Char, Symbol> = Map(),
   floors: List<Floor> = [],
   blockages: List<Blockage> = [],
+  done_rooms: List<DoneRoom> = [],
 }
 
 pub fn parse(text: Str) -> Site {
@@ -32,6 +34,7 @@ pub fn parse(text: Str) -> Site {
   var site = draft.to_site()
   draft.check_stairs(site)
   draft.block_passages(edit site)
+  draft.mark_done_rooms(edit site)
   site
 }
 
@@ -83,6 +86,12 @@ fn Draft.read_statement(edit self, line: Int, keyword: Str, values: [Str]) {
       material = read_symbol(line, values[0])
       for word in values[1..] {
         @blockages.push(Blockage { line, material, spot: read_spot(line, word) })
+      }
+    }
+    "inspected" => {
+      if values.is_empty() { reject(line, "expected `inspected SYMBOL ...`") }
+      for word in values {
+        @done_rooms.push(DoneRoom { line, symbol: read_symbol(line, word) })
       }
     }
     else => @read_setting(line, keyword, values.join(" "))
@@ -283,5 +292,13 @@ fn Draft.block_passages(self, edit site: Site) {
     if not site.is_passable(spot) { reject(line, "{spot.label()} is a wall, or already blocked") }
     index = site.index(spot)
     site.tiles[index] = Tile { ..site.tiles[index], ground: :blocked, loss }
+  }
+}
+
+fn Draft.mark_done_rooms(self, edit site: Site) {
+  for done in @done_rooms {
+    edit room = site.rooms.first_where(room => room.symbol == done.symbol)
+      else reject(done.line, "`{done.symbol}` isn't a room's symbol")
+    room.is_done = true
   }
 }

@@ -178,3 +178,17 @@ test "stairs have to line up, though one end may be blocked" {
   expect mistake_in(lower + "floor\n..^\n...\nend")
     == "6: the stairs at 1,1,2 have no ^ directly above or below them"
 }
+
+test "a room may be named as done more than once, and before it's declared" {
+  text = small.replace("@.#", "@A#") + "room A Aula\n"
+  expect parse("inspected ñ ñ\ninspected ñ\n" + text).rooms.map(room => room.is_done)
+    == [true, false]
+  expect parse(text + "inspected A\ninspected ñ").rooms.all(room => room.is_done)
+}
+
+test "mistakes in rooms already done" {
+  expect mistake_in(small + "inspected // ñ") == "9: expected `inspected SYMBOL ...`"
+  expect mistake_in(small + "inspected ñ Z") == "9: `Z` isn't a room's symbol"
+  expect mistake_in(small + "inspected #") == "9: `#` isn't a room's symbol"
+  expect mistake_in(small + "inspected ññ") == "9: a symbol is one character, and `ññ` isn't"
+}
