@@ -15,6 +15,7 @@ pub data Drawing {
   floor_height: Meters,
   robot: Robot,
   radio: Radio,
+  dropped: List<Spot> = [],
 }
 
 pub const room_symbols = "ABCñ"
@@ -87,6 +88,12 @@ fn Drawing.scatter_cells(edit self, edit rng: Rng) {
   }
 }
 
+// Leaves up to four relays anywhere but in a wall, so some are buried, walled in or out of range.
+pub fn Drawing.leave_relays(edit self, edit rng: Rng) {
+  places = @cells.keys().filter(spot => not @losses.has(@cells[spot]))
+  @dropped = List.filled_by(rng.below(5), _ => places[rng.below(places.size)])
+}
+
 pub fn position(spot: Spot) -> Text { "{spot.floor + 1},{spot.row + 1},{spot.column + 1}" }
 
 pub fn Drawing.site_text(self) -> Text {
@@ -109,6 +116,7 @@ pub fn Drawing.site_text(self) -> Text {
   for symbol, loss in @losses { text.add("material {symbol} {loss}\n") }
   for symbol in room_symbols.chars { text.add("room {symbol} Sala\n") }
   for spot, material in @blocked { text.add("blocked {material} {position(spot)}\n") }
+  for spot in @dropped { text.add("dropped {position(spot)}\n") }
   for floor in 0..@floors {
     text.add("floor\n")
     for row in 0..@rows {
@@ -199,7 +207,7 @@ pub fn Drawing.strongest_chain(self, relays: [Spot], from: Spot) -> Decibels {
   var best = @signal(from, @find('@'))
   for index, relay in relays {
     first_link = @signal(from, relay)
-    if first_link <= best { continue }
+    if first_link <= best or @blocked.has(relay) { continue }
     onward = @strongest_chain(relays[..index] + relays[index + 1..], relay)
     best = max(best, min(first_link, onward))
   }
@@ -208,12 +216,14 @@ pub fn Drawing.strongest_chain(self, relays: [Spot], from: Spot) -> Decibels {
 }
 
 // Returns each link's signal in a chain, where a hop is a relay's position, or none for the
-// operator. It's none unless the chain ends at the operator, and visits no radio twice.
+// operator. It's none unless the chain ends at the operator, and visits no radio twice, nor a
+// buried one.
 pub fn Drawing.signals_along(self, relays: [Spot], from: Spot, hops: [Size?]) -> List<Decibels>? {
   if hops.last() is not some(none) or Set.of(hops).size < hops.size { return none }
   var signals = List<Decibels>(), near = from
   for hop in hops {
     far = if hop is some(relay) { try relays.get(relay) } else { @find('@') }
+    if @blocked.has(far) { return none }
     signals.push(@signal(near, far))
     near = far
   }

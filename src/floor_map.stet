@@ -1,5 +1,6 @@
 // Draws each floor with the plan marked on it. A cell is two characters wide, which makes it about
 // square, and leaves room for a mark beside its symbol.
+import ./network { Network }
 import ./plan { Plan }
 import ./radio
 import ./site { Site, Spot }
@@ -12,16 +13,22 @@ const legend = """
 
 data Marks {
   route: Set<Spot> = Set(),
-  relays: List<Spot> = [],  // in the order that they're dropped
+  relays: List<Spot> = [],   // in the order that they're dropped
+  serving: List<Spot> = [],  // those with a working chain at the route's end
   missed_rooms: Set<Spot> = Set(),
 }
 
 pub fn draw(site: Site, plan: Plan) -> Text {
-  var marks = Marks {}, text = ""
+  var marks = Marks {}, network = Network(site), text = ""
   for room in plan.missed_rooms(site) { marks.missed_rooms.add(site.rooms[room].spot) }
   for step in plan.steps {
     marks.route.add(step.spot)
-    if step.order is some(:drop) { marks.relays.push(step.spot) }
+    if step.order is some(:drop) { network.add_relay(step.spot) }
+  }
+
+  for relay, spot in network.relays {
+    marks.relays.push(spot)
+    if network.working_chain(relay) is not none { marks.serving.push(spot) }
   }
 
   margin = "{site.rows}".size
@@ -33,7 +40,7 @@ pub fn draw(site: Site, plan: Plan) -> Text {
       text.add("{"{row + 1}".pad_start(margin)} {cells.join("").trim_end()}\n")
     }
 
-    text.add("{hidden_relays(marks, floor)}\n")
+    text.add("{hidden_relays(site, marks, floor)}\n")
   }
 
   text + legend
@@ -46,11 +53,13 @@ fn ruler(columns: Size) -> Text {
   text
 }
 
-// A cell has room for one mark, and a missed room's or an earlier relay's comes first.
-fn hidden_relays(marks: Marks, floor: Int) -> Text {
+// A cell has room for one mark, and a missed room's, a blockage's or an earlier relay's comes
+// first.
+fn hidden_relays(site: Site, marks: Marks, floor: Int) -> Text {
   var text = ""
   for index, spot in marks.relays {
-    if spot.floor == floor and (marks.missed_rooms.has(spot) or marks.relays[..index].has(spot)) {
+    if spot.floor != floor { continue }
+    if marks.missed_rooms.has(spot) or site.is_blocked(spot) or marks.relays[..index].has(spot) {
       text.add("R{index + 1} is at {spot.label()}, under another mark.\n")
     }
   }
@@ -67,7 +76,7 @@ fn cell(site: Site, marks: Marks, spot: Spot) -> Text {
   if tile.symbol != '.' { return "{tile.symbol} " }
   if marks.route.has(spot) { return "* " }
   has_signal = radio.is_linked(site, site.entrance, spot)
-    or marks.relays.any(relay => radio.is_linked(site, relay, spot))
+    or marks.serving.any(relay => radio.is_linked(site, relay, spot))
   if has_signal { ". " } else { "~ " }
 }
 

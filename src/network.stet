@@ -1,6 +1,6 @@
 // The radios that are in place, and the strongest chain through them to the operator.
 import ./radio
-import ./site { Decibels, Site, Spot }
+import ./site { Decibels, Site, Spot, is_buried }
 
 // `via` is the relay at the link's far end, counted from 0 in the order that they were dropped, or
 // none if the operator is there.
@@ -12,12 +12,13 @@ pub type Chain { pub readonly links: List<Link>, pub readonly weakest: Decibels 
   claim any link in @links { link.signal == @weakest }
 
 // Each link starts where the one before it ends, and has the radio model's strength. Only the last
-// ends at the operator, and the others end at one of these relays.
+// ends at the operator, and the others end at one of these relays that isn't buried.
 pub spec fn is_chain(site: Site, relays: [Spot], from: Spot, links: [Link]) -> Bool {
   link = links.first() else return false
   match link.via {
     none => links.size == 1 and link.signal == radio.strength(site, site.entrance, from)
     some(via) => via < relays.size
+      and not is_buried(site, relays[via])
       and link.signal == radio.strength(site, relays[via], from)
       and is_chain(site, relays, relays[via], links[1..])
   }
@@ -67,13 +68,27 @@ spec fn has_no_more_to_offer(
 ) -> Bool {
   require 0 <= via < relays.size and count <= relays.size and chains.size == relays.size
 
-  every relay in 0..count {
+  is_buried(site, relays[via]) or every relay in 0..count {
     chains[via].weakest <= chains[relay].weakest
       or radio.strength(site, relays[via], relays[relay]) <= chains[relay].weakest
   }
 }
 
-pub fn Network.new(site: Site) -> Network { Network { site } }
+// Begins with the relays that are already down.
+pub fn Network.new(site: Site) -> Network {
+  claim result.relays == site.dropped and identical(result.site, site)
+
+  var network = Network { site }
+  for spot in site.dropped { network.add_relay(spot) }
+  network
+}
+
+// Returns a relay's strongest chain, or none if the relay serves nobody.
+pub fn Network.working_chain(self, relay: Size) -> Chain? {
+  chain = @chains[relay]
+  if @site.is_blocked(@relays[relay]) or chain.weakest < @site.radio.weakest_signal { return none }
+  chain
+}
 
 // Chooses the chain whose weakest link is strongest. A tie goes to the earlier radio.
 pub fn Network.best_chain(self, spot: Spot) -> Chain {
@@ -83,6 +98,7 @@ pub fn Network.best_chain(self, spot: Spot) -> Chain {
 
   var best = direct_chain(radio.strength(@site, @site.entrance, spot))
   for via, onward in @chains {
+    if @site.is_blocked(@relays[via]) { continue }
     signal = radio.strength(@site, @relays[via], spot)
     if min(signal, onward.weakest) > best.weakest { best = relayed_chain(via, signal, onward) }
   }
@@ -112,6 +128,7 @@ pub fn Network.add_relay(edit self, spot: Spot) {
       improved.has(other) or has_no_more_to_offer(@site, @relays, @chains, other, @relays.size)
     }
 
+    if @site.is_blocked(@relays[via]) { continue }
     for relay in 0..@relays.size {
       invariant every other in 0..@relays.size {
         other == via
@@ -147,7 +164,8 @@ proof fn chain_outlasts_a_drop(site: Site, relays: [Spot], added: Spot, from: Sp
 spec fn is_best_first_link(network: Network, from: Spot, weakest: Decibels) -> Bool {
   radio.strength(network.site, network.site.entrance, from) <= weakest
     and every via, onward in network.chains {
-      onward.weakest <= weakest
+      is_buried(network.site, network.relays[via])
+        or onward.weakest <= weakest
         or radio.strength(network.site, network.relays[via], from) <= weakest
     }
 }

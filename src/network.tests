@@ -25,7 +25,9 @@ test "no chain through the relays that are down is stronger than the one chosen"
   var rng = random.new(seed)
   drawing = random_drawing(edit rng)
   site = drawing.site()
-  spots = drawing.cells.keys().filter(spot => drawing.is_open(spot))
+  has_buried = each(false, true)
+  spots = drawing.cells.keys()
+    .filter(spot => drawing.is_open(spot) or (has_buried and drawing.blocked.has(spot)))
   var network = Network(site)
   for _ in 0..5 {
     network.add_relay(spots[rng.below(spots.size)])

@@ -40,10 +40,10 @@ pub spec fn is_round_trip(site: Site, steps: [Step]) -> Bool {
   is_route(site, steps) and steps[steps.size - 1].spot == site.entrance
 }
 
-// Every step has a chain of working links to the operator, through relays from earlier steps.
+// Every step has a chain of working links to the operator, through relays that were down before it.
 spec fn stays_in_contact(site: Site, steps: [Step]) -> Bool {
   every i, step in steps {
-    is_chain(site, relays_down(steps[..i]), step.spot, step.chain.links)
+    is_chain(site, relays_down(site, steps[..i]), step.spot, step.chain.links)
       and every link in step.chain.links { link.signal >= site.radio.weakest_signal }
   }
 }
@@ -51,7 +51,7 @@ spec fn stays_in_contact(site: Site, steps: [Step]) -> Bool {
 // Of all the chains through those relays, each step has one whose weakest link is strongest.
 pub spec fn has_strongest_chains(site: Site, steps: [Step]) -> Bool {
   every i, step in steps {
-    is_unbeaten(site, relays_down(steps[..i]), step.spot, step.chain.weakest)
+    is_unbeaten(site, relays_down(site, steps[..i]), step.spot, step.chain.weakest)
   }
 }
 
@@ -68,16 +68,19 @@ pub fn follow(site: Site, orders: [Order]) -> Plan {
   var steps = List<Step>(), network = Network(site)
   steps.push(arrive(site, network, none, site.entrance, site.robot.battery))
   for order in orders {
-    invariant network.relays == relays_down(steps) and identical(network.site, site)
+    invariant network.relays == relays_down(site, steps) and identical(network.site, site)
     invariant is_route(site, steps) and stays_in_contact(site, steps)
-    invariant network.relays.size <= site.robot.relays
+    invariant network.relays.size - site.dropped.size <= site.robot.relays
     invariant every step in steps { step.battery_left >= site.robot.reserve }
 
     last = steps[steps.size - 1]
     (spot, cost) = outcome(site, last.spot, order)
     steps.push(arrive(site, network, order, spot, last.battery_left - cost))
     if order is :drop {
-      if network.relays.size >= site.robot.relays { fail Violation.out_of_relays }
+      if network.relays.size - site.dropped.size >= site.robot.relays {
+        fail Violation.out_of_relays
+      }
+
       network.add_relay(spot)
     }
   }
@@ -86,8 +89,8 @@ pub fn follow(site: Site, orders: [Order]) -> Plan {
   Plan { steps }
 }
 
-spec fn relays_down(steps: [Step]) -> [Spot] {
-  steps.filter(step => step.order is some(:drop)).map(step => step.spot)
+spec fn relays_down(site: Site, steps: [Step]) -> [Spot] {
+  site.dropped + steps.filter(step => step.order is some(:drop)).map(step => step.spot)
 }
 
 spec fn is_next(site: Site, before: Step, after: Step) -> Bool {

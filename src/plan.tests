@@ -65,3 +65,23 @@ test "a step's chain goes through a later relay, if that's stronger" {
   expect plan.steps[17].chain.links.map(link => link.via) == [0, 1, none]
   expect plan.steps[17].chain.weakest == -49.6
 }
+
+test "a relay that's already down serves from the first step, and isn't one of those carried" {
+  expect follow(corridor("relays 0, battery 10, dropped 1,1,4"), orders("eeeeeawwwww")).steps.size
+    == 12
+  site = corridor("relays 1, battery 99, dropped 1,1,2 1,1,3")
+  expect follow(site, orders(there_and_back)).steps[7].chain.links[0].via == 2
+  expect follow(site, orders("ededww")) fails :out_of_relays
+}
+
+test "a relay serves nobody if it's buried, or until it has a chain" {
+  settings = "relays 1, battery 99, weakest_signal -50, dropped 1,2,3"
+  floor = "@...A __.__"
+  _ = follow(site_of(settings, [floor]), orders("eeeewwww"))
+  buried = site_of("{settings}, blocked _ 1,2,3", [floor])
+  expect follow(buried, orders("eeeewwww")) fails :out_of_contact
+
+  far = site_of("relays 1, battery 99, weakest_signal -50, dropped 1,1,5", ["@......A"])
+  expect follow(far, orders("eeeewwww")) fails :out_of_contact
+  _ = follow(far, orders("edeeeeeewwwwwww"))
+}

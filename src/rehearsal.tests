@@ -16,7 +16,7 @@ pub data Rehearsal {
 
 // The report has to be one that lists every step.
 pub fn rehearse(drawing: Drawing, rooms: Str, report: Str) -> Rehearsal {
-  var rehearsal = Rehearsal { drawing, rooms: rooms.char_list() }
+  var rehearsal = Rehearsal { drawing, rooms: rooms.char_list(), relays: drawing.dropped }
   rehearsal.follow_directions(section(report, "Route"))
   rehearsal.check_summary(report)
   rehearsal.check_maps(report)
@@ -33,6 +33,8 @@ fn section(report: Str, title: Str) -> List<Str> {
 }
 
 fn Rehearsal.here(self) -> read Visit { @visits[@visits.size - 1] }
+
+fn Rehearsal.new_relays(self) -> Int { @relays.size - @drawing.dropped.size }
 
 fn Rehearsal.missed(self) -> List<Char> { @rooms.filter(room => not @inspected.has(room)) }
 
@@ -83,7 +85,7 @@ fn weakest_of(visits: [Visit]) -> Decibels {
 }
 
 fn Rehearsal.drop_relay(edit self) {
-  expect @relays.size < @drawing.robot.relays
+  expect @new_relays() < @drawing.robot.relays
   spot = @here().spot
   @arrive("Drop R{@relays.size + 1}", spot, @drawing.robot.drop_cost)
   @relays.push(spot)
@@ -100,9 +102,10 @@ fn Rehearsal.inspect_room(edit self) {
 fn Rehearsal.check_summary(self, report: Str) {
   robot = @drawing.robot
   left = @here().battery
+  before = if @drawing.dropped.size > 0 { ", {@drawing.dropped.size} already down" } else { "" }
   expect report.lines()[..4] == [
     "Rooms:   {@inspected.size} of {@rooms.size} inspected",
-    "Relays:  {@relays.size} of {robot.relays} dropped",
+    "Relays:  {@new_relays()} of {robot.relays} dropped{before}",
     "Battery: {robot.battery - left} of {robot.battery} used, {left} left (reserve {robot.reserve})",
     "Signal:  {weakest_of(@visits)} dBm at worst (a link needs {@drawing.radio.weakest_signal})",
   ]
@@ -127,7 +130,34 @@ fn Rehearsal.check_steps_and_links(self, report: Str) {
     if visit.action.strip_prefix("Inspect ") is some(room) { links.push("robot in {room} {link}") }
   }
 
-  expect table_rows(report, "Links") == links
+  printed = table_rows(report, "Links")
+  for relay in 0..@drawing.dropped.size { expect @fair_link_rows(relay).has(printed[relay]) }
+  expect printed[@drawing.dropped.size..] == links
+}
+
+// Returns each row that would be right for a relay that's already down, since chains may tie.
+fn Rehearsal.fair_link_rows(self, relay: Size) -> List<Text> {
+  spot = @drawing.dropped[relay]
+  others = @drawing.dropped[..relay] + @drawing.dropped[relay + 1..]
+  best = @drawing.strongest_chain(others, spot)
+  needed = @drawing.radio.weakest_signal
+  from = "R{relay + 1} {position(spot)}"
+  if @drawing.blocked.has(spot) or best < needed { return ["{from} none - -"] }
+
+  var rows = List<Text>()
+  if @drawing.signal(spot, @drawing.find('@')) == best {
+    rows.push("{from} operator {best} {best - needed}")
+  }
+
+  for other, far in @drawing.dropped {
+    if other == relay or @drawing.blocked.has(far) { continue }
+    signal = @drawing.signal(spot, far)
+    if min(signal, @drawing.strongest_chain(others, far)) == best {
+      rows.push("{from} R{other + 1} {signal} {signal - needed}")
+    }
+  }
+
+  rows
 }
 
 // Checks a chain such as "(-40.0) R1 (-46.1) operator", and returns its first radio and signal.

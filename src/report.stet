@@ -1,6 +1,7 @@
 // Writes a plan out for the people who will carry it out.
 import unicode
 import ./floor_map
+import ./network { Chain, Network }
 import ./plan { Plan, Step }
 import ./planner { Miss, Outcome, Reason }
 import ./site { Decibels, Robot, Room, Site, Spot }
@@ -22,11 +23,12 @@ fn summary(site: Site, plan: Plan) -> Text {
   robot = site.robot
   inspected = site.rooms.size - plan.missed_rooms(site).size
   dropped = plan.steps.count(step => step.order is some(:drop))
+  already_down = if site.dropped.is_empty() { "" } else { ", {site.dropped.size} already down" }
   left = plan.steps[plan.steps.size - 1].battery_left
   weakest = weakest_link(plan.steps, 0, plan.steps.size - 1)
   """
     Rooms:   {inspected} of {site.rooms.size} inspected
-    Relays:  {dropped} of {robot.relays} dropped
+    Relays:  {dropped} of {robot.relays} dropped{already_down}
     Battery: {robot.battery - left} of {robot.battery} used, {left} left (reserve {robot.reserve})
     Signal:  {weakest} dBm at worst (a link needs {site.radio.weakest_signal})
 
@@ -79,7 +81,7 @@ fn action(site: Site, steps: [Step], index: Int) -> Text {
   match steps[index].order {
     none => "Start"
     some(:move(to)) => "Drive {heading(steps[index - 1].spot, to)}"
-    some(:drop) => "Drop {dropped_relay(steps, index)}"
+    some(:drop) => "Drop {dropped_relay(site, steps, index)}"
     some(:inspect(room)) => "Inspect {room_name(site.rooms[room])}"
   }
 }
@@ -91,26 +93,35 @@ fn radio_name(relay: Size?) -> Text {
   if relay is some(index) { "R{index + 1}" } else { "operator" }
 }
 
-fn dropped_relay(steps: [Step], index: Int) -> Text {
-  radio_name(steps[..index].count(step => step.order is some(:drop)))
+fn dropped_relay(site: Site, steps: [Step], index: Int) -> Text {
+  radio_name(site.dropped.size + steps[..index].count(step => step.order is some(:drop)))
 }
 
 fn links(site: Site, steps: [Step]) -> Text {
   var rows: List<List<Text>> = [["From", "At", "To", "dBm", "To spare"]]
+  at_start = Network(site)
+  for relay, spot in site.dropped {
+    rows.push(link_row(site, radio_name(relay), spot, at_start.working_chain(relay)))
+  }
+
   for index, step in steps {
     name = match step.order {
-      some(:drop) => dropped_relay(steps, index)
+      some(:drop) => dropped_relay(site, steps, index)
       some(:inspect(room)) => "robot in {room_name(site.rooms[room])}"
       none | some(:move(_)) => continue
     }
 
-    signal = step.chain.links[0].signal
-    to = radio_name(step.chain.links[0].via)
-    rows.push([name, step.spot.label(), to, "{signal}", "{signal - site.radio.weakest_signal}"])
+    rows.push(link_row(site, name, step.spot, step.chain))
   }
 
   if rows.size == 1 { return "" }
   titled_table("Links", rows, [:left, :left, :left, :right, :right])
+}
+
+fn link_row(site: Site, name: Str, spot: Spot, working_chain: Chain?) -> List<Text> {
+  link = (working_chain else return [name, spot.label(), "none", "-", "-"]).links[0]
+  to_spare = link.signal - site.radio.weakest_signal
+  [name, spot.label(), radio_name(link.via), "{link.signal}", "{to_spare}"]
 }
 
 fn out_of_reach(site: Site, misses: [Miss]) -> Text {

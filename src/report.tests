@@ -91,10 +91,10 @@ test "each reason gives the figures that would change it" {
 
 // Returns orders that keep contact and come back, but drop relays in places that no search would.
 fn aimless_orders(drawing: Drawing, edit rng: random.Rng) -> List<Order> {
-  var orders = List<Order>(), trail: List<Spot> = [drawing.find('@')], relays = List<Spot>()
+  var orders = List<Order>(), trail: List<Spot> = [drawing.find('@')], relays = copy drawing.dropped
   for _ in 0..rng.below(50) {
     here = trail[trail.size - 1]
-    if relays.size < drawing.robot.relays and rng.chance(0.15) {
+    if relays.size - drawing.dropped.size < drawing.robot.relays and rng.chance(0.15) {
       orders.push(:drop)
       relays.push(here)
     } else if room_symbols.char_list().find(drawing.cells[here]) is some(room)
@@ -116,6 +116,7 @@ test "the printed directions give the checked route, step for step" (seed: u32) 
   var rng = random.new(seed)
   var drawing = random_drawing(edit rng)
   drawing.robot.battery = 10_000
+  if each(false, true) { drawing.leave_relays(edit rng) }
   site = drawing.site()
   plan = follow(site, aimless_orders(drawing, edit rng))
   misses = plan.missed_rooms(site).map(room => {

@@ -51,6 +51,7 @@ pub data Site {
   cell_size: Length = 1,
   floor_height: Length = 3,
   entrance: Spot,
+  dropped: List<Spot> = [],  // the relays that are already down, buried ones too
   rooms: List<Room>,
   robot: Robot,
   radio: Radio,
@@ -81,6 +82,17 @@ pub fn Site.is_passable(self, spot: Spot) -> Bool {
 
 pub fn Site.is_stairs(self, spot: Spot) -> Bool {
   @contains(spot) and @tile(spot).ground is :stairs
+}
+
+// A relay in a blocked cell is buried, and never serves.
+pub fn Site.is_blocked(self, spot: Spot) -> Bool {
+  claim result == is_buried(self, spot)
+
+  @contains(spot) and @tile(spot).ground is :blocked
+}
+
+pub spec fn is_buried(site: Site, relay: Spot) -> Bool {
+  ground(site, relay.floor, relay.row, relay.column) is some(:blocked)
 }
 
 // Returns the battery that one move takes, or none if the robot can't make it.

@@ -14,6 +14,7 @@ data Floor { name: Text, line: Int, rows: List<Line> = [] }
 type Meaning = material(Loss) | room(Text)
 data Symbol { line: Int, meaning: Meaning }
 data Blockage { line: Int, material: Char, spot: Spot }
+data Position { line: Int, spot: Spot }
 data DoneRoom { line: Int, symbol: Char }
 
 // What the lines say, before they're checked against each other. So they can come in any order.
@@ -26,6 +27,7 @@ data Draft {
   symbols: Map<Char, Symbol> = Map(),
   floors: List<Floor> = [],
   blockages: List<Blockage> = [],
+  dropped: List<Position> = [],
   done_rooms: List<DoneRoom> = [],
 }
 
@@ -34,6 +36,7 @@ pub fn parse(text: Str) -> Site {
   var site = draft.to_site()
   draft.check_stairs(site)
   draft.block_passages(edit site)
+  for relay in draft.dropped { site.dropped.push(relay.spot_in(site)) }
   draft.mark_done_rooms(edit site)
   site
 }
@@ -86,6 +89,12 @@ fn Draft.read_statement(edit self, line: Int, keyword: Str, values: [Str]) {
       material = read_symbol(line, values[0])
       for word in values[1..] {
         @blockages.push(Blockage { line, material, spot: read_spot(line, word) })
+      }
+    }
+    "dropped" => {
+      if values.is_empty() { reject(line, "expected `dropped FLOOR,ROW,COLUMN ...`") }
+      for word in values {
+        @dropped.push(Position { line, spot: read_spot(line, word) })
       }
     }
     "inspected" => {
@@ -293,6 +302,12 @@ fn Draft.block_passages(self, edit site: Site) {
     index = site.index(spot)
     site.tiles[index] = Tile { ..site.tiles[index], ground: :blocked, loss }
   }
+}
+
+fn Position.spot_in(self, site: Site) -> Spot {
+  if not site.contains(@spot) { reject(@line, "{@spot.label()} is outside the building") }
+  if site.tile(@spot).ground is :wall { reject(@line, "{@spot.label()} is in a wall") }
+  @spot
 }
 
 fn Draft.mark_done_rooms(self, edit site: Site) {

@@ -192,3 +192,16 @@ test "mistakes in rooms already done" {
   expect mistake_in(small + "inspected #") == "9: `#` isn't a room's symbol"
   expect mistake_in(small + "inspected ññ") == "9: a symbol is one character, and `ññ` isn't"
 }
+
+test "relays already down keep their order, and may be buried or share a cell" {
+  site = parse("dropped 1,2,2 1,1,2\n" + small + "dropped 1,1,1 1,2,2\nblocked # 1,1,2")
+  expect site.dropped.map(spot => spot.label()) == ["1,2,2", "1,1,2", "1,1,1", "1,2,2"]
+}
+
+test "mistakes in relays already down" {
+  expect mistake_in(small + "dropped") == "9: expected `dropped FLOOR,ROW,COLUMN ...`"
+  expect mistake_in(small + "dropped 1,1") == "9: expected FLOOR,ROW,COLUMN, but found `1,1`"
+  expect mistake_in(small + "dropped 1,1,2\ndropped 1,1,2 1,1,3") == "10: 1,1,3 is in a wall"
+  outside = each("0,1,1", "2,1,1", "1,3,1", "1,1,4", "1,1,9223372036854775807")
+  expect mistake_in(small + "dropped {outside}") == "9: {outside} is outside the building"
+}
