@@ -19,6 +19,16 @@ pub fn at(floor: Int, row: Int, column: Int) -> Spot {
   Spot { floor: floor - 1, row: row - 1, column: column - 1 }
 }
 
+// Leaves one to four relays anywhere but in a wall, and may bury one.
+pub fn leave_relays(edit rng: random.Rng, edit site: Site) {
+  places = site.spots().filter(spot => site.is_passable(spot))
+  site.dropped = List.filled_by(1 + rng.below(4), _ => places[rng.below(places.size)])
+  if rng.chance(0.3) and site.dropped[0] != site.entrance {
+    index = site.index(site.dropped[0])
+    site.tiles[index].ground = :blocked
+  }
+}
+
 // Makes a site of one or two floors, with scattered walls, three rooms and short-range radios.
 pub fn random_site(edit rng: random.Rng, rows: Size, columns: Size) -> Site {
   floor_count = 1 + rng.below(2)

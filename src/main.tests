@@ -95,6 +95,7 @@ test "the printed plan can be carried out on the drawing, whatever the options" 
   set_time_limit(120s)
   var rng = random.new(seed)
   var drawing = random_drawing(edit rng)
+  if each(false, true) { drawing.leave_relays(edit rng) }
   var command = "- --effort 1 --steps"
   var rooms: Text = room_symbols
   input = drawing.site_text()
@@ -118,4 +119,117 @@ test "the printed plan can be carried out on the drawing, whatever the options" 
     expect result.exit_code == 0 and result.stderr == ""
     _ = rehearse(drawing, rooms, result.stdout)
   })
+}
+
+fn expect_plan(command: Str, site: Str, plan: Str) {
+  with_tool(() => {
+    expect run_command(command, input: site) == CommandResult { exit_code: 0, stdout: plan }
+  })
+}
+
+test "a second trip uses the relays that the first left" with scenarios {
+  site = """
+    relays 2
+    battery 60
+    reserve 5
+    drop_cost 2
+    inspect_cost 3
+    weakest_signal -54
+    room A Aula
+    room B Bodega
+    dropped 1,1,5 1,1,10
+    inspected A
+    floor
+      @.......A..........B
+    end
+
+    """
+  plan = """
+    Rooms:   1 of 1 inspected
+    Relays:  1 of 2 dropped, 2 already down
+    Battery: 43 of 60 used, 17 left (reserve 5)
+    Signal:  -54.0 dBm at worst (a link needs -54.0)
+
+    Floor 1
+      1       5         10        15        20
+    1 @ * * * R1* * * * R2* * * * R3* * * * B
+
+    @  entrance   ^  stairs   *  route   R1 relay 1 (A1 if it's in room A)   !! blocked passage
+    A  inspected room   A! room out of reach   ~  no signal, even with every relay in place
+
+    Route (north is the top of the map, and positions are floor,row,column)
+      Start at the entrance, 1,1,1.
+        Drive 14 east (weakest link -54.0 dBm).
+      Drop R3 at 1,1,15, leaving 44 battery.
+        Drive 5 east (weakest link -54.0 dBm).
+      Inspect B (Bodega) at 1,1,20, leaving 36 battery.
+        Drive 19 west (weakest link -54.0 dBm).
+      Finish at the entrance.
+
+    Links
+      From                 At      To          dBm  To spare
+      R1                   1,1,5   operator  -52.1       1.9
+      R2                   1,1,10  R1        -54.0       0.0
+      R3                   1,1,15  R2        -54.0       0.0
+      robot in B (Bodega)  1,1,20  R3        -54.0       0.0
+
+    No room is out of reach.
+
+    """
+  expect_plan("-", site, plan)
+}
+
+const broken_chain = """
+  relays 1
+  battery 40
+  weakest_signal -54
+  material # 25 concrete
+  material % 0 rubble
+  room A Aula
+  blocked % 1,2,6
+  dropped 1,2,6 1,1,11 1,1,23
+  floor
+    @..............A.........
+    #####.###################
+  end
+
+  """
+
+test "a new relay joins up one that has no chain, and a buried one never serves" with scenarios {
+  plan = """
+    Rooms:   1 of 1 inspected
+    Relays:  1 of 1 dropped, 3 already down
+    Battery: 30 of 40 used, 10 left (reserve 0)
+    Signal:  -54.0 dBm at worst (a link needs -54.0)
+
+    Floor 1
+      1       5         10        15        20        25
+    1 @ * * * * R4* * * * R2* * * * A ~ ~ ~ ~ ~ ~ R3~ ~
+    2 ##########!!######################################
+    R1 is at 1,2,6, under another mark.
+
+    @  entrance   ^  stairs   *  route   R1 relay 1 (A1 if it's in room A)   !! blocked passage
+    A  inspected room   A! room out of reach   ~  no signal, even with every relay in place
+
+    Route (north is the top of the map, and positions are floor,row,column)
+      Start at the entrance, 1,1,1.
+        Drive 5 east (weakest link -54.0 dBm).
+      Drop R4 at 1,1,6, leaving 35 battery.
+        Drive 10 east (weakest link -54.0 dBm).
+      Inspect A (Aula) at 1,1,16, leaving 25 battery.
+        Drive 15 west (weakest link -54.0 dBm).
+      Finish at the entrance.
+
+    Links
+      From               At      To          dBm  To spare
+      R1                 1,2,6   none          -         -
+      R2                 1,1,11  none          -         -
+      R3                 1,1,23  none          -         -
+      R4                 1,1,6   operator  -54.0       0.0
+      robot in A (Aula)  1,1,16  R2        -54.0       0.0
+
+    No room is out of reach.
+
+    """
+  expect_plan("-", broken_chain, plan)
 }

@@ -1,10 +1,15 @@
 // Finds the cheapest way between two nodes, given the radios that are in place.
 import ./radio
-import ./site { Site }
+import ./relay_groups { relay_groups }
+import ./site { Site, Spot }
 import ./terrain { Landmark, Node, Terrain }
 
 // How many links a navigator remembers before it starts afresh. Each takes a byte.
 const link_memory = 32_000_000
+
+// A radio is named by its node. The numbers after the last node's stand for the groups of relays
+// that are already down, which may lie where the robot can't drive.
+pub type Radio = Int
 
 type Memory = unknown | linked | dead
 
@@ -25,33 +30,52 @@ fn goes_before(a: Candidate, b: Candidate) -> Bool {
 pub type Navigator {
   pub readonly site: read Site,
   pub readonly terrain: read Terrain,
-  links: List<List<Memory>>,  // for each node that has held a radio, its link to each node
+  groups: List<List<Spot>>,
+  links: List<List<Memory>>,  // for each radio that's been used, its link to each node
   links_kept: Int = 0,
   visits: List<Visit>,
   searches: Int = 0,
-  placed_in: List<Int>,     // for each node, the last search in which it held a radio
-  last_heard: List<Node?>,  // for each node, a radio that it's known to link to
+  placed_in: List<Int>,      // for each radio, the last search in which it was in place
+  last_heard: List<Radio?>,  // for each node, a radio that it's known to link to
   queue: Heap<Candidate> = Heap(),
 }
 
 pub fn Navigator.new(site: Site, terrain: Terrain) -> Navigator {
   nodes = terrain.spots.size
+  groups = relay_groups(site)
   Navigator {
     site,
     terrain,
-    links: List.filled(nodes, []),
+    groups,
+    links: List.filled(nodes + groups.size, []),
     visits: List.filled(nodes, Visit {}),
-    placed_in: List.filled(nodes, 0),
+    placed_in: List.filled(nodes + groups.size, 0),
     last_heard: List.filled(nodes, none),
   }
 }
 
-// `radios` has the operator's node, and then each relay's.
-pub fn Navigator.has_contact(edit self, radios: [Node], node: Node) -> Bool {
+// Adds a radio that has a working chain, and with it each group that it joins up.
+pub fn Navigator.place(edit self, edit radios: List<Radio>, node: Node) {
+  radios.push(node)
+  radios.append(@groups_joined(radios, node))
+}
+
+// Returns the groups that a radio at this node would add to `radios`.
+pub fn Navigator.groups_joined(edit self, radios: [Radio], node: Node) -> List<Radio> {
+  var joined = List<Radio>()
+  for group in @terrain.spots.size..@links.size {
+    if @has_contact([group], node) and not radios.has(group) { joined.push(group) }
+  }
+
+  joined
+}
+
+// `radios` only has those with a working chain.
+pub fn Navigator.has_contact(edit self, radios: [Radio], node: Node) -> Bool {
   for placed in reverse radios {
     if @links[placed].is_empty() { @make_room_for(placed) }
     if @links[placed][node] is :unknown {
-      @links[placed][node] = if @is_linked(placed, node) { :linked } else { :dead }
+      @links[placed][node] = if @reaches(placed, node) { :linked } else { :dead }
     }
 
     if @links[placed][node] is :linked {
@@ -64,9 +88,14 @@ pub fn Navigator.has_contact(edit self, radios: [Node], node: Node) -> Bool {
 }
 
 // The radio that served a node last time is usually still there, which saves asking all the others.
-fn Navigator.has_contact_in_search(edit self, radios: [Node], node: Node) -> Bool {
+fn Navigator.has_contact_in_search(edit self, radios: [Radio], node: Node) -> Bool {
   (@last_heard[node] is some(placed) and @placed_in[placed] == @searches)
     or @has_contact(radios, node)
+}
+
+fn Navigator.reaches(self, placed: Radio, node: Node) -> Bool {
+  group = @groups.get(placed - @terrain.spots.size) else return @is_linked(placed, node)
+  group.any(relay => radio.is_linked(@site, relay, @terrain.spots[node]))
 }
 
 // This remembers nothing, so it suits a spot that's only being considered for a relay.
@@ -74,18 +103,18 @@ pub fn Navigator.is_linked(self, a: Node, b: Node) -> Bool {
   radio.is_linked(@site, @terrain.spots[a], @terrain.spots[b])
 }
 
-fn Navigator.make_room_for(edit self, placed: Node) {
+fn Navigator.make_room_for(edit self, placed: Radio) {
   if @links_kept > link_memory {
     for edit known in @links { known = [] }
     @links_kept = 0
   }
 
-  @links[placed] = List.filled(@links.size, Memory.unknown)
-  @links_kept += @links.size
+  @links[placed] = List.filled(@terrain.spots.size, Memory.unknown)
+  @links_kept += @terrain.spots.size
 }
 
 // Returns the battery for the cheapest way that keeps contact, or none if that's over `limit`.
-pub fn Navigator.cost(edit self, radios: [Node], from: Node, to: Node, limit: Int) -> Int? {
+pub fn Navigator.cost(edit self, radios: [Radio], from: Node, to: Node, limit: Int) -> Int? {
   if not @has_contact(radios, from) or not @has_contact(radios, to) { return none }
   (try @search(radios, from, to, limit, :avoid)).cost
 }
@@ -93,7 +122,7 @@ pub fn Navigator.cost(edit self, radios: [Node], from: Node, to: Node, limit: In
 // Returns the nodes of the cheapest way, with both of its ends.
 pub fn Navigator.path(
   edit self,
-  radios: [Node],
+  radios: [Radio],
   from: Node,
   to: Node,
   dead_cells: DeadCells,
@@ -115,7 +144,7 @@ data Found { start: Node, end: Node, cost: Int }
 // distances are a much better guide in that direction.
 fn Navigator.search(
   edit self,
-  radios: [Node],
+  radios: [Radio],
   a: Node,
   b: Node,
   limit: Int,

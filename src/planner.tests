@@ -1,5 +1,5 @@
 import ./drawing { random_drawing }
-import ./helpers { random_site, site_of }
+import ./helpers { leave_relays, random_site, site_of }
 import ./radio
 import ./report
 import ./site { Spot }
@@ -16,6 +16,19 @@ fn score(site: Site, plan: Plan) -> (Int, Int, Int) {
 // Relays and rooms are sets of bits. A relay's bit is its cell's index, so a site has to be small.
 data State { cell: Int, relays: u64, rooms: u64 }
 
+// Returns the cells whose radios have a working chain, by passing it on until nothing changes.
+fn serving(site: Site, heard: [u64], new_relays: u64) -> u64 {
+  var bits = new_relays | (1 << site.index(site.entrance))
+  for _ in site.dropped {
+    for spot in site.dropped {
+      cell = site.index(spot)
+      if site.is_passable(spot) and (heard[cell] & bits) != 0 { bits |= 1 << cell }
+    }
+  }
+
+  bits
+}
+
 // Finds the best score there is, by trying every move, drop and inspection from every state.
 fn best_possible(site: Site) -> (Int, Int, Int) {
   robot = site.robot
@@ -31,7 +44,7 @@ fn best_possible(site: Site) -> (Int, Int, Int) {
   queue.push((0, home, 0, 0), (a, b) => a < b)
   while queue.pop((a, b) => a < b) is some((used, cell, relays, rooms)) {
     if used > robot.battery - robot.reserve { break }
-    if (heard[cell] & (relays | (1 << home))) == 0 { continue }
+    if (heard[cell] & serving(site, heard, relays)) == 0 { continue }
     if not done.add(State { cell, relays, rooms }) { continue }
     dropped = Int(relays.count_ones())
     if cell == home { best = max(best, (Int(rooms.count_ones()), -dropped, -used)) }
@@ -60,6 +73,14 @@ test "on small sites, the plan is the best that there is" {
   expect score(site, make_plan(site, 300).plan) == best_possible(site)
 }
 
+test "on small sites with relays already down, the plan is the best that there is" {
+  set_time_limit(120s)
+  var rng = random.new(each(0..60))
+  var site = random_site(edit rng, 4, 6)
+  leave_relays(edit rng, edit site)
+  expect score(site, make_plan(site, 300).plan) == best_possible(site)
+}
+
 // `make_plan` panics if the search proposes a route that breaks a rule.
 test "the search only proposes safe routes" (seed: u32) {
   var rng = random.new(seed)
@@ -81,6 +102,11 @@ test "a near room is given up for two further ones" {
 
 test "spare relays stay on the robot" {
   expect planned("relays 1000000000, battery 1000000000", ["@..A"]) == (1, 0, 6)
+}
+
+test "a relay that the robot can't drive to serves all the same" {
+  settings = "relays 0, battery 99, weakest_signal -52, dropped 1,3,4"
+  expect planned(settings, ["@.....A _______ ___.___"]) == (1, 0, 12)
 }
 
 test "with nowhere to go, the robot stays at the entrance" {

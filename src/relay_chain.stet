@@ -1,7 +1,7 @@
 // Reaches a room by dropping relays on the way to it. Its choices are partly random, so that the
 // search can try again and get another chain.
 import random { Rng }
-import ./navigator { Navigator }
+import ./navigator { Navigator, Radio }
 import ./terrain { Node }
 import ./trip { Stop, Trip, drive }
 
@@ -27,7 +27,7 @@ pub fn reach_room(
   (leg, _) = try if rng.chance(0.6) { detours.first() } else { rng.choice(detours) }
 
   target = navigator.terrain.room(room).node
-  var radios = trip.radios(leg), added = List<Stop>(), reached = 0
+  var radios = trip.radios(edit navigator, leg), added = List<Stop>(), reached = 0
   path = choose_path(edit navigator, edit rng, radios, trip.ends(leg).0, target)
   loop {
     while reached + 1 < path.size and navigator.has_contact(radios, path[reached + 1]) {
@@ -37,7 +37,7 @@ pub fn reach_room(
     if reached + 1 == path.size { break }
     if trip.relay_count() + added.size >= relay_limit { return none }
     node = try choose_spot(edit navigator, edit rng, radios, path, reached, others)
-    radios.push(node)
+    navigator.place(edit radios, node)
     added.push(Stop { node, task: :drop })
   }
 
@@ -50,7 +50,7 @@ pub fn reach_room(
 fn choose_path(
   edit navigator: Navigator,
   edit rng: Rng,
-  radios: [Node],
+  radios: [Radio],
   from: Node,
   to: Node,
 ) -> List<Node> {
@@ -67,7 +67,7 @@ fn choose_path(
 fn choose_spot(
   edit navigator: Navigator,
   edit rng: Rng,
-  radios: [Node],
+  radios: [Radio],
   path: [Node],
   reached: Int,
   others: [Size],
@@ -84,17 +84,20 @@ fn choose_spot(
   sharing_weight = 20.0 * rng.float()
   var best: Node? = none, best_score = -F64.infinity()
   for (node, detour) in candidates {
+    joined = navigator.groups_joined(radios, node)
     var reach = reached
     while reach + 1 < path.size
         and (navigator.has_contact(radios, path[reach + 1])
-          or navigator.is_linked(node, path[reach + 1])) {
+          or would_serve(edit navigator, node, joined, path[reach + 1])) {
       reach += 1
     }
 
     if reach == reached { continue }
     var score = F64(reach) - detour_weight * F64(detour)
     if reach + 1 == path.size {
-      shared = others.count(other => navigator.is_linked(node, navigator.terrain.room(other).node))
+      shared = others.count(
+        other => would_serve(edit navigator, node, joined, navigator.terrain.room(other).node)
+      )
       score += sharing_weight * F64(1 + shared)
     }
 
@@ -104,12 +107,17 @@ fn choose_spot(
   best
 }
 
+// Whether a new relay would give a node contact, by itself or through the groups that it joins up.
+fn would_serve(edit navigator: Navigator, relay: Node, joined: [Radio], node: Node) -> Bool {
+  navigator.is_linked(relay, node) or navigator.has_contact(joined, node)
+}
+
 // Returns cells that the robot can drive to from a path without losing contact, each with its
 // number of moves from there. It usually stays close, and sometimes goes as far as it can.
 fn cells_beside(
   edit navigator: Navigator,
   edit rng: Rng,
-  radios: [Node],
+  radios: [Radio],
   path: [Node],
 ) -> List<(Node, Int)> {
   terrain = navigator.terrain

@@ -1,6 +1,6 @@
 // A route in outline: the order of its stops. Between them the robot takes the cheapest way that
-// keeps contact through the relays of earlier stops.
-import ./navigator { Navigator }
+// keeps contact through the relays already down and those of earlier stops.
+import ./navigator { Navigator, Radio }
 import ./plan { Order }
 import ./site { Robot }
 import ./terrain { Node, Terrain, entrance_node }
@@ -20,13 +20,14 @@ pub fn stay_put() -> Trip { Trip {} }
 // Makes the stops in order, and leaves out any that can't be reached when its turn comes.
 pub fn drive(edit navigator: Navigator, stops: [Stop]) -> Trip {
   robot = navigator.site.robot
-  var trip = Trip { legs: [] }, radios: List<Node> = [entrance_node], here = entrance_node
+  var trip = Trip { legs: [] }, radios = List<Radio>(), here = entrance_node
+  navigator.place(edit radios, entrance_node)
   for stop in stops {
     leg = navigator.cost(radios, here, stop.node, robot.usable_battery()) else continue
     trip.stops.push(stop)
     trip.legs.push(leg)
     trip.battery += leg + stop.task.cost(robot)
-    if stop.task is :drop { radios.push(stop.node) }
+    if stop.task is :drop { navigator.place(edit radios, stop.node) }
     here = stop.node
   }
 
@@ -56,11 +57,12 @@ pub fn Trip.ends(self, leg: Int) -> (Node, Node) {
   (@stops.get(leg - 1)?.node else entrance_node, @stops.get(leg)?.node else entrance_node)
 }
 
-// Returns the radios that are in place during a leg.
-pub fn Trip.radios(self, leg: Int) -> List<Node> {
-  var radios: List<Node> = [entrance_node]
+// Returns the radios that have a working chain during a leg.
+pub fn Trip.radios(self, edit navigator: Navigator, leg: Int) -> List<Radio> {
+  var radios = List<Radio>()
+  navigator.place(edit radios, entrance_node)
   for stop in @stops[..leg] {
-    if stop.task is :drop { radios.push(stop.node) }
+    if stop.task is :drop { navigator.place(edit radios, stop.node) }
   }
 
   radios
@@ -87,7 +89,7 @@ pub fn Trip.add_room(edit self, edit navigator: Navigator, room: Size) -> Bool {
   for (leg, least_extra) in @detours(navigator.terrain, room) {
     if least_extra > allowance { break }
     (from, to) = @ends(leg)
-    radios = @radios(leg)
+    radios = @radios(edit navigator, leg)
     there = navigator.cost(radios, from, node, @legs[leg] + allowance) else continue
     onward = navigator.cost(radios, node, to, @legs[leg] + allowance - there) else continue
     best = (leg, there, onward)
@@ -107,7 +109,8 @@ pub fn Trip.orders(self, edit navigator: Navigator) -> List<Order> {
   var orders = List<Order>()
   for leg in 0..@legs.size {
     (from, to) = @ends(leg)
-    path = navigator.path(@radios(leg), from, to, :avoid) else panic("each leg was driven before")
+    radios = @radios(edit navigator, leg)
+    path = navigator.path(radios, from, to, :avoid) else panic("each leg was driven before")
     for node in path[1..] { orders.push(:move(navigator.terrain.spots[node])) }
     match @stops.get(leg)?.task {
       some(:drop) => orders.push(:drop)
