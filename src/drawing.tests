@@ -16,6 +16,7 @@ pub data Drawing {
   robot: Robot,
   radio: Radio,
   dropped: List<Spot> = [],
+  inside: Spot? = none,  // where the robot is, if the file says
 }
 
 pub const room_symbols = "ABCñ"
@@ -94,6 +95,20 @@ pub fn Drawing.leave_relays(edit self, edit rng: Rng) {
   @dropped = List.filled_by(rng.below(5), _ => places[rng.below(places.size)])
 }
 
+// Puts the robot in an open cell, which usually has contact.
+pub fn Drawing.put_robot_inside(edit self, edit rng: Rng) {
+  var places = @cells.keys().filter(spot => @is_open(spot))
+  if rng.chance(0.9) { places.retain(spot => @has_contact(spot)) }
+  @inside = rng.choice(places)
+}
+
+pub fn Drawing.start(self) -> Spot { @inside else @find('@') }
+
+// This is before any new relay is dropped.
+pub fn Drawing.has_contact(self, spot: Spot) -> Bool {
+  @strongest_chain(@dropped, spot) >= @radio.weakest_signal
+}
+
 pub fn position(spot: Spot) -> Text { "{spot.floor + 1},{spot.row + 1},{spot.column + 1}" }
 
 pub fn Drawing.site_text(self) -> Text {
@@ -116,6 +131,7 @@ pub fn Drawing.site_text(self) -> Text {
   for symbol, loss in @losses { text.add("material {symbol} {loss}\n") }
   for symbol in room_symbols.chars { text.add("room {symbol} Sala\n") }
   for spot, material in @blocked { text.add("blocked {material} {position(spot)}\n") }
+  if @inside is some(spot) { text.add("robot {position(spot)}\n") }
   for spot in @dropped { text.add("dropped {position(spot)}\n") }
   for floor in 0..@floors {
     text.add("floor\n")
@@ -254,19 +270,25 @@ pub fn Drawing.drive(self, from: Spot, heading: Heading) -> (Spot, Int)? {
   if @has_stairs(from) and @has_stairs(to) { (to, @robot.stairs_cost) } else { none }
 }
 
-// Returns the least battery to drive to a room, inspect it and drive back, with no radio.
+// Returns the least battery to drive to a room, inspect it and drive out, with no radio.
 pub fn Drawing.round_trip(self, room: Char) -> Int? {
-  var costs = Map.of_pairs([(@find('@'), 0)]), has_changed = true
+  there = try @cheapest_drive(@start(), @find(room), _ => true)
+  there + @robot.inspect_cost + (try @cheapest_drive(@find(room), @find('@'), _ => true))
+}
+
+pub fn Drawing.cheapest_drive(self, start: Spot, end: Spot, may_enter: fn(Spot) -> Bool) -> Int? {
+  var costs = Map.of_pairs([(start, 0)]), has_changed = true
   while replace(edit has_changed, false) {
     for from in costs.keys() {
       for heading in Heading.all {
         (to, cost) = @drive(from, heading) else continue
         if costs.get(to) is some(known) and known <= costs[from] + cost { continue }
+        if not may_enter(to) { continue }
         costs[to] = costs[from] + cost
         has_changed = true
       }
     }
   }
 
-  2 * (try costs.get(@find(room))) + @robot.inspect_cost
+  costs.get(end)
 }

@@ -75,8 +75,11 @@ fn main() -> u8 {
     return io.report(2, "relays: {system.unquoted_line(e.message)}")
   }
 
-  text =
-    report.write(site, planner.make_plan(site, options.effort * rounds_per_effort), options.steps)
+  outcome = planner.make_plan(site, options.effort * rounds_per_effort) catch stranded {
+    return io.report(4, "relays: {system.unquoted_line(report.why_no_plan(site, stranded))}")
+  }
+
+  text = report.write(site, outcome, options.steps)
   io.with_stdout(add => add(text)) catch e {
     return io.report(3, "relays: the output is incomplete: {e.text()}")
   }

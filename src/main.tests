@@ -1,7 +1,7 @@
 // These tests run the real main on a simulated machine.
 import random
 import server/scenarios { CommandResult, run_command, start_command }
-import ./drawing { random_drawing, room_symbols }
+import ./drawing { Drawing, position, random_drawing, room_symbols }
 import ./rehearsal { rehearse }
 
 const flat = """
@@ -232,4 +232,141 @@ test "a new relay joins up one that has no chain, and a buried one never serves"
 
     """
   expect_plan("-", broken_chain, plan)
+}
+
+test "a route from inside may go further in, and inspect a room again" with scenarios {
+  site = """
+    relays 0
+    battery 30
+    reserve 4
+    inspect_cost 2
+    weakest_signal -54
+    room A Aula
+    room B Bodega
+    room C Comedor
+    room D Taller
+    dropped 1,1,10
+    dropped 1,1,5
+    inspected A C
+    robot 1,1,8
+    floor
+      @..A..C.....B.........D
+    end
+
+    """
+  plan = """
+    Rooms:   2 of 3 inspected
+    Relays:  0 of 0 dropped, 2 already down
+    Battery: 21 of 30 used, 9 left (reserve 4)
+    Signal:  -54.0 dBm at worst (a link needs -54.0)
+
+    Floor 1
+      1       5         10        15        20
+    1 @ * * A R2* * * * R1* * B . . ~ ~ ~ ~ ~ ~ ~ D!
+
+    @  entrance   ^  stairs   *  route   R1 relay 1 (A1 if it's in room A)   !! blocked passage
+    A  inspected room   A! room out of reach   ~  no signal, even with every relay in place
+
+    Route (north is the top of the map, and positions are floor,row,column)
+      Start at 1,1,8.
+        Drive 5 east (weakest link -54.0 dBm).
+      Inspect B (Bodega) at 1,1,13, leaving 23 battery.
+        Drive 9 west (weakest link -54.0 dBm).
+      Inspect A (Aula) at 1,1,4, leaving 12 battery.
+        Drive 3 west (weakest link -46.1 dBm).
+      Finish at the entrance.
+
+    Links
+      From                 At      To          dBm  To spare
+      R1                   1,1,10  R2        -54.0       0.0
+      R2                   1,1,5   operator  -52.1       1.9
+      robot in B (Bodega)  1,1,13  R1        -49.6       4.4
+      robot in A (Aula)    1,1,4   operator  -49.6       4.4
+
+    Out of reach
+      D (Taller) at 1,1,23: the round trip takes at least 39 battery, and 26 can be used.
+
+    """
+  expect_plan("- --rooms ABD", site, plan)
+}
+
+const fallen_behind = """
+  relays 1
+  battery 30
+  reserve 10
+  drop_cost 2
+  weakest_signal -70
+  material # 25 concrete
+  material % 12 rubble
+  room C Cocina
+  blocked % 1,2,5  // it fell behind the robot
+  dropped 1,2,8
+  inspected C
+  robot 1,4,8
+  floor Planta baja
+    #########
+    @.......#
+    #.#####.#
+    #......C#
+    #########
+  end
+
+  """
+
+fn stranded(message: Str) -> CommandResult {
+  CommandResult { exit_code: 4, stderr: "relays: {message}\n" }
+}
+
+test "with no safe way out, the first reason that applies is given with 4" with scenarios {
+  with_tool(() => {
+    expect run_command("-", input: broken_chain + "robot 1,1,13")
+      == stranded("the robot has no contact at 1,1,13")
+    expect run_command("- --battery 10", input: fallen_behind + "blocked % 1,4,3")
+      == stranded("no open passage leads out")
+    expect run_command("- --battery 18", input: fallen_behind)
+      == stranded("getting out takes at least 9 battery, and 8 can be used")
+    expect run_command("- --relays 0", input: fallen_behind)
+      == stranded("no way out was found that keeps contact")
+    expect run_command("-", input: fallen_behind.replace("dropped 1,2,8", "dropped 1,2,8 1,3,5"))
+      == refusal("line 10: 1,3,5 is in a wall")
+  })
+}
+
+// Returns the first of the three certain reasons for printing no plan that applies.
+fn certain_refusal(drawing: Drawing) -> Text? {
+  start = drawing.start()
+  usable = drawing.robot.battery - drawing.robot.reserve
+  if not drawing.has_contact(start) { return "the robot has no contact at {position(start)}" }
+  least = drawing.cheapest_drive(start, drawing.find('@'), _ => true)
+    else return "no open passage leads out"
+  if least <= usable { return none }
+  "getting out takes at least {least} battery, and {usable} can be used"
+}
+
+test "from inside, there's a plan if the relays that are down allow one, or else the right reason" (
+  seed: u32,
+) with scenarios {
+  set_time_limit(120s)
+  var rng = random.new(seed)
+  var drawing = random_drawing(edit rng)
+  drawing.leave_relays(edit rng)
+  drawing.put_robot_inside(edit rng)
+  direct =
+    drawing.cheapest_drive(drawing.start(), drawing.find('@'), spot => drawing.has_contact(spot))
+  if direct is some(cost) and rng.chance(0.4) {
+    drawing.robot.battery = drawing.robot.reserve + max(cost - rng.below(2), 0)
+  }
+
+  with_tool(() => {
+    result = run_command("- --effort 1 --steps", input: drawing.site_text())
+    if certain_refusal(drawing) is some(message) {
+      expect result == stranded(message)
+    } else if result.exit_code == 0 {
+      expect result.stderr == ""
+      _ = rehearse(drawing, room_symbols, result.stdout)
+    } else {
+      expect result == stranded("no way out was found that keeps contact")
+      expect not (direct is some(cost) and cost <= drawing.robot.battery - drawing.robot.reserve)
+    }
+  })
 }

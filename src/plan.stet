@@ -13,7 +13,7 @@ pub type Violation =
   | not_in_room
   | not_back_out
 
-// The state after an order. A route's first step is at the entrance, and has no order.
+// The state after an order. A route's first step is where the robot is now, and has no order.
 pub data Step { order: Order?, spot: Spot, chain: Chain, battery_left: Int }
 
 pub type Plan { pub readonly steps: List<Step> }
@@ -26,12 +26,12 @@ pub spec fn is_safe(site: Site, steps: [Step]) -> Bool {
     and every step in steps { step.battery_left >= site.robot.reserve }
 }
 
-// The robot sets out from the entrance with a full battery, and each step can be made and is paid
-// for. It may not have come back yet, and the battery may have run out.
+// The robot sets out from where it is with the battery that it has, and each step can be made and
+// is paid for. It may not have come back yet, and the battery may have run out.
 pub spec fn is_route(site: Site, steps: [Step]) -> Bool {
   steps.size > 0
     and steps[0].order is none
-    and steps[0].spot == site.entrance
+    and steps[0].spot == site.start
     and steps[0].battery_left == site.robot.battery
     and every i in 1..steps.size { is_next(site, steps[i - 1], steps[i]) }
 }
@@ -66,7 +66,7 @@ pub fn follow(site: Site, orders: [Order]) -> Plan {
   }
 
   var steps = List<Step>(), network = Network(site)
-  steps.push(arrive(site, network, none, site.entrance, site.robot.battery))
+  steps.push(arrive(site, network, none, site.start, site.robot.battery))
   for order in orders {
     invariant network.relays == relays_down(site, steps) and identical(network.site, site)
     invariant is_route(site, steps) and stays_in_contact(site, steps)

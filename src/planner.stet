@@ -7,7 +7,8 @@ import ./reach { is_cut_off, round_trip, takes_at_least }
 import ./search { Goal, improve }
 import ./site { Site }
 import ./terrain { Terrain, is_survey, survey }
-import ./trip { Trip, stay_put }
+import ./trip { Trip }
+import ./way_out
 
 // The number of searches is fixed, and each has its own seed, so that a site gets the same plan on
 // any number of cores.
@@ -32,22 +33,29 @@ spec fn is_certain(site: Site, room: Size, reason: Reason) -> Bool {
 pub data Miss { room: Size, reason: Reason }
 pub data Outcome { plan: Plan, misses: List<Miss> }
 
+// Fails if the robot has no safe way out.
 pub fn make_plan(site: Site, rounds: Int) -> Outcome {
-  claim is_safe(site, result.plan.steps)
-  claim has_strongest_chains(site, result.plan.steps)
+  claim if succeeds { is_safe(site, result.plan.steps) }
+  claim if succeeds { has_strongest_chains(site, result.plan.steps) }
 
   // Each room is either inspected or reported, and never both.
-  claim every room in 0..site.rooms.size {
-    result.misses.any(miss => miss.room == room)
-      == not any step in result.plan.steps { step.order == :inspect(room) }
+  claim if succeeds {
+    every room in 0..site.rooms.size {
+      result.misses.any(miss => miss.room == room)
+        == not any step in result.plan.steps { step.order == :inspect(room) }
+    }
   }
 
   // A room that's reported as having no passage, or as too far, is so.
-  claim every miss in result.misses { is_certain(site, miss.room, miss.reason) }
+  claim if succeeds {
+    every miss in result.misses { is_certain(site, miss.room, miss.reason) }
+  }
 
   terrain = survey(site)
-  own_trips = parallel.filled_by(site.rooms.size, room => own_trip(site, terrain, room, rounds))
-  plan = to_plan(site, terrain, best_trip(site, terrain, own_trips, rounds))
+  retreat = way_out.find(site, terrain)
+  own_trips =
+    parallel.filled_by(site.rooms.size, room => own_trip(site, terrain, retreat, room, rounds))
+  plan = to_plan(site, terrain, best_trip(site, terrain, retreat, own_trips, rounds))
   misses = plan.missed_rooms(site)
     .map(room => Miss { room, reason: reason(site, terrain, room, own_trips[room]) })
   Outcome { plan, misses }
@@ -55,7 +63,7 @@ pub fn make_plan(site: Site, rounds: Int) -> Outcome {
 
 // Returns a trip to just this room, with as few relays as can be found, however many that is. It's
 // none if the room can't be reached even without a radio.
-fn own_trip(site: Site, terrain: Terrain, room: Size, rounds: Int) -> Trip? {
+fn own_trip(site: Site, terrain: Terrain, retreat: Trip, room: Size, rounds: Int) -> Trip? {
   proved require is_survey(site, terrain)
   claim if result is none and round_trip(site, terrain, room) is some(least) {
     least > site.robot.usable_battery()
@@ -63,11 +71,11 @@ fn own_trip(site: Site, terrain: Terrain, room: Size, rounds: Int) -> Trip? {
 
   if (try round_trip(site, terrain, room)) > site.robot.usable_battery() { return none }
   goal = Goal { rooms: [room], relay_limit: Int.max_value() }
-  run_search(site, terrain, goal, stay_put(), room, rounds.ceil_div(20))
+  run_search(site, terrain, goal, retreat, room, rounds.ceil_div(20))
 }
 
-fn best_trip(site: Site, terrain: Terrain, own_trips: [Trip?], rounds: Int) -> Trip {
-  var goal = Goal { rooms: [], relay_limit: site.robot.relays }, starts: List<Trip> = [stay_put()]
+fn best_trip(site: Site, terrain: Terrain, retreat: Trip, own_trips: [Trip?], rounds: Int) -> Trip {
+  var goal = Goal { rooms: [], relay_limit: site.robot.relays }, starts: List<Trip> = [retreat]
   for room, found in own_trips {
     trip = found else continue
     goal.rooms.push(room)

@@ -148,8 +148,9 @@ test "a room's own trip is safe, and takes the relays and battery that its reaso
   var site = random_drawing(edit rng).site()
   site.robot.relays = 1000
   terrain = survey(site)
+  retreat = way_out.find(site, terrain)
   for room in 0..site.rooms.size {
-    trip = own_trip(site, terrain, room, 100) else continue
+    trip = own_trip(site, terrain, retreat, room, 100) else continue
     :own_trip(relays, battery) = reason(site, terrain, room, trip) else continue
     plan = to_plan(site, terrain, trip)
     expect not plan.missed_rooms(site).has(room) and score(site, plan) == (1, relays, battery)

@@ -36,6 +36,8 @@ pub fn round_trip(site: Site, terrain: Terrain, room: Size) -> Int? {
     some(battery) => takes_at_least(site, room, battery)
   }
 
+  start = terrain.start_node()
+
   // A route starts in the terrain, and no move leads out of it.
   prove every steps: List<Step> {
     if is_route(site, steps) {
@@ -46,13 +48,13 @@ pub fn round_trip(site: Site, terrain: Terrain, room: Size) -> Int? {
   distances = (try terrain.rooms[room]).distances
   prove every steps: List<Step> {
     if is_round_trip(site, steps) and inspects(steps, room) {
-      used(site, steps) >= 2 * distances[0] + site.robot.inspect_cost
+      used(site, steps) >= distances[start] + distances[0] + site.robot.inspect_cost
     }
   } by {
-    pays_its_way(site, terrain.spots, distances, room, steps, steps.size - 1)
+    pays_its_way(site, terrain.spots, distances, start, room, steps, steps.size - 1)
   }
 
-  2 * distances[entrance_node] + site.robot.inspect_cost
+  distances[start] + distances[entrance_node] + site.robot.inspect_cost
 }
 
 // Before the inspection, the robot has paid for however much nearer to the room it has come. After
@@ -61,23 +63,24 @@ proof fn pays_its_way(
   site: Site,
   spots: [Spot],
   distances: [Int],
+  start: Int,
   room: Size,
   steps: [Step],
   last: Int,
 ) {
   require is_route(site, steps) and 0 <= last < steps.size
-  require spots.first() == site.entrance and every step in steps { spots.has(step.spot) }
+  require spots.get(start) == site.start and every step in steps { spots.has(step.spot) }
   require room < site.rooms.size and never_overstates(site, spots, site.rooms[room].spot, distances)
 
   spec distance = distances[spots.find(steps[last].spot) else 0]
   spec spent = site.robot.battery - steps[last].battery_left
-  claim spent >= distances[0] - distance
+  claim spent >= distances[start] - distance
   claim if inspects(steps[..last + 1], room) {
-    spent >= distances[0] + site.robot.inspect_cost + distance
+    spent >= distances[start] + site.robot.inspect_cost + distance
   }
 
   if last > 0 {
-    pays_its_way(site, spots, distances, room, steps, last - 1)
+    pays_its_way(site, spots, distances, start, room, steps, last - 1)
     prove legal_cost(site, steps[last - 1].spot, steps[last].spot)
       == legal_cost(site, steps[last].spot, steps[last - 1].spot)
   }

@@ -47,8 +47,15 @@ fn Rehearsal.arrive(edit self, action: Str, spot: Spot, cost: Int) {
 
 fn Rehearsal.follow_directions(edit self, lines: [Str]) {
   entrance = @drawing.find('@')
-  expect lines.first() == "Start at the entrance, {position(entrance)}."
-  @arrive("Start", entrance, 0)
+  start = @drawing.start()
+  expect lines.first()
+    == if start == entrance {
+      "Start at the entrance, {position(entrance)}."
+    } else {
+      "Start at {position(start)}."
+    }
+
+  @arrive("Start", start, 0)
   for line in lines[1..lines.size - 1] {
     if line.starts_with("Drive ") {
       @drive(line)

@@ -43,7 +43,7 @@ pub fn reach_room(
 
   added.push(Stop { node: target, task: :inspect(room) })
   longer = drive(edit navigator, trip.stops[..leg] + added + trip.stops[leg..])
-  if longer.inspects(room) and longer.battery <= robot.usable_battery() { longer } else { none }
+  if longer.inspects(room) and longer.is_feasible(robot) { longer } else { none }
 }
 
 // Now and then this goes by a random node, since a longer way may take fewer relays.

@@ -2,15 +2,15 @@ import random
 import ./helpers { site_of }
 import ./plan
 import ./terrain { survey }
-import ./trip { stay_put }
 
 // Returns the labels of the drops in the best of 50 tries for room A. Each try has to be safe.
 fn best_drops(settings: Str, floors: [Str]) -> List<Text>? {
   site = site_of(settings, floors)
   terrain = survey(site)
   var navigator = Navigator(site, terrain), rng = random.new(1), found = List<Trip>()
+  stay_put = drive(edit navigator, [])
   for _ in 0..50 {
-    trip = reach_room(edit navigator, edit rng, stay_put(), 0, [], site.robot.relays) else continue
+    trip = reach_room(edit navigator, edit rng, stay_put, 0, [], site.robot.relays) else continue
     _ = plan.follow(site, trip.orders(edit navigator))
     found.push(trip)
   }

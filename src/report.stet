@@ -5,6 +5,7 @@ import ./network { Chain, Network }
 import ./plan { Plan, Step }
 import ./planner { Miss, Outcome, Reason }
 import ./site { Decibels, Robot, Room, Site, Spot }
+import ./way_out { Stranded }
 
 pub fn write(site: Site, outcome: Outcome, lists_steps: Bool) -> Text {
   plan = outcome.plan
@@ -42,7 +43,8 @@ fn weakest_link(steps: [Step], first: Int, last: Int) -> Decibels {
 
 fn route(site: Site, steps: [Step]) -> Text {
   var text = "Route (north is the top of the map, and positions are floor,row,column)\n"
-  text.add("  Start at the entrance, {site.entrance.label()}.\n")
+  place = if site.start == site.entrance { "the entrance, " } else { "" }
+  text.add("  Start at {place}{site.start.label()}.\n")
   var last_stop = 0
   for index, step in steps {
     if step.order is none | some(:move(_)) { continue }
@@ -151,6 +153,16 @@ fn explain(robot: Robot, reason: Reason) -> Text {
         "no route was found with {carried}; the best one found to it alone takes {needs}"
       }
     }
+  }
+}
+
+pub fn why_no_plan(site: Site, stranded: Stranded) -> Text {
+  match stranded {
+    :no_contact => "the robot has no contact at {site.start.label()}"
+    :no_passage => "no open passage leads out"
+    :too_far(battery) =>
+      "getting out takes at least {battery} battery, and {site.robot.usable_battery()} can be used"
+    :not_found => "no way out was found that keeps contact"
   }
 }
 

@@ -19,8 +19,7 @@ const lost_room_penalty = 0.15
 // A round stops trying to add relays after this many chains have failed.
 const failures_per_round = 2
 
-// Returns the best trip that it meets, which is within the battery and the relay limit if `start`
-// is.
+// Returns the best trip that it meets, which is feasible and within the relay limit if `start` is.
 pub fn improve(
   edit navigator: Navigator,
   edit rng: Rng,
@@ -33,7 +32,7 @@ pub fn improve(
   var best = copy start, current = copy start
   for round in 0..rounds {
     var next = drive(edit navigator, disturb(navigator, edit rng, current))
-    if next.battery > navigator.site.robot.usable_battery() { continue }
+    if not next.is_feasible(navigator.site.robot) { continue }
     add_rooms(edit navigator, edit rng, goal, edit next)
     if next.rank() > best.rank() { best = next }
 
@@ -130,7 +129,7 @@ fn without_spare_relays(edit navigator: Navigator, take trip: Trip) -> Trip {
   while index < trip.stops.size {
     if trip.stops[index].task is :drop {
       leaner = drive(edit navigator, trip.stops[..index] + trip.stops[index + 1..])
-      if leaner.rank() > trip.rank() and leaner.battery <= navigator.site.robot.usable_battery() {
+      if leaner.rank() > trip.rank() and leaner.is_feasible(navigator.site.robot) {
         (trip, index) = (leaner, 0)
         continue
       }

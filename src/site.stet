@@ -51,6 +51,7 @@ pub data Site {
   cell_size: Length = 1,
   floor_height: Length = 3,
   entrance: Spot,
+  start: Spot,               // where the robot is now
   dropped: List<Spot> = [],  // the relays that are already down, buried ones too
   rooms: List<Room>,
   robot: Robot,

@@ -12,6 +12,7 @@ fn two_floors() -> Site {
     columns: 4,
     tiles: row + row,
     entrance: at(0, 0),
+    start: at(0, 0),
     rooms: [],
     robot: Robot { relays: 0, battery: 0, drive_cost: 2, stairs_cost: 7 },
     radio: Radio {},

@@ -27,6 +27,7 @@ data Draft {
   symbols: Map<Char, Symbol> = Map(),
   floors: List<Floor> = [],
   blockages: List<Blockage> = [],
+  start: Position? = none,
   dropped: List<Position> = [],
   done_rooms: List<DoneRoom> = [],
 }
@@ -36,6 +37,7 @@ pub fn parse(text: Str) -> Site {
   var site = draft.to_site()
   draft.check_stairs(site)
   draft.block_passages(edit site)
+  draft.place_robot(edit site)
   for relay in draft.dropped { site.dropped.push(relay.spot_in(site)) }
   draft.mark_done_rooms(edit site)
   site
@@ -90,6 +92,11 @@ fn Draft.read_statement(edit self, line: Int, keyword: Str, values: [Str]) {
       for word in values[1..] {
         @blockages.push(Blockage { line, material, spot: read_spot(line, word) })
       }
+    }
+    "robot" => {
+      [word] = values else reject(line, "expected `robot FLOOR,ROW,COLUMN`")
+      if @start is not none { reject(line, "`robot` is given twice") }
+      @start = Position { line, spot: read_spot(line, word) }
     }
     "dropped" => {
       if values.is_empty() { reject(line, "expected `dropped FLOOR,ROW,COLUMN ...`") }
@@ -220,6 +227,7 @@ fn Draft.to_site(self) -> Site {
     cell_size: @cell_size,
     floor_height: @floor_height,
     entrance,
+    start: entrance,
     rooms: @rooms(marked),
     robot: @robot,
     radio: @radio,
@@ -308,6 +316,12 @@ fn Position.spot_in(self, site: Site) -> Spot {
   if not site.contains(@spot) { reject(@line, "{@spot.label()} is outside the building") }
   if site.tile(@spot).ground is :wall { reject(@line, "{@spot.label()} is in a wall") }
   @spot
+}
+
+fn Draft.place_robot(self, edit site: Site) {
+  start = @start else return
+  site.start = start.spot_in(site)
+  if site.is_blocked(site.start) { reject(start.line, "the robot can't be in a blocked cell") }
 }
 
 fn Draft.mark_done_rooms(self, edit site: Site) {

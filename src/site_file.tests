@@ -205,3 +205,18 @@ test "mistakes in relays already down" {
   outside = each("0,1,1", "2,1,1", "1,3,1", "1,1,4", "1,1,9223372036854775807")
   expect mistake_in(small + "dropped {outside}") == "9: {outside} is outside the building"
 }
+
+test "the robot is at the entrance, unless a line says otherwise" {
+  expect parse(small).start.label() == "1,1,1"
+  expect parse("robot 1,2,2\n" + small).start.label() == "1,2,2"
+}
+
+test "mistakes in the robot's position" {
+  expect mistake_in(small + each("robot", "robot 1,1,2 1,2,2"))
+    == "9: expected `robot FLOOR,ROW,COLUMN`"
+  expect mistake_in(small + "robot 1,1,2\nrobot 1,1,2") == "10: `robot` is given twice"
+  expect mistake_in(small + "robot 2,1,1") == "9: 2,1,1 is outside the building"
+  expect mistake_in(small + "robot 1,1,3") == "9: 1,1,3 is in a wall"
+  expect mistake_in(small + "robot 1,1,2\nblocked # 1,1,2")
+    == "9: the robot can't be in a blocked cell"
+}

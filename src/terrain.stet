@@ -1,4 +1,4 @@
-// The part of a site that the robot can drive to, as a graph. It knows nothing of the radio.
+// The part of a site that's open to the entrance, as a graph. It knows nothing of the radio.
 import ./site { Site, Spot, legal_cost }
 
 // A position in `Terrain.spots`.
@@ -15,6 +15,7 @@ pub data Terrain {
   spots: List<Spot>,
   exits: List<List<Exit>>,
   entrance: Landmark,
+  start: Node?,            // none if no passage leads to the robot
   rooms: List<Landmark?>,  // in the site's order, with none for a room that no passage leads to
 }
 
@@ -22,6 +23,10 @@ pub data Terrain {
 pub spec fn is_survey(site: Site, terrain: Terrain) -> Bool {
   terrain.spots.first() == site.entrance
     and is_closed(site, terrain.spots)
+    and match terrain.start {
+      none => not terrain.spots.has(site.start)
+      some(node) => terrain.spots.get(node) == site.start
+    }
     and terrain.rooms.size == site.rooms.size
     and every room, found in terrain.rooms {
       match found {
@@ -116,7 +121,8 @@ pub fn survey(site: Site) -> Terrain {
   }
 
   rooms = site.rooms.map(room => nodes.get(room.spot).map(node => landmark(exits, node)))
-  Terrain { entrance: landmark(exits, entrance_node), spots, exits, rooms }
+  start = nodes.get(site.start)
+  Terrain { entrance: landmark(exits, entrance_node), start, spots, exits, rooms }
 }
 
 // None of these exits would shorten the distance to its far end.
@@ -169,6 +175,10 @@ fn landmark(exits: [List<Exit>], node: Node) -> Landmark {
   }
 
   Landmark { node, distances }
+}
+
+pub fn Terrain.start_node(self) -> Node {
+  @start else panic("routes are only searched for if a passage leads out")
 }
 
 // The room has to be one that a passage leads to.

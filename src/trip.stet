@@ -8,19 +8,21 @@ import ./terrain { Node, Terrain, entrance_node }
 pub type Task = drop | inspect(Size)
 pub data Stop { node: Node, task: Task }
 
-// A trip always keeps contact, but may need more battery than there is.
+// A trip always keeps contact, but may need more battery than there is. One that starts inside may
+// also have no way out from its last stop, and then its last leg counts as 0.
 pub type Trip {
+  start: Node,
   pub readonly stops: List<Stop> = [],
-  legs: List<Int> = [0],  // the battery to drive to each stop, and then back out
+  legs: List<Int> = [],  // the battery to drive to each stop, and then back out
   pub readonly battery: Int = 0,
+  gets_out: Bool = false,
 }
-
-pub fn stay_put() -> Trip { Trip {} }
 
 // Makes the stops in order, and leaves out any that can't be reached when its turn comes.
 pub fn drive(edit navigator: Navigator, stops: [Stop]) -> Trip {
   robot = navigator.site.robot
-  var trip = Trip { legs: [] }, radios = List<Radio>(), here = entrance_node
+  start = navigator.terrain.start_node()
+  var trip = Trip { start }, radios = List<Radio>(), here = start
   navigator.place(edit radios, entrance_node)
   for stop in stops {
     leg = navigator.cost(radios, here, stop.node, robot.usable_battery()) else continue
@@ -32,10 +34,14 @@ pub fn drive(edit navigator: Navigator, stops: [Stop]) -> Trip {
   }
 
   way_out = navigator.cost(radios, here, entrance_node, Int.max_value())
-    else panic("the robot can go back the way that it came")
-  trip.legs.push(way_out)
-  trip.battery += way_out
+  trip.gets_out = way_out is not none
+  trip.legs.push(way_out else 0)
+  trip.battery += way_out else 0
   trip
+}
+
+pub fn Trip.is_feasible(self, robot: Robot) -> Bool {
+  @gets_out and @battery <= robot.usable_battery()
 }
 
 fn Task.cost(self, robot: Robot) -> Int {
@@ -54,7 +60,7 @@ pub fn Trip.rank(self) -> (Int, Int, Int) { (@room_count(), -@relay_count(), -@b
 
 // Returns where a leg starts and ends. Leg n leads to stop n.
 pub fn Trip.ends(self, leg: Int) -> (Node, Node) {
-  (@stops.get(leg - 1)?.node else entrance_node, @stops.get(leg)?.node else entrance_node)
+  (@stops.get(leg - 1)?.node else @start, @stops.get(leg)?.node else entrance_node)
 }
 
 // Returns the radios that have a working chain during a leg.

@@ -17,7 +17,7 @@ test "a room is added only if the robot can also get back out" {
   (battery, fits) = each((15, true), (14, false))
   site = site_of("relays 0, battery {battery}, reserve 2, inspect_cost 3", ["@....A"])
   terrain = survey(site)
-  var navigator = Navigator(site, terrain), trip = stay_put()
+  var navigator = Navigator(site, terrain), trip = drive(edit navigator, [])
   expect trip.add_room(edit navigator, 0) == fits
 }
 
