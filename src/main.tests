@@ -313,6 +313,41 @@ const fallen_behind = """
 
   """
 
+test "a new relay is dropped to get out, once the passage behind has fallen" with scenarios {
+  plan = """
+    Rooms:   0 of 0 inspected
+    Relays:  1 of 1 dropped, 1 already down
+    Battery: 11 of 30 used, 19 left (reserve 10)
+    Signal:  -69.0 dBm at worst (a link needs -70.0)
+
+    Floor 1: Planta baja
+      1       5
+    1 ##################
+    2 @ * . . !!. . R1##
+    3 ##* ##########. ##
+    4 ##* * * * * * R2##
+    5 ##################
+
+    @  entrance   ^  stairs   *  route   R1 relay 1 (A1 if it's in room A)   !! blocked passage
+    A  inspected room   A! room out of reach   ~  no signal, even with every relay in place
+
+    Route (north is the top of the map, and positions are floor,row,column)
+      Start at 1,4,8.
+      Drop R2 at 1,4,8, leaving 28 battery.
+        Drive 6 west, 2 north, 1 west (weakest link -69.0 dBm).
+      Finish at the entrance.
+
+    Links
+      From  At     To          dBm  To spare
+      R1    1,2,8  operator  -69.0       1.0
+      R2    1,4,8  R1        -46.1      23.9
+
+    No room is out of reach.
+
+    """
+  expect_plan("-", fallen_behind, plan)
+}
+
 fn stranded(message: Str) -> CommandResult {
   CommandResult { exit_code: 4, stderr: "relays: {message}\n" }
 }

@@ -4,15 +4,11 @@ import random
 import ./navigator { Navigator }
 import ./plan { Plan, has_strongest_chains, is_safe }
 import ./reach { is_cut_off, round_trip, takes_at_least }
-import ./search { Goal, improve }
+import ./search { Goal, improve, searches }
 import ./site { Site }
 import ./terrain { Terrain, is_survey, survey }
 import ./trip { Trip }
 import ./way_out
-
-// The number of searches is fixed, and each has its own seed, so that a site gets the same plan on
-// any number of cores.
-const searches = 8
 
 // The first two are certain. The others only say what the search found for that room by itself.
 pub type Reason =
@@ -52,7 +48,7 @@ pub fn make_plan(site: Site, rounds: Int) -> Outcome {
   }
 
   terrain = survey(site)
-  retreat = way_out.find(site, terrain)
+  retreat = way_out.find(site, terrain, rounds)
   own_trips =
     parallel.filled_by(site.rooms.size, room => own_trip(site, terrain, retreat, room, rounds))
   plan = to_plan(site, terrain, best_trip(site, terrain, retreat, own_trips, rounds))

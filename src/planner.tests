@@ -1,8 +1,9 @@
 import ./drawing { random_drawing }
 import ./helpers { leave_relays, random_site, site_of }
+import ./network { Network }
 import ./radio
 import ./report
-import ./site { Spot }
+import ./site { Robot, Spot }
 
 // The rooms inspected, the relays dropped and the battery used.
 fn score(site: Site, plan: Plan) -> (Int, Int, Int) {
@@ -29,8 +30,9 @@ fn serving(site: Site, heard: [u64], new_relays: u64) -> u64 {
   bits
 }
 
-// Finds the best score there is, by trying every move, drop and inspection from every state.
-fn best_possible(site: Site) -> (Int, Int, Int) {
+// Finds the best score there is, by trying every move, drop and inspection from every state. It's
+// none if the robot can't get out.
+fn best_possible(site: Site) -> (Int, Int, Int)? {
   robot = site.robot
   spots = site.spots()
   home = site.index(site.entrance)
@@ -40,14 +42,15 @@ fn best_possible(site: Site) -> (Int, Int, Int) {
     bits
   })
 
-  var best = (0, 0, 0), done = Set<State>(), queue = Heap<(Int, Int, u64, u64)>()
-  queue.push((0, home, 0, 0), (a, b) => a < b)
+  var best: (Int, Int, Int)? = none, done = Set<State>(), queue = Heap<(Int, Int, u64, u64)>()
+  queue.push((0, site.index(site.start), 0, 0), (a, b) => a < b)
   while queue.pop((a, b) => a < b) is some((used, cell, relays, rooms)) {
     if used > robot.battery - robot.reserve { break }
     if (heard[cell] & serving(site, heard, relays)) == 0 { continue }
     if not done.add(State { cell, relays, rooms }) { continue }
     dropped = Int(relays.count_ones())
-    if cell == home { best = max(best, (Int(rooms.count_ones()), -dropped, -used)) }
+    rank = (Int(rooms.count_ones()), -dropped, -used)
+    if cell == home { best = max(best else rank, rank) }
 
     if dropped < robot.relays {
       queue.push((used + robot.drop_cost, cell, relays | (1 << cell), rooms), (a, b) => a < b)
@@ -63,7 +66,7 @@ fn best_possible(site: Site) -> (Int, Int, Int) {
     }
   }
 
-  (best.0, -best.1, -best.2)
+  best.map(rank => (rank.0, -rank.1, -rank.2))
 }
 
 test "on small sites, the plan is the best that there is" {
@@ -73,12 +76,45 @@ test "on small sites, the plan is the best that there is" {
   expect score(site, make_plan(site, 300).plan) == best_possible(site)
 }
 
+fn best_found(site: Site) -> (Int, Int, Int)? {
+  score(site, (make_plan(site, 300) catch _ { return none }).plan)
+}
+
 test "on small sites with relays already down, the plan is the best that there is" {
   set_time_limit(120s)
   var rng = random.new(each(0..60))
   var site = random_site(edit rng, 4, 6)
   leave_relays(edit rng, edit site)
-  expect score(site, make_plan(site, 300).plan) == best_possible(site)
+  spots = survey(site).spots
+  site.start = each(site.entrance, spots[rng.below(spots.size)])
+  expect best_found(site) == best_possible(site)
+}
+
+// Draws sites until the robot has contact and an open passage, but can't get out without new
+// relays.
+fn site_with_stranded_robot(edit rng: random.Rng) -> Site {
+  loop {
+    var site = random_site(edit rng, 4, 6)
+    leave_relays(edit rng, edit site)
+    spots = survey(site).spots
+    site.start = spots[rng.below(spots.size)]
+    if Network(site).best_chain(site.start).weakest < site.radio.weakest_signal { continue }
+    robot = Robot { ..site.robot, relays: 0, battery: 999 }
+    if best_possible(Site { ..site, robot, rooms: [] }) is none { return site }
+  }
+}
+
+test "where getting out takes new relays, the plan is the best there is, even with none to spare" {
+  set_time_limit(120s)
+  var rng = random.new(each(0..60))
+  var site = site_with_stranded_robot(edit rng)
+  best = best_possible(site)
+  expect best_found(site) == best
+
+  (_, relays, battery) = best else return
+  site.robot.relays = relays
+  site.robot.battery = site.robot.reserve + battery
+  expect best_found(site) == best
 }
 
 // `make_plan` panics if the search proposes a route that breaks a rule.
@@ -107,6 +143,27 @@ test "spare relays stay on the robot" {
 test "a relay that the robot can't drive to serves all the same" {
   settings = "relays 0, battery 99, weakest_signal -52, dropped 1,3,4"
   expect planned(settings, ["@.....A _______ ___.___"]) == (1, 0, 12)
+}
+
+test "a relay is spent on a short way out only if the battery won't last for the long one" {
+  settings = "relays 1, weakest_signal -50, robot 1,1,9, dropped 1,4,1 1,5,3 1,5,6 1,5,8 1,3,9"
+  floor = "@........ ._______. ._______. ._______. ........."
+  expect planned("{settings}, battery 16", [floor]) == (0, 0, 16)
+  expect planned("{settings}, battery 15", [floor]) == (0, 1, 8)
+}
+
+test "a way out is found though its relays aren't where each would reach furthest" {
+  settings = "relays 2, battery 27, drop_cost 2, weakest_signal -59, robot 1,6,5"
+  floor = [
+    "#.==....#.@.#.",
+    ".._..#......=.",
+    "##.._=...._..=",
+    "....#._..._=#_",
+    ".#.=..=.=...=#",
+    ".=#=.###.=....",
+    ".....#=.=.#=..",
+  ].join(" ")
+  expect planned("{settings}, dropped 1,5,11 1,4,6 1,2,10", [floor]) == (0, 2, 27)
 }
 
 test "with nowhere to go, the robot stays at the entrance" {
@@ -145,10 +202,20 @@ test "a room's own trip is safe, and takes the relays and battery that its reaso
   seed: u32,
 ) {
   var rng = random.new(seed)
-  var site = random_drawing(edit rng).site()
+  var drawing = random_drawing(edit rng)
+  if each(false, true) {
+    drawing.leave_relays(edit rng)
+    drawing.put_robot_inside(edit rng)
+  }
+
+  var site = drawing.site()
   site.robot.relays = 1000
   terrain = survey(site)
-  retreat = way_out.find(site, terrain)
+  retreat = way_out.find(site, terrain, 100) catch _ {
+    expect site.starts_inside()
+    return
+  }
+
   for room in 0..site.rooms.size {
     trip = own_trip(site, terrain, retreat, room, 100) else continue
     :own_trip(relays, battery) = reason(site, terrain, room, trip) else continue

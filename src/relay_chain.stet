@@ -1,8 +1,8 @@
-// Reaches a room by dropping relays on the way to it. Its choices are partly random, so that the
-// search can try again and get another chain.
+// Reaches a room, or the entrance, by dropping relays on the way to it. Its choices are partly
+// random, so that the search can try again and get another chain.
 import random { Rng }
 import ./navigator { Navigator, Radio }
-import ./terrain { Node }
+import ./terrain { Node, entrance_node }
 import ./trip { Stop, Trip, drive }
 
 // How many spots on the path, and how many beside it, are tried for each relay.
@@ -27,6 +27,46 @@ pub fn reach_room(
   (leg, _) = try if rng.chance(0.6) { detours.first() } else { rng.choice(detours) }
 
   target = navigator.terrain.room(room).node
+  var added = try lay_relays(edit navigator, edit rng, trip, leg, target, others, relay_limit)
+  added.push(Stop { node: target, task: :inspect(room) })
+  longer = drive(edit navigator, trip.stops[..leg] + added + trip.stops[leg..])
+  if not longer.inspects(room) { return none }
+  if longer.is_feasible(robot) { return longer }
+  reach_entrance(edit navigator, edit rng, longer, others, relay_limit)
+}
+
+// Returns the trip with relays added after its last stop, or none if this try ran out of relays or
+// battery. That's only tried from inside: a robot that starts at the entrance can go back the way
+// that it came, and any shorter way out could have been its way in.
+pub fn reach_entrance(
+  edit navigator: Navigator,
+  edit rng: Rng,
+  trip: Trip,
+  others: [Size],
+  relay_limit: Int,
+) -> Trip? {
+  robot = navigator.site.robot
+  if not navigator.site.starts_inside() { return none }
+  if trip.least_battery(navigator.terrain) + robot.drop_cost > robot.usable_battery() {
+    return none
+  }
+
+  leg = trip.stops.size
+  added = try lay_relays(edit navigator, edit rng, trip, leg, entrance_node, others, relay_limit)
+  longer = drive(edit navigator, trip.stops + added)
+  if longer.is_feasible(robot) { longer } else { none }
+}
+
+// Returns drops that carry contact from the start of a leg to the target.
+fn lay_relays(
+  edit navigator: Navigator,
+  edit rng: Rng,
+  trip: Trip,
+  leg: Int,
+  target: Node,
+  others: [Size],
+  relay_limit: Int,
+) -> List<Stop>? {
   var radios = trip.radios(edit navigator, leg), added = List<Stop>(), reached = 0
   path = choose_path(edit navigator, edit rng, radios, trip.ends(leg).0, target)
   loop {
@@ -34,16 +74,12 @@ pub fn reach_room(
       reached += 1
     }
 
-    if reached + 1 == path.size { break }
+    if reached + 1 == path.size { return added }
     if trip.relay_count() + added.size >= relay_limit { return none }
     node = try choose_spot(edit navigator, edit rng, radios, path, reached, others)
     navigator.place(edit radios, node)
     added.push(Stop { node, task: :drop })
   }
-
-  added.push(Stop { node: target, task: :inspect(room) })
-  longer = drive(edit navigator, trip.stops[..leg] + added + trip.stops[leg..])
-  if longer.inspects(room) and longer.is_feasible(robot) { longer } else { none }
 }
 
 // Now and then this goes by a random node, since a longer way may take fewer relays.
@@ -78,6 +114,13 @@ fn choose_spot(
   for _ in 0..samples {
     candidates.push((path[rng.below(reached + 1)], 0))
     if rng.choice(beside) is some(candidate) { candidates.push(candidate) }
+  }
+
+  // The spot that reaches furthest may be a poor place to go on from. A way out mustn't be missed
+  // for that, so there the others get their turn.
+  if path.last() == entrance_node and rng.chance(0.3) {
+    rng.shuffle(edit candidates)
+    candidates.truncate(1 + rng.below(samples / 2))
   }
 
   detour_weight = 2.0 * rng.float()

@@ -43,7 +43,7 @@ fn weakest_link(steps: [Step], first: Int, last: Int) -> Decibels {
 
 fn route(site: Site, steps: [Step]) -> Text {
   var text = "Route (north is the top of the map, and positions are floor,row,column)\n"
-  place = if site.start == site.entrance { "the entrance, " } else { "" }
+  place = if site.starts_inside() { "" } else { "the entrance, " }
   text.add("  Start at {place}{site.start.label()}.\n")
   var last_stop = 0
   for index, step in steps {

@@ -2,12 +2,16 @@
 // many rooms as it can.
 import random { Rng }
 import ./navigator { Navigator }
-import ./relay_chain { reach_room }
+import ./relay_chain { reach_entrance, reach_room }
 import ./terrain { Node }
 import ./trip { Stop, Trip, drive }
 
 // `rooms` only has rooms that a passage leads to.
 pub data Goal { rooms: List<Size>, relay_limit: Int }
+
+// The number of searches is fixed, and each has its own seed, so that a site gets the same plan on
+// any number of cores.
+pub const searches = 8
 
 // A trip that's worse by this share of its battery is still taken about one time in three.
 const first_temperature = 0.1
@@ -32,7 +36,10 @@ pub fn improve(
   var best = copy start, current = copy start
   for round in 0..rounds {
     var next = drive(edit navigator, disturb(navigator, edit rng, current))
-    if not next.is_feasible(navigator.site.robot) { continue }
+    if not next.is_feasible(navigator.site.robot) {
+      next = mend(edit navigator, edit rng, goal, next) else continue
+    }
+
     add_rooms(edit navigator, edit rng, goal, edit next)
     if next.rank() > best.rank() { best = next }
 
@@ -44,6 +51,18 @@ pub fn improve(
   }
 
   without_spare_relays(edit navigator, best)
+}
+
+// Gives a trip from inside a new way out, sometimes by a room, since the same relays may serve
+// both.
+fn mend(edit navigator: Navigator, edit rng: Rng, goal: Goal, take trip: Trip) -> Trip? {
+  if not navigator.site.starts_inside() { return none }
+  missing = goal.rooms.filter(room => not trip.inspects(room))
+  if rng.chance(0.5) and rng.choice(missing) is some(room) {
+    reach_room(edit navigator, edit rng, trip, room, missing, goal.relay_limit)
+  } else {
+    reach_entrance(edit navigator, edit rng, trip, missing, goal.relay_limit)
+  }
 }
 
 // Returns how much worse `next` is, which is 0 or less if it's no worse.

@@ -58,6 +58,8 @@ pub data Site {
   radio: Radio,
 }
 
+pub fn Site.starts_inside(self) -> Bool { @start != @entrance }
+
 pub fn Site.contains(self, spot: Spot) -> Bool {
   0 <= spot.floor < @floor_names.size and 0 <= spot.row < @rows and 0 <= spot.column < @columns
 }

@@ -44,6 +44,12 @@ pub fn Trip.is_feasible(self, robot: Robot) -> Bool {
   @gets_out and @battery <= robot.usable_battery()
 }
 
+// Returns the battery that the trip would take if its last leg could be the cheapest drive of all.
+pub fn Trip.least_battery(self, terrain: Terrain) -> Int {
+  last = @stops.size
+  @battery - @legs[last] + terrain.entrance.distances[@ends(last).0]
+}
+
 fn Task.cost(self, robot: Robot) -> Int {
   match self {
     :drop => robot.drop_cost
