@@ -69,7 +69,7 @@ proof fn pays_its_way(
   last: Int,
 ) {
   require is_route(site, steps) and 0 <= last < steps.size
-  require spots.get(start) == site.start and every step in steps { spots.has(step.spot) }
+  require spots.find(site.start) == start and every step in steps { spots.has(step.spot) }
   require room < site.rooms.size and never_overstates(site, spots, site.rooms[room].spot, distances)
 
   spec distance = distances[spots.find(steps[last].spot) else 0]

@@ -25,7 +25,7 @@ pub spec fn is_survey(site: Site, terrain: Terrain) -> Bool {
     and is_closed(site, terrain.spots)
     and match terrain.start {
       none => not terrain.spots.has(site.start)
-      some(node) => terrain.spots.get(node) == site.start
+      some(node) => terrain.spots.find(site.start) == node
     }
     and terrain.rooms.size == site.rooms.size
     and every room, found in terrain.rooms {
