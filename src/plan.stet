@@ -89,7 +89,7 @@ pub fn follow(site: Site, orders: [Order]) -> Plan {
   Plan { steps }
 }
 
-spec fn relays_down(site: Site, steps: [Step]) -> [Spot] {
+pub spec fn relays_down(site: Site, steps: [Step]) -> [Spot] {
   site.dropped + steps.filter(step => step.order is some(:drop)).map(step => step.spot)
 }
 

@@ -8,7 +8,7 @@ import ./search { Goal, improve, searches }
 import ./site { Site }
 import ./terrain { Terrain, is_survey, survey }
 import ./trip { Trip }
-import ./way_out
+import ./way_out { Stranded, is_true_reason, needs_new_relays }
 
 // The first two are certain. The others only say what the search found for that room by itself.
 pub type Reason =
@@ -46,6 +46,10 @@ pub fn make_plan(site: Site, rounds: Int) -> Outcome {
   claim if succeeds {
     every miss in result.misses { is_certain(site, miss.room, miss.reason) }
   }
+
+  // There's a plan whenever the relays already down are enough, and a refusal gives a true reason.
+  claim if fails { site.starts_inside() and needs_new_relays(site) }
+  claim if fails Stranded(stranded) { is_true_reason(site, stranded) }
 
   terrain = survey(site)
   retreat = way_out.find(site, terrain, rounds)

@@ -1,8 +1,9 @@
-// What it means for a room to be certainly out of reach, and why a survey is enough to tell. These
-// hold for every route that the robot could drive, whatever its radio does.
+// What it means for a room, or the entrance, to be certainly out of reach, and why a survey is
+// enough to tell. These hold for every route that the robot could drive, whatever its radio does.
 import ./plan { Step, is_round_trip, is_route }
 import ./site { Site, Spot, legal_cost }
-import ./terrain { Terrain, entrance_node, is_closed, is_survey, never_overstates }
+import ./terrain { Terrain, distances_out, entrance_node, is_closed, is_survey }
+import ./terrain { never_overstates, never_overstates_within }
 
 // No route ever stands in the room, on any battery.
 pub spec fn is_cut_off(site: Site, room: Size) -> Bool {
@@ -24,7 +25,7 @@ spec fn inspects(steps: [Step], room: Size) -> Bool {
   any step in steps { step.order == :inspect(room) }
 }
 
-spec fn used(site: Site, steps: [Step]) -> Int {
+pub spec fn used(site: Site, steps: [Step]) -> Int {
   site.robot.battery - (steps.last()?.battery_left else site.robot.battery)
 }
 
@@ -83,5 +84,66 @@ proof fn pays_its_way(
     pays_its_way(site, spots, distances, start, room, steps, last - 1)
     prove legal_cost(site, steps[last - 1].spot, steps[last].spot)
       == legal_cost(site, steps[last].spot, steps[last - 1].spot)
+  }
+}
+
+// Returns the least battery that a route to the entrance takes if it keeps to the allowed spots.
+pub fn least_to_get_out(site: Site, terrain: Terrain, allowed: Set<Spot>) -> Int {
+  proved require is_survey(site, terrain)
+  claim every steps: List<Step> {
+    if is_round_trip(site, steps) and steps.all(step => allowed.has(step.spot)) {
+      used(site, steps) >= result
+    }
+  }
+
+  start = terrain.start_node()
+  distances = distances_out(site, terrain, allowed)
+  prove every steps: List<Step> {
+    if is_round_trip(site, steps) and steps.all(step => allowed.has(step.spot)) {
+      used(site, steps) >= distances[start]
+    }
+  } by {
+    stays_in_terrain(site, terrain.spots, steps, 0)
+    pays_to_get_out(site, terrain.spots, allowed, distances, steps, 0)
+  }
+
+  distances[start]
+}
+
+// A move can be made in either direction, so a route that ends in the terrain was never outside it.
+pub proof fn stays_in_terrain(site: Site, spots: [Spot], steps: [Step], first: Int) {
+  require is_round_trip(site, steps) and 0 <= first < steps.size
+  require spots.first() == site.entrance and is_closed(site, spots)
+  decreases steps.size - first
+  claim every i in first..steps.size { spots.has(steps[i].spot) }
+
+  if first + 1 < steps.size {
+    stays_in_terrain(site, spots, steps, first + 1)
+    prove legal_cost(site, steps[first].spot, steps[first + 1].spot)
+      == legal_cost(site, steps[first + 1].spot, steps[first].spot)
+  }
+}
+
+// From any step on, the robot has yet to pay for its distance from the entrance.
+proof fn pays_to_get_out(
+  site: Site,
+  spots: [Spot],
+  allowed: Set<Spot>,
+  distances: [Int],
+  steps: [Step],
+  first: Int,
+) {
+  require is_round_trip(site, steps) and 0 <= first < steps.size
+  require spots.first() == site.entrance
+    and never_overstates_within(site, spots, allowed, distances)
+  require every step in steps { spots.has(step.spot) and allowed.has(step.spot) }
+  decreases steps.size - first
+  claim steps[first].battery_left - steps[steps.size - 1].battery_left
+    >= distances[spots.find(steps[first].spot) else 0]
+
+  if first + 1 < steps.size {
+    pays_to_get_out(site, spots, allowed, distances, steps, first + 1)
+    prove legal_cost(site, steps[first].spot, steps[first + 1].spot)
+      == legal_cost(site, steps[first + 1].spot, steps[first].spot)
   }
 }

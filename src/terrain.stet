@@ -23,6 +23,7 @@ pub data Terrain {
 pub spec fn is_survey(site: Site, terrain: Terrain) -> Bool {
   terrain.spots.first() == site.entrance
     and is_closed(site, terrain.spots)
+    and has_every_exit(site, terrain)
     and match terrain.start {
       none => not terrain.spots.has(site.start)
       some(node) => terrain.spots.find(site.start) == node
@@ -34,6 +35,19 @@ pub spec fn is_survey(site: Site, terrain: Terrain) -> Bool {
         some(mark) => never_overstates(site, terrain.spots, site.rooms[room].spot, mark.distances)
       }
     }
+}
+
+pub spec fn has_every_exit(site: Site, terrain: Terrain) -> Bool {
+  terrain.exits.size == terrain.spots.size
+    and is_distinct(terrain.spots)
+    and every node, known in terrain.exits {
+      has_every_move(site, terrain.spots, terrain.spots[node], known)
+        and every exit in known { exit.cost >= 0 }
+    }
+}
+
+spec fn is_distinct(spots: [Spot]) -> Bool {
+  every node, spot in spots { spots.find(spot) == node }
 }
 
 pub spec fn is_closed(site: Site, spots: [Spot]) -> Bool {
@@ -123,6 +137,30 @@ pub fn survey(site: Site) -> Terrain {
   rooms = site.rooms.map(room => nodes.get(room.spot).map(node => landmark(exits, node)))
   start = nodes.get(site.start)
   Terrain { entrance: landmark(exits, entrance_node), start, spots, exits, rooms }
+}
+
+// Returns the battery from each node to the entrance, for a robot that keeps to the allowed spots.
+pub fn distances_out(site: Site, terrain: Terrain, allowed: Set<Spot>) -> List<Int> {
+  proved require has_every_exit(site, terrain)
+  claim never_overstates_within(site, terrain.spots, allowed, result)
+
+  exits = terrain.exits.map(known => known.filter(exit => allowed.has(terrain.spots[exit.to])))
+  landmark(exits, entrance_node).distances
+}
+
+pub spec fn never_overstates_within(
+  site: Site,
+  spots: [Spot],
+  allowed: Set<Spot>,
+  distances: [Int],
+) -> Bool {
+  distances.size == spots.size and distances.get(entrance_node) == 0 and every a, from in spots {
+    every b, to in spots {
+      if allowed.has(to) and legal_cost(site, from, to) is some(cost) {
+        distances[b] <= distances[a] + cost
+      }
+    }
+  }
 }
 
 // None of these exits would shorten the distance to its far end.
