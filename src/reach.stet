@@ -103,7 +103,6 @@ pub fn least_to_get_out(site: Site, terrain: Terrain, allowed: Set<Spot>) -> Int
       used(site, steps) >= distances[start]
     }
   } by {
-    stays_in_terrain(site, terrain.spots, steps, 0)
     pays_to_get_out(site, terrain.spots, allowed, distances, steps, 0)
   }
 
@@ -117,11 +116,7 @@ pub proof fn stays_in_terrain(site: Site, spots: [Spot], steps: [Step], first: I
   decreases steps.size - first
   claim every i in first..steps.size { spots.has(steps[i].spot) }
 
-  if first + 1 < steps.size {
-    stays_in_terrain(site, spots, steps, first + 1)
-    prove legal_cost(site, steps[first].spot, steps[first + 1].spot)
-      == legal_cost(site, steps[first + 1].spot, steps[first].spot)
-  }
+  if first + 1 < steps.size { stays_in_terrain(site, spots, steps, first + 1) }
 }
 
 // From any step on, the robot has yet to pay for its distance from the entrance.
