@@ -71,6 +71,7 @@ function check_chain(first,    i, near, strength) {
   near = here
   for (i = first; i < NF; i += 2) {
     if (!($(i + 1) in radio)) refuse("a relay that is not there yet")
+    if (radio[$(i + 1)] in blocked) refuse("a buried relay")
     strength = signal(near, radio[$(i + 1)])
     if (strength != tenths(substr($i, 2) + 0)) refuse("a link should be " strength / 10)
     if (strength < tenths(setting["weakest_signal"])) refuse("a dead link")
@@ -103,13 +104,22 @@ NR == FNR {
   else if ($1 == "material") material[$2] = tenths($3)
   else if ($1 == "room") unaccounted[$2] = 1
   else if ($1 == "blocked") for (i = 3; i <= NF; i++) blocked[$i] = $2
+  else if ($1 == "dropped") for (i = 2; i <= NF; i++) radio["R" (++already_down)] = $i
+  else if ($1 == "inspected") for (i = 2; i <= NF; i++) done[$i] = 1
+  else if ($1 == "robot") start = $2
   else if (NF == 2) setting[$1] = $2 + 0
   next
 }
 
 # The plan.
+FNR == 1 {
+  for (symbol in done) delete unaccounted[symbol]
+  here = start != "" ? start : radio["operator"]
+  battery = setting["battery"]
+}
+
 /^Out of reach/ { section = "missed"; next }
-/^Every step/ { section = "steps"; here = radio["operator"]; battery = setting["battery"]; next }
+/^Every step/ { section = "steps"; next }
 
 section == "missed" && NF > 0 {
   if (!($1 in unaccounted)) refuse("not a room, or listed twice")
@@ -137,7 +147,7 @@ section == "steps" && $1 ~ /^[0-9]+$/ {
 
   if ($2 == "Drop") {
     if (++relays > setting["relays"]) refuse("too many relays")
-    radio["R" relays] = here
+    radio["R" (already_down + relays)] = here
   }
 }
 

@@ -1,6 +1,7 @@
 #!/bin/sh
 # Plans a building of three floors of 37 by 61 cells, with 30 rooms, and works the printed steps out
-# again from the site file, without using any of the program's code. Then does so for the example.
+# again from the site file, without using any of the program's code. Then does so for a plan
+# from partway through it, and for the examples.
 set -eu
 folder=$(dirname "$0")
 
@@ -47,5 +48,27 @@ for change in 's/5 brick/5.1 brick/' 's/drop_cost 2/drop_cost 3/' 's/relays 8/re
   if check other plan > /dev/null; then echo "the checker missed $change"; exit 1; fi
 done
 
-"$PROGRAM" "$folder/../examples/school.txt" --steps > school
-check "$folder/../examples/school.txt" school
+# Stops the robot once it has dropped five relays, and plans the rest from there.
+grep -v -e '^relays' -e '^battery' site > partway
+awk '/^Every step/ { in_steps = 1 }
+  in_steps && $2 == "Inspect" { print "inspected", $3 }
+  in_steps && $2 == "Drop" { print "dropped", $4 }
+  in_steps && $3 == "R5" { print "robot " $4 "\nrelays 3\nbattery " $5; exit }' plan >> partway
+"$PROGRAM" partway --effort 2 --steps > rest
+grep -q '5 already down' rest
+check partway rest
+
+examples=$folder/../examples
+"$PROGRAM" "$examples/school.txt" --steps > school
+check "$examples/school.txt" school
+
+# These two are README.md's.
+cat "$examples/school.txt" "$examples/partway.txt" |
+  sed -e 's/^relays 4/relays 0/' -e 's/^battery 260/battery 165/' > partway
+"$PROGRAM" partway --steps > rest
+[ "$(check partway rest)" = '2 inspected, 3 missed, 0 relays' ]
+
+{ cat "$examples/school.txt"; grep '^dropped' "$examples/partway.txt"; } > second
+echo 'inspected D C T M A' >> second
+"$PROGRAM" second --steps > rest
+[ "$(check second rest)" = '1 inspected, 1 missed, 1 relays' ]
