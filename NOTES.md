@@ -24,14 +24,10 @@
 - Only moves, drops and inspections cost battery, each at one rate. Waiting and debris cost none.
 - All rooms count the same.
 - A relay stays where it's dropped, and works until the robot is out.
-- Relays already down (`dropped`) are R1, R2 and so on, in the order written, and new ones are
-  numbered after them. They cost no battery, and serve from the first step. One with no working
-  chain serves nobody until a new relay joins it up. One in a blocked cell is buried: it keeps its
-  number, and never serves.
-- The aims, and the reasons for missed rooms, count only new relays. A round trip, or a room's own
-  trip, runs from the robot, by the room, to the entrance.
-- With no safe way out, the exit code is 4, and the reason is the first that applies: no contact, no
-  open passage, too little battery for the cheapest drive, or no way found that keeps contact.
+- Relays already down are numbered in the order written, and new ones after them. They serve from
+  the first step, even from a cell that the robot can't drive to.
+- In the reason for a missed room, a round trip or a room's own trip runs from the robot, by the
+  room, to the entrance, and counts only new relays.
 - A `robot` line that names the entrance is the same as none.
 - The operator, the relays and the robot have the same radio, and a chain may have any number of
   hops. A relay that's been dropped doesn't block the way.

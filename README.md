@@ -19,7 +19,7 @@ The reason for a missed room comes from a short search. If "no route was found" 
 matters, ask for it alone with `--rooms`, which gives it the whole search.
 
 It exits with 0 if it printed a plan, even one that misses rooms, with 2 for a mistake in the input,
-and with 3 if the output couldn't be written.
+with 3 if the output couldn't be written, and with 4 if the robot has no safe way out.
 
 ## The site file
 
@@ -63,6 +63,46 @@ one in its place on any floor that the link spans. **This is an estimate, and pl
 down to `weakest_signal`.** Measure your own radios and walls, and set that figure above the level
 at which they fail.
 
+## Carrying on from where the robot is
+
+Three optional lines say what has happened so far. `dropped` and `inspected` can be repeated.
+
+| Line | Meaning |
+|-|-|
+| `dropped 1,7,7 1,3,16` | relays already down, which become R1, R2 and so on |
+| `inspected D C` | rooms already done, which are left out unless `--rooms` names them |
+| `robot 1,6,9` | where the robot is now, if not at the entrance |
+
+Say that the robot follows the school's plan, drops all four relays, and then finds the workshop's
+door blocked. Write down what it has done and found, as examples/partway.txt does:
+
+    blocked % 2,8,11
+    dropped 1,7,7 1,3,16 1,6,25 2,7,16
+    inspected D C
+    robot 2,7,11
+
+Add that to the site file, and give the relays and the battery that the robot has **now**:
+
+    cat examples/school.txt examples/partway.txt | ./relays - --relays 0 --battery 165
+
+The new route starts at 2,7,11, inspects M and A, and ends at the entrance, where the operator
+stays. For a second trip, leave out `robot`. With those four relays down, one more reaches the
+laboratory.
+
+Relays already down cost no battery, and only new ones count toward the fewest relays. One with no
+working chain serves nobody until a new relay joins it up. One in a blocked cell is buried: it keeps
+its number, and never serves.
+
+If getting out takes new relays, the search looks for such a route. With no safe way out, it prints
+no plan, and gives the first of these that applies:
+
+1. `the robot has no contact at 1,6,9`
+2. `no open passage leads out`
+3. `getting out takes at least 9 battery, and 8 can be used`, by the cheapest drive, whatever the
+   signal
+4. `no way out was found that keeps contact`. The relays already down aren't enough, but the search
+   may have missed a way with new ones, so try `--effort 100`.
+
 ## What's proved and what's tested
 
 **Checked on every run, by a proved checker.** Every route goes through a checker (src/plan.stet),
@@ -70,10 +110,10 @@ and the program stops rather than print one that's refused. It's proved that a r
 written for a plan that keeps these rules, on the site as it was read, with the options applied:
 
 - Every step, including the way out, has a chain of working links to the operator, using only relays
-  that were dropped earlier.
-- The robot drops no more relays than it carries.
-- The route starts and ends at the entrance. Each move, drop and inspection is paid for, and the
-  battery never goes below the reserve.
+  that are down by then and aren't buried.
+- The robot drops no more relays than it carries now.
+- The route starts where the robot is, and ends at the entrance. Each move, drop and inspection is
+  paid for, and the battery never goes below the reserve.
 - Each move is to a neighboring open cell or along stairs, and the robot is in a room to inspect it.
 
 A step is a whole move, so contact is checked in each cell, and not between two. That the search
@@ -81,6 +121,11 @@ proposes a route which the checker accepts is only tested.
 
 **Proved,** for any run that finishes:
 
+- The planner never refuses a robot that's at the entrance, or one that can get out in contact
+  through the relays already down, within the battery that can be used. That holds at any effort.
+- If the planner says that the robot has no contact, or that no passage leads out, that's so. If it
+  says that getting out takes at least some battery, every way out takes that much, and that's more
+  than can be used.
 - At each step, no chain through the relays that are down has a stronger weakest link than the one
   in the plan.
 - A room is on the planner's out-of-reach list exactly when the route doesn't inspect it.
@@ -98,14 +143,17 @@ turned into text. They can't say whether the radio model fits a real building.
 
 - Reading the file, the options, and all that's printed. On generated buildings of up to four
   floors, a test drives by the printed directions, with its own models of the robot and the radio.
-  It checks every position, battery figure, chain and map mark against that drive.
+  It checks every position, battery figure, chain and map mark against that drive, also from inside
+  and with relays already down. That covers those relays' rows in the Links table.
 - test/large.sh works out every step's position, battery and links again from the site file, for the
-  example and for three floors of 37 by 61 cells.
+  example and for three floors of 37 by 61 cells, each from the entrance and from partway.
 - The loss for distance, against exact arithmetic and on generated buildings.
 - That the model charges for each wall cell whose middle a link goes through, however high the
   radios are held.
 - That a certain reason is given wherever one applies, with the exact figure, and that a room's own
   trip takes the relays and battery that are stated. "No route was found" doesn't mean that there's
   none.
-- That the search finds good routes. On 60 small buildings, its plan is compared with the best of
-  all possible routes.
+- That a robot with no way out is given the first reason that applies, with the exact figure.
+- That the search finds good routes, and ways out that take new relays. On 180 small buildings, its
+  plan is compared with the best of all possible routes. 60 of those have relays already down, and
+  in 60 more the robot can't get out without new ones.
