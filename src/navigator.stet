@@ -71,7 +71,7 @@ pub fn Navigator.groups_joined(edit self, radios: [Radio], node: Node) -> List<R
 }
 
 // `radios` only has those with a working chain.
-pub fn Navigator.has_contact(edit self, radios: [Radio], node: Node) -> Bool {
+pub inline fn Navigator.has_contact(edit self, radios: [Radio], node: Node) -> Bool {
   for placed in reverse radios {
     if @links[placed].is_empty() { @make_room_for(placed) }
     if @links[placed][node] is :unknown {

@@ -72,6 +72,7 @@ pub fn Trip.ends(self, leg: Int) -> (Node, Node) {
 // Returns the radios that have a working chain during a leg.
 pub fn Trip.radios(self, edit navigator: Navigator, leg: Int) -> List<Radio> {
   var radios = List<Radio>()
+  radios.reserve(leg + 1)
   navigator.place(edit radios, entrance_node)
   for stop in @stops[..leg] {
     if stop.task is :drop { navigator.place(edit radios, stop.node) }
