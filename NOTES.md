@@ -1,8 +1,11 @@
 # Notes
 
 ## Open questions about the spec
-- What if the robot is inside, and its battery is already below the reserve? Here that's refused as
-  a mistake, with 2, as it is at the entrance. Lowering `reserve` gives a plan that spends it.
+- What if the robot is inside, and can get out in contact, but not with the margin? The margin asks
+  for no plan, and rule 6 for one. Here rule 6 wins: the plan only drives out, as strongly as the
+  relays already down allow, and the summary says so. Should it also inspect rooms, or drop relays?
+- And if even that way out takes new relays? Rule 6 doesn't cover that, so the margin stands: it
+  exits with 4, and the message suggests a lower `--margin`. Should it lower the margin by itself?
 
 ## Rules that must always hold
 1. The robot is never out of contact. From wherever it starts, and on the way out too, every step
@@ -15,7 +18,12 @@
 5. No room is forgotten. Each that's still to do is either inspected, with the robot standing in it,
    or listed as out of reach.
 6. If the robot can get out in contact through the relays already down, within the battery that can
-   be used, a plan is always printed, at any effort.
+   be used, a plan is always printed, at any effort and with any margin.
+7. Every link in each step's chain has the margin to spare above `weakest_signal`, and exactly that
+   much is enough. Only rule 6 overrides this, for a route from inside that does nothing but drive
+   out.
+8. A margin never changes the strength that's reported for a link. With no margin, or 0, the output
+   is what it was before there were margins, and comes as fast.
 
 ## Other rules that a user would notice
 - The robot moves north, south, east or west, never diagonally.
@@ -28,6 +36,14 @@
   the first step, even from a cell that the robot can't drive to.
 - In the reason for a missed room, a round trip or a room's own trip runs from the robot, by the
   room, to the entrance, and counts only new relays.
+- A battery that's already below the reserve is refused with 2, even if the robot is inside.
+  Lowering `reserve` gives a plan that spends it.
+- The margin only decides which links a route may rely on. `To spare`, the map's `~`, the table's
+  `none` and "the robot has no contact" all go by `weakest_signal`. So a relay already down may be
+  listed with less than the margin.
+- A missed room's own trip keeps the whole margin, even if the plan itself can't.
+- A margin above `signal_at_1m` less `weakest_signal` is refused, unless `--margin` replaces it. A
+  negative or malformed one in the file is refused even then.
 - A `robot` line that names the entrance is the same as none.
 - The operator, the relays and the robot have the same radio, and a chain may have any number of
   hops. A relay that's been dropped doesn't block the way.
