@@ -5,7 +5,7 @@ import system
 import ./plan { is_safe }
 import ./planner
 import ./report
-import ./site { Amount, Site }
+import ./site { Amount, Margin, Site }
 import ./site_file
 
 // Plans a rescue robot's route through a building, and where it should drop its radio relays.
@@ -13,6 +13,7 @@ data Options {
   site: cli.FileOrDash,  // the site file, or - for standard input
   relays: Amount?,       // carry this many relays, whatever the file says
   battery: Amount?,      // start with this much battery, whatever the file says
+  margin: Margin?,       // keep this many dB to spare on every link, whatever the file says
   rooms: List<Symbols>,  // plan only for the rooms with these symbols, as in --rooms ABD
   effort: Effort = 10,   // how long to search: 1 is quick, and 100 may find a better plan
   steps: Bool,           // also list every step, with its whole chain
@@ -22,7 +23,9 @@ type Symbols = Text where not it.is_empty(), "needs at least one symbol"
 type Effort = Int where 1 <= it <= 1_000_000
 const rounds_per_effort = 300
 
-Options is cli.Cli { site as "SITE", rooms as "--rooms SYMBOLS" }
+Options is cli.Cli {
+  site as "SITE", margin as "--margin DB", rooms as "--rooms SYMBOLS"
+}
 
 // A report is only written for the site that was read, and for a plan that's safe in it.
 claim before report.write(site, outcome, _) {
@@ -46,6 +49,14 @@ fn read_site(options: Options) -> Site {
   if options.battery is some(battery) { site.robot.battery = battery }
   if site.robot.reserve > site.robot.battery {
     fail BadInput { message: "--battery is less than the reserve, {site.robot.reserve}" }
+  }
+
+  if options.margin is some(margin) { site.radio.margin = margin }
+  most = site.radio.signal_at_1m - site.radio.weakest_signal
+  if site.radio.margin > most {
+    fail BadInput {
+      message: "no link could have that margin: signal_at_1m less weakest_signal is {most} dB",
+    }
   }
 
   still_to_do = site.rooms.filter(room => not room.is_done).map(room => "{room.symbol}").join("")

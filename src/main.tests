@@ -405,3 +405,48 @@ test "from inside, there's a plan if the relays that are down allow one, or else
     }
   })
 }
+
+const hall = """
+  relays 2
+  battery 40
+  reserve 5
+  drop_cost 2
+  inspect_cost 3
+  cell_size 2.5
+  weakest_signal -65
+  margin 6
+  room A Aula
+  floor
+    @.....A
+  end
+
+  """
+
+test "a negative or malformed margin is refused, in the file or as an option" with scenarios {
+  with_tool(() => {
+    expect run_command(each("-", "- --margin 1"), input: hall.replace("margin 6", "margin -1"))
+      == refusal(
+        "line 8: expected a margin of 0 dB or more, with at most one decimal, but found `-1`"
+      )
+    for word in ["-1", "-0.1", "1.25", "x", ""] {
+      result = run_command("flat --margin={word}")
+      expect result.exit_code == 2 and result.stdout == "" and result.stderr.contains("--margin")
+    }
+  })
+}
+
+test "a margin that no link could have is refused, once the option is applied" with scenarios {
+  with_tool(() => {
+    too_much =
+      refusal("no link could have that margin: signal_at_1m less weakest_signal is 45.0 dB")
+    for margin in ["45.1", "900000000000000000"] {
+      expect run_command("flat --margin {margin}") == too_much
+      expect run_command("-", input: flat + "margin {margin}") == too_much
+      expect run_command("- --margin 0", input: flat + "margin {margin}") == run_command("flat")
+    }
+
+    expect run_command("flat --margin 45").exit_code == 0
+    widest = flat + "signal_at_1m 1000\nweakest_signal -1000\nmargin 2000"
+    expect run_command("-", input: widest).exit_code == 0
+  })
+}

@@ -10,6 +10,9 @@ pub type Length = Meters where 0.01 <= it <= 1000
 pub type Amount = Int where 0 <= it <= 1_000_000_000
 pub type MoveCost = Int where 1 <= it <= 1_000_000_000
 
+// Its upper limit depends on the radio, and is checked once the options are applied.
+pub type Margin = Decibels where it >= 0, "can't be negative"
+
 // A cell's position. All three count from 0 here, and from 1 wherever a user sees them.
 pub data Spot { floor: Int, row: Int, column: Int }
 
@@ -41,6 +44,7 @@ pub data Radio {
   weakest_signal: Signal = -85,
   distance_loss: Loss = 20,  // for each tenfold distance
   floor_loss: Loss = 20,
+  margin: Margin = 0,  // what a route's links should have to spare above `weakest_signal`
 }
 
 pub data Site {

@@ -1,7 +1,7 @@
 // Reads a site file. README.md describes the format.
 import unicode
-import ./site { Amount, Decibels, Length, Loss, Meters, MoveCost, Radio, Robot, Room, Signal }
-import ./site { Site, Spot, Tile }
+import ./site { Amount, Decibels, Length, Loss, Margin, Meters, MoveCost, Radio, Robot, Room }
+import ./site { Signal, Site, Spot, Tile }
 
 // `line` is none for a mistake that isn't on any one line.
 pub data Mistake { line: Int?, message: Text }
@@ -144,6 +144,7 @@ fn Draft.read_setting(edit self, line: Int, name: Str, value: Str) {
     "inspect_cost" => @robot.inspect_cost = read_amount(line, value)
     "signal_at_1m" => @radio.signal_at_1m = read_signal(line, value)
     "weakest_signal" => @radio.weakest_signal = read_signal(line, value)
+    "margin" => @radio.margin = read_margin(line, value)
     "distance_loss" => @radio.distance_loss = read_loss(line, value)
     "floor_loss" => @radio.floor_loss = read_loss(line, value)
     "cell_size" => @cell_size = read_length(line, value)
@@ -181,6 +182,11 @@ fn read_loss(line: Int, word: Str) -> Loss {
 fn read_signal(line: Int, word: Str) -> Signal {
   if Decibels.read(word) is some(number) and Signal.of(number) is some(signal) { return signal }
   reject(line, "expected -1000 to 1000 dBm, with at most one decimal, but found `{word}`")
+}
+
+fn read_margin(line: Int, word: Str) -> Margin {
+  if Decibels.read(word) is some(number) and Margin.of(number) is some(margin) { return margin }
+  reject(line, "expected a margin of 0 dB or more, with at most one decimal, but found `{word}`")
 }
 
 fn read_length(line: Int, word: Str) -> Length {

@@ -45,6 +45,7 @@ test "each setting reaches its own field" {
       weakest_signal -9
       distance_loss 10
       floor_loss 11
+      margin 0.3
       cell_size 0.25
       floor_height 2.4
       """
@@ -59,8 +60,14 @@ test "each setting reaches its own field" {
     inspect_cost: 7,
   }
 
-  expect site.radio
-    == Radio { signal_at_1m: -8.5, weakest_signal: -9, distance_loss: 10, floor_loss: 11 }
+  expect site.radio == Radio {
+    signal_at_1m: -8.5,
+    weakest_signal: -9,
+    distance_loss: 10,
+    floor_loss: 11,
+    margin: 0.3,
+  }
+
   expect site.cell_size == 0.25 and site.floor_height == 2.4
 }
 
@@ -76,6 +83,13 @@ test "mistakes in settings" {
   expect mistake_in(small + "drive_cost 0").starts_with("9: expected a whole number from 1")
   expect mistake_in(small + "cell_size 0").starts_with("9: expected 0.01 to 1000 meters")
   expect mistake_in(small + "weakest_signal x").starts_with("9: expected -1000 to 1000 dBm")
+}
+
+test "mistakes in the margin" {
+  word = each("-1", "-0.1", "1.25", "1,5", "3 dB", "x", "", "99999999999999999999")
+  expect mistake_in(small + "margin {word}")
+    == "9: expected a margin of 0 dB or more, with at most one decimal, but found `{word}`"
+  expect mistake_in(small + "margin 0\nmargin 0") == "10: `margin` is given twice"
 }
 
 test "mistakes in symbols" {
