@@ -95,6 +95,11 @@ pub fn Drawing.leave_relays(edit self, edit rng: Rng) {
   @dropped = List.filled_by(rng.below(5), _ => places[rng.below(places.size)])
 }
 
+// This is at most 9 dB, which every drawing's radios have to spare within a meter.
+pub fn Drawing.ask_for_margin(edit self, edit rng: Rng) {
+  @radio.margin = Decibels.units(1 + rng.below(90))
+}
+
 // Puts the robot in an open cell, which usually has contact.
 pub fn Drawing.put_robot_inside(edit self, edit rng: Rng) {
   var places = @cells.keys().filter(spot => @is_open(spot))
@@ -128,6 +133,7 @@ pub fn Drawing.site_text(self) -> Text {
     floor_loss {@radio.floor_loss}
 
     """
+  if @radio.margin > 0 { text.add("margin {@radio.margin}\n") }
   for symbol, loss in @losses { text.add("material {symbol} {loss}\n") }
   for symbol in room_symbols.chars { text.add("room {symbol} Sala\n") }
   for spot, material in @blocked { text.add("blocked {material} {position(spot)}\n") }

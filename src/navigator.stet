@@ -1,4 +1,5 @@
-// Finds the cheapest way between two nodes, given the radios that are in place.
+// Finds the cheapest way between two nodes, given the radios that are in place. Here, and in all of
+// the search, a link only counts as working if it has the site's margin to spare.
 import ./radio
 import ./relay_groups { relay_groups }
 import ./site { Site, Spot }
@@ -95,12 +96,12 @@ fn Navigator.has_contact_in_search(edit self, radios: [Radio], node: Node) -> Bo
 
 fn Navigator.reaches(self, placed: Radio, node: Node) -> Bool {
   group = @groups.get(placed - @terrain.spots.size) else return @is_linked(placed, node)
-  group.any(relay => radio.is_linked(@site, relay, @terrain.spots[node]))
+  group.any(relay => radio.has_margin(@site, relay, @terrain.spots[node]))
 }
 
 // This remembers nothing, so it suits a spot that's only being considered for a relay.
 pub fn Navigator.is_linked(self, a: Node, b: Node) -> Bool {
-  radio.is_linked(@site, @terrain.spots[a], @terrain.spots[b])
+  radio.has_margin(@site, @terrain.spots[a], @terrain.spots[b])
 }
 
 fn Navigator.make_room_for(edit self, placed: Radio) {

@@ -1,6 +1,6 @@
 // The safety rules. The search only proposes orders, and they become a Plan by being followed here.
 import ./network { Chain, Network, is_chain, is_unbeaten }
-import ./site { Site, Spot, legal_cost }
+import ./site { Decibels, Site, Spot, legal_cost }
 
 // `inspect` holds the room's position in the site's list.
 pub type Order = move(Spot) | drop | inspect(Size)
@@ -8,6 +8,7 @@ pub type Order = move(Spot) | drop | inspect(Size)
 pub type Violation =
   | impossible_move
   | out_of_contact
+  | under_margin
   | out_of_relays
   | out_of_battery
   | not_in_room
@@ -48,6 +49,16 @@ spec fn stays_in_contact(site: Site, steps: [Step]) -> Bool {
   }
 }
 
+pub spec fn keeps_margin(site: Site, steps: [Step]) -> Bool {
+  has_no_link_below(steps, site.radio.weakest_signal + site.radio.margin)
+}
+
+pub spec fn has_no_link_below(steps: [Step], signal: Decibels) -> Bool {
+  every step in steps {
+    every link in step.chain.links { link.signal >= signal }
+  }
+}
+
 // Of all the chains through those relays, each step has one whose weakest link is strongest.
 pub spec fn has_strongest_chains(site: Site, steps: [Step]) -> Bool {
   every i, step in steps {
@@ -57,6 +68,7 @@ pub spec fn has_strongest_chains(site: Site, steps: [Step]) -> Bool {
 
 pub fn follow(site: Site, orders: [Order]) -> Plan {
   claim if succeeds { is_safe(site, result.steps) }
+  claim if succeeds { keeps_margin(site, result.steps) }
   claim if succeeds { has_strongest_chains(site, result.steps) }
 
   // The route is the one that was ordered.
@@ -86,6 +98,10 @@ pub fn follow(site: Site, orders: [Order]) -> Plan {
   }
 
   if steps[steps.size - 1].spot != site.entrance { fail Violation.not_back_out }
+  if steps.any(step => step.chain.weakest < site.radio.weakest_with_margin()) {
+    fail Violation.under_margin
+  }
+
   Plan { steps }
 }
 

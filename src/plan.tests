@@ -51,6 +51,16 @@ test "each rule refuses a route that breaks it" {
   ) fails :out_of_battery
 }
 
+test "a route needs the margin on every link, and exactly that much is enough" {
+  _ = follow(corridor("relays 1, battery 99, margin 0.4"), orders(there_and_back))
+  site = corridor("relays 1, battery 99, margin 0.5")
+  expect follow(site, orders(there_and_back)) fails :under_margin
+
+  // Here the robot's own link is strong, and the relay's isn't.
+  far = corridor("relays 0, battery 99, margin 0.5, dropped 1,1,4")
+  expect follow(far, orders("eeeewwww")) fails :under_margin
+}
+
 test "of two working chains, the one with the stronger weakest link is reported" {
   plan = follow(corridor("relays 1, battery 99"), orders("edeewww"))
   expect plan.steps[4].chain.links

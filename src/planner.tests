@@ -3,7 +3,7 @@ import ./helpers { leave_relays, random_site, site_of }
 import ./network { Network }
 import ./radio
 import ./report
-import ./site { Robot, Spot }
+import ./site { Decibels, Robot, Spot }
 
 // The rooms inspected, the relays dropped and the battery used.
 fn score(site: Site, plan: Plan) -> (Int, Int, Int) {
@@ -31,14 +31,18 @@ fn serving(site: Site, heard: [u64], new_relays: u64) -> u64 {
 }
 
 // Finds the best score there is, by trying every move, drop and inspection from every state. It's
-// none if the robot can't get out.
+// none if the robot can't get out with the margin.
 fn best_possible(site: Site) -> (Int, Int, Int)? {
   robot = site.robot
   spots = site.spots()
   home = site.index(site.entrance)
   heard = spots.map(spot => {
     var bits: u64 = 0
-    for cell, other in spots { bits |= u64(Int(radio.is_linked(site, spot, other))) << cell }
+    for cell, other in spots {
+      to_spare = radio.strength(site, spot, other) - site.radio.weakest_signal
+      bits |= u64(Int(to_spare >= site.radio.margin)) << cell
+    }
+
     bits
   })
 
@@ -87,6 +91,15 @@ test "on small sites with relays already down, the plan is the best that there i
   leave_relays(edit rng, edit site)
   spots = survey(site).spots
   site.start = each(site.entrance, spots[rng.below(spots.size)])
+  expect best_found(site) == best_possible(site)
+}
+
+test "on small sites with a margin, the plan is the best that keeps it" {
+  set_time_limit(120s)
+  var rng = random.new(each(0..60))
+  var site = random_site(edit rng, 4, 6)
+  if rng.chance(0.5) { leave_relays(edit rng, edit site) }
+  site.radio.margin = Decibels.units(1 + rng.below(80))
   expect best_found(site) == best_possible(site)
 }
 

@@ -10,11 +10,26 @@ pub fn strength(site: Site, a: Spot, b: Spot) -> Decibels {
   strength_without_walls(site, a, b) - wall_loss(site, a, b, enough: none)
 }
 
-// The search mostly asks about links that are far from working, so this gives up as soon as it can.
+// Whether a link works at all.
 pub fn is_linked(site: Site, a: Spot, b: Spot) -> Bool {
   claim result == (modeled_strength(site, a, b) >= site.radio.weakest_signal.units)
 
-  spare = strength_without_walls(site, a, b) - site.radio.weakest_signal
+  is_at_least(site, a, b, site.radio.weakest_signal)
+}
+
+// Whether a route may rely on a link.
+pub fn has_margin(site: Site, a: Spot, b: Spot) -> Bool {
+  claim result
+    == (modeled_strength(site, a, b) >= site.radio.weakest_signal.units + site.radio.margin.units)
+
+  is_at_least(site, a, b, site.radio.weakest_with_margin())
+}
+
+// The search mostly asks about links that are far from working, so this gives up as soon as it can.
+fn is_at_least(site: Site, a: Spot, b: Spot, signal: Decibels) -> Bool {
+  claim result == (modeled_strength(site, a, b) >= signal.units)
+
+  spare = strength_without_walls(site, a, b) - signal
   spare >= 0 and wall_loss(site, a, b, enough: spare) <= spare
 }
 

@@ -105,7 +105,8 @@ test "the quick test for a link agrees with its strength" (seed: u32) {
 
 test "every link from a cell matches the drawing's own model, across floors too" (seed: u32) {
   var rng = random.new(seed)
-  drawing = random_drawing(edit rng)
+  var drawing = random_drawing(edit rng)
+  if rng.chance(0.5) { drawing.ask_for_margin(edit rng) }
   site = drawing.site()
   spots = drawing.cells.keys()
 
@@ -116,6 +117,8 @@ test "every link from a cell matches the drawing's own model, across floors too"
       expected = drawing.signal(a, b)
       expect strength(site, a, b) == expected
       expect is_linked(site, a, b) == (expected >= drawing.radio.weakest_signal)
+      expect has_margin(site, a, b)
+        == (expected - drawing.radio.weakest_signal >= drawing.radio.margin)
     }
   }
 }

@@ -42,6 +42,7 @@ fn Rehearsal.arrive(edit self, action: Str, spot: Spot, cost: Int) {
   battery = (@visits.last()?.battery else @drawing.robot.battery) - cost
   weakest = @drawing.strongest_chain(@relays, spot)
   expect battery >= @drawing.robot.reserve and weakest >= @drawing.radio.weakest_signal
+  expect weakest - @drawing.radio.weakest_signal >= @drawing.radio.margin
   @visits.push(Visit { action, spot, battery, relays: @relays, weakest })
 }
 
@@ -110,11 +111,13 @@ fn Rehearsal.check_summary(self, report: Str) {
   robot = @drawing.robot
   left = @here().battery
   before = if @drawing.dropped.size > 0 { ", {@drawing.dropped.size} already down" } else { "" }
+  radio = @drawing.radio
+  margin = if radio.margin == 0 { "" } else { ", margin {radio.margin}" }
   expect report.lines()[..4] == [
     "Rooms:   {@inspected.size} of {@rooms.size} inspected",
     "Relays:  {@new_relays()} of {robot.relays} dropped{before}",
     "Battery: {robot.battery - left} of {robot.battery} used, {left} left (reserve {robot.reserve})",
-    "Signal:  {weakest_of(@visits)} dBm at worst (a link needs {@drawing.radio.weakest_signal})",
+    "Signal:  {weakest_of(@visits)} dBm at worst (a link needs {radio.weakest_signal}{margin})",
   ]
 }
 

@@ -3,15 +3,15 @@
 import ./radio
 import ./site { Site, Spot }
 
-// No link joins two groups, and a buried relay is in none.
+// No link with the margin to spare joins two groups, and a buried relay is in none.
 pub fn relay_groups(site: Site) -> List<List<Spot>> {
   var groups = List<List<Spot>>(), left = site.dropped.filter(spot => not site.is_blocked(spot))
   while left.pop() is some(first) {
     var group: List<Spot> = [first], next = 0
     while next < group.size {
       member = group[next]
-      group.append(left.filter(spot => radio.is_linked(site, member, spot)))
-      left.retain(spot => not radio.is_linked(site, member, spot))
+      group.append(left.filter(spot => radio.has_margin(site, member, spot)))
+      left.retain(spot => not radio.has_margin(site, member, spot))
       next += 1
     }
 

@@ -4,7 +4,7 @@ import ./floor_map
 import ./network { Chain, Network }
 import ./plan { Plan, Step }
 import ./planner { Miss, Outcome, Reason }
-import ./site { Decibels, Robot, Room, Site, Spot }
+import ./site { Decibels, Room, Site, Spot }
 import ./way_out { Stranded }
 
 pub fn write(site: Site, outcome: Outcome, lists_steps: Bool) -> Text {
@@ -27,11 +27,12 @@ fn summary(site: Site, plan: Plan) -> Text {
   already_down = if site.dropped.is_empty() { "" } else { ", {site.dropped.size} already down" }
   left = plan.steps[plan.steps.size - 1].battery_left
   weakest = weakest_link(plan.steps, 0, plan.steps.size - 1)
+  margin = if site.radio.margin > 0 { ", margin {site.radio.margin}" } else { "" }
   """
     Rooms:   {inspected} of {site.rooms.size} inspected
     Relays:  {dropped} of {robot.relays} dropped{already_down}
     Battery: {robot.battery - left} of {robot.battery} used, {left} left (reserve {robot.reserve})
-    Signal:  {weakest} dBm at worst (a link needs {site.radio.weakest_signal})
+    Signal:  {weakest} dBm at worst (a link needs {site.radio.weakest_signal}{margin})
 
     """
 }
@@ -131,19 +132,22 @@ fn out_of_reach(site: Site, misses: [Miss]) -> Text {
   var text = "Out of reach\n"
   for miss in misses {
     room = site.rooms[miss.room]
-    text.add("  {room_name(room)} at {room.spot.label()}: {explain(site.robot, miss.reason)}.\n")
+    text.add("  {room_name(room)} at {room.spot.label()}: {explain(site, miss.reason)}.\n")
   }
 
   text
 }
 
-fn explain(robot: Robot, reason: Reason) -> Text {
+fn explain(site: Site, reason: Reason) -> Text {
+  robot = site.robot
   match reason {
     :no_passage => "no open passage leads there"
     :too_far(battery) =>
       "the round trip takes at least {battery} battery, and {robot.usable_battery()} can be used"
-    :no_contact =>
-      "no route was found that keeps contact within the battery, with any number of relays"
+    :no_contact => {
+      kept = if site.radio.margin > 0 { "the margin" } else { "contact" }
+      "no route was found that keeps {kept} within the battery, with any number of relays"
+    }
     :own_trip(relays, battery) => {
       needs = "{relays.with_noun("relay", "relays")} and {battery} battery"
       if relays <= robot.relays {
@@ -162,6 +166,7 @@ pub fn why_no_plan(site: Site, stranded: Stranded) -> Text {
     :no_passage => "no open passage leads out"
     :too_far(battery) =>
       "getting out takes at least {battery} battery, and {site.robot.usable_battery()} can be used"
+    :not_found if site.radio.margin > 0 => "no way out was found that keeps contact with {site.radio.margin} dB to spare; try a lower --margin"
     :not_found => "no way out was found that keeps contact"
   }
 }

@@ -81,11 +81,11 @@ test "the whole report, for a route with two relays and stairs" {
 }
 
 test "each reason gives the figures that would change it" {
-  robot = Robot { relays: 1, battery: 50, reserve: 10 }
-  expect explain(robot, :too_far(41))
+  site = site_of("relays 1, battery 50, reserve 10", ["@"])
+  expect explain(site, :too_far(41))
     == "the round trip takes at least 41 battery, and 40 can be used"
-  expect explain(robot, :own_trip(1, 9)).ends_with("its own would do, with 1 relay and 9 battery")
-  expect explain(robot, :own_trip(2, 9))
+  expect explain(site, :own_trip(1, 9)).ends_with("its own would do, with 1 relay and 9 battery")
+  expect explain(site, :own_trip(2, 9))
     == "no route was found with 1 relay; the best one found to it alone takes 2 relays and 9 battery"
 }
 

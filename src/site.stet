@@ -47,6 +47,8 @@ pub data Radio {
   margin: Margin = 0,  // what a route's links should have to spare above `weakest_signal`
 }
 
+pub fn Radio.weakest_with_margin(self) -> Decibels { @weakest_signal + @margin }
+
 pub data Site {
   floor_names: List<Text>,
   rows: Size,

@@ -67,7 +67,7 @@ fn obstacle(site: Site, terrain: Terrain) -> Stranded? {
   if least > site.robot.usable_battery() { :too_far(least) } else { none }
 }
 
-// Whether the robot can drive out in contact and within the battery, without dropping a relay.
+// Whether the robot can drive out with the margin and within the battery, without dropping a relay.
 fn can_drive_out(site: Site, terrain: Terrain) -> Bool {
   proved require is_survey(site, terrain)
   claim result or needs_new_relays(site)
@@ -85,7 +85,7 @@ fn can_drive_out(site: Site, terrain: Terrain) -> Bool {
   for node, spot in terrain.spots {
     invariant every seen in terrain.spots[..node] { covered.has(seen) or is_dead(site, seen) }
 
-    if network.best_chain(spot).weakest >= site.radio.weakest_signal { covered.add(spot) }
+    if network.best_chain(spot).weakest >= site.radio.weakest_with_margin() { covered.add(spot) }
   }
 
   prove every steps: List<Step> {
