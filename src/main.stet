@@ -2,7 +2,7 @@
 import cli
 import io
 import system
-import ./plan { is_safe }
+import ./plan { is_safe, keeps_margin, only_drives }
 import ./planner
 import ./report
 import ./site { Amount, Margin, Site }
@@ -30,6 +30,12 @@ Options is cli.Cli {
 // A report is only written for the site that was read, and for a plan that's safe in it.
 claim before report.write(site, outcome, _) {
   last read_site returned given and identical(site, given) and is_safe(site, outcome.plan.steps)
+}
+
+// That plan keeps the margin, unless it does nothing but bring the robot out.
+claim before report.write(site, outcome, _) {
+  keeps_margin(site, outcome.plan.steps)
+    or (site.starts_inside() and only_drives(outcome.plan.steps))
 }
 
 type BadInput { message: Text }

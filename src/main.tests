@@ -392,6 +392,7 @@ test "from inside, there's a plan if the relays that are down allow one, or else
   var drawing = random_drawing(edit rng)
   drawing.leave_relays(edit rng)
   drawing.put_robot_inside(edit rng)
+  if each(false, true) { drawing.ask_for_margin(edit rng) }
   direct =
     drawing.cheapest_drive(drawing.start(), drawing.find('@'), spot => drawing.has_contact(spot))
   if direct is some(cost) and rng.chance(0.4) {
@@ -406,7 +407,9 @@ test "from inside, there's a plan if the relays that are down allow one, or else
       expect result.stderr == ""
       _ = rehearse(drawing, room_symbols, result.stdout)
     } else {
-      expect result == stranded("no way out was found that keeps contact")
+      margin = drawing.radio.margin
+      more = if margin == 0 { "" } else { " with {margin} dB to spare; try a lower --margin" }
+      expect result == stranded("no way out was found that keeps contact{more}")
       expect not (direct is some(cost) and cost <= drawing.robot.battery - drawing.robot.reserve)
     }
   })
@@ -699,4 +702,41 @@ test "a room that no relays give the margin has that as its reason" with scenari
 
     """
   expect_plan("-", site, plan)
+}
+
+test "a margin doesn't strand a robot that can drive out in contact" with scenarios {
+  plan = """
+    Rooms:   0 of 1 inspected
+    Relays:  0 of 2 dropped
+    Battery: 5 of 40 used, 35 left (reserve 5)
+    Signal:  -62.0 dBm at worst (a link needs -65.0, margin 6.0)
+    Warning: no way out was found that keeps the margin, so this plan only drives out, with 3.0 dB to spare.
+
+    Floor 1
+      1       5
+    1 @ * * * * * A!
+
+    @  entrance   ^  stairs   *  route   R1 relay 1 (A1 if it's in room A)   !! blocked passage
+    A  inspected room   A! room out of reach   ~  no signal, even with every relay in place
+
+    Route (north is the top of the map, and positions are floor,row,column)
+      Start at 1,1,6.
+        Drive 5 west (weakest link -60.0 dBm).
+      Finish at the entrance.
+
+    Out of reach
+      A (Aula) at 1,1,7: no route was found that keeps the margin within the battery, with any number of relays.
+
+    """
+  expect_plan("-", hall + "robot 1,1,6", plan)
+}
+
+test "a way out that takes new relays has to keep the margin" with scenarios {
+  with_tool(() => {
+    expect run_command("- --margin 1", input: fallen_behind).stdout
+      == run_command("-", input: fallen_behind).stdout.replace("-70.0)", "-70.0, margin 1.0)")
+    expect run_command("- --margin 1.1", input: fallen_behind) == stranded(
+      "no way out was found that keeps contact with 1.1 dB to spare; try a lower --margin"
+    )
+  })
 }

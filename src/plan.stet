@@ -1,6 +1,6 @@
 // The safety rules. The search only proposes orders, and they become a Plan by being followed here.
 import ./network { Chain, Network, is_chain, is_unbeaten }
-import ./site { Decibels, Site, Spot, legal_cost }
+import ./site { Decibels, Margin, Site, Spot, legal_cost }
 
 // `inspect` holds the room's position in the site's list.
 pub type Order = move(Spot) | drop | inspect(Size)
@@ -59,6 +59,11 @@ pub spec fn has_no_link_below(steps: [Step], signal: Decibels) -> Bool {
   }
 }
 
+// The route drops no relay and inspects no room.
+pub spec fn only_drives(steps: [Step]) -> Bool {
+  every step in steps { step.order is none | some(:move(_)) }
+}
+
 // Of all the chains through those relays, each step has one whose weakest link is strongest.
 pub spec fn has_strongest_chains(site: Site, steps: [Step]) -> Bool {
   every i, step in steps {
@@ -66,9 +71,17 @@ pub spec fn has_strongest_chains(site: Site, steps: [Step]) -> Bool {
   }
 }
 
-pub fn follow(site: Site, orders: [Order]) -> Plan {
+// A route that only drives may fall short of the margin by `shortfall`.
+pub fn follow(site: Site, orders: [Order], shortfall: Margin = 0) -> Plan {
   claim if succeeds { is_safe(site, result.steps) }
-  claim if succeeds { keeps_margin(site, result.steps) }
+  claim if succeeds {
+    keeps_margin(site, result.steps) or only_drives(result.steps)
+  }
+
+  claim if succeeds {
+    has_no_link_below(result.steps, site.radio.weakest_signal + site.radio.margin - shortfall)
+  }
+
   claim if succeeds { has_strongest_chains(site, result.steps) }
 
   // The route is the one that was ordered.
@@ -98,10 +111,9 @@ pub fn follow(site: Site, orders: [Order]) -> Plan {
   }
 
   if steps[steps.size - 1].spot != site.entrance { fail Violation.not_back_out }
-  if steps.any(step => step.chain.weakest < site.radio.weakest_with_margin()) {
-    fail Violation.under_margin
-  }
-
+  var needed = site.radio.weakest_with_margin()
+  if steps.all(step => step.order is none | some(:move(_))) { needed -= shortfall }
+  if steps.any(step => step.chain.weakest < needed) { fail Violation.under_margin }
   Plan { steps }
 }
 

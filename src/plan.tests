@@ -61,6 +61,14 @@ test "a route needs the margin on every link, and exactly that much is enough" {
   expect follow(far, orders("eeeewwww")) fails :under_margin
 }
 
+test "only a route that just drives may fall short of the margin, and never out of contact" {
+  site = corridor("relays 1, battery 99, margin 1, dropped 1,1,4")
+  _ = follow(site, orders("eeeeewwwww"), shortfall: 0.6)
+  expect follow(site, orders("eeeeewwwww"), shortfall: 0.5) fails :under_margin
+  expect follow(site, orders(each("eeeeeawwwww", "eeeeedwwwww")), shortfall: 1) fails :under_margin
+  expect follow(corridor("relays 0, battery 99"), orders("eeeewwww"), 9) fails :out_of_contact
+}
+
 test "of two working chains, the one with the stronger weakest link is reported" {
   plan = follow(corridor("relays 1, battery 99"), orders("edeewww"))
   expect plan.steps[4].chain.links

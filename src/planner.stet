@@ -2,13 +2,14 @@
 import parallel
 import random
 import ./navigator { Navigator }
-import ./plan { Plan, has_strongest_chains, is_safe }
+import ./plan { Plan, Step, has_no_link_below, has_strongest_chains, is_safe, keeps_margin }
+import ./plan { only_drives }
 import ./reach { is_cut_off, round_trip, takes_at_least }
 import ./search { Goal, improve, searches }
-import ./site { Site }
+import ./site { Decibels, Margin, Site }
 import ./terrain { Terrain, is_survey, survey }
 import ./trip { Trip }
-import ./way_out { Stranded, is_true_reason, needs_new_relays }
+import ./way_out { Stranded, WayOut, is_true_reason, needs_new_relays }
 
 // The first two are certain. The others only say what the search found for that room by itself.
 pub type Reason =
@@ -26,6 +27,17 @@ spec fn is_certain(site: Site, room: Size, reason: Reason) -> Bool {
   }
 }
 
+// No safe route that drops no relay has a stronger weakest link.
+spec fn is_strongest_drive(site: Site, steps: [Step]) -> Bool {
+  every other: List<Step>, signal: Decibels {
+    if is_safe(site, other)
+        and has_no_link_below(other, signal)
+        and not any step in other { step.order is some(:drop) } {
+      has_no_link_below(steps, signal)
+    }
+  }
+}
+
 pub data Miss { room: Size, reason: Reason }
 pub data Outcome { plan: Plan, misses: List<Miss> }
 
@@ -33,6 +45,14 @@ pub data Outcome { plan: Plan, misses: List<Miss> }
 pub fn make_plan(site: Site, rounds: Int) -> Outcome {
   claim if succeeds { is_safe(site, result.plan.steps) }
   claim if succeeds { has_strongest_chains(site, result.plan.steps) }
+
+  // The margin only gives way to bring the robot out, and no more than the relays already down
+  // need.
+  claim if succeeds and not keeps_margin(site, result.plan.steps) {
+    site.starts_inside()
+      and only_drives(result.plan.steps)
+      and is_strongest_drive(site, result.plan.steps)
+  }
 
   // Each room is either inspected or reported, and never both.
   claim if succeeds {
@@ -52,10 +72,13 @@ pub fn make_plan(site: Site, rounds: Int) -> Outcome {
   claim if fails Stranded(stranded) { is_true_reason(site, stranded) }
 
   terrain = survey(site)
-  retreat = way_out.find(site, terrain, rounds)
+  WayOut { trip: retreat, shortfall } = way_out.find(site, terrain, rounds)
   own_trips =
     parallel.filled_by(site.rooms.size, room => own_trip(site, terrain, retreat, room, rounds))
-  plan = to_plan(site, terrain, best_trip(site, terrain, retreat, own_trips, rounds))
+  best = best_trip(site, terrain, retreat, own_trips, rounds)
+
+  // The searches keep the whole margin, and only a trip to some room can beat a drive straight out.
+  plan = to_plan(site, terrain, best, if best.room_count() == 0 { shortfall } else { 0 })
   misses = plan.missed_rooms(site)
     .map(room => Miss { room, reason: reason(site, terrain, room, own_trips[room]) })
   Outcome { plan, misses }
@@ -104,9 +127,10 @@ fn run_search(
   improve(edit navigator, edit rng, goal, start, rounds)
 }
 
-fn to_plan(site: Site, terrain: Terrain, trip: Trip) -> Plan {
-  var navigator = Navigator(site, terrain)
-  plan.follow(site, trip.orders(edit navigator)) catch violation {
+fn to_plan(site: Site, terrain: Terrain, trip: Trip, shortfall: Margin = 0) -> Plan {
+  eased = site.with_margin_less(shortfall)
+  var navigator = Navigator(eased, terrain)
+  plan.follow(site, trip.orders(edit navigator), shortfall) catch violation {
     panic("the search proposed an unsafe route: {violation}")
   }
 }

@@ -130,6 +130,35 @@ test "where getting out takes new relays, the plan is the best there is, even wi
   expect best_found(site) == best
 }
 
+// Returns the best score with the margin, or else with as much of it as a bare drive out can keep.
+fn best_from_inside(site: Site) -> (Int, Int, Int)? {
+  if best_possible(site) is some(best) { return best }
+  var bare = Site { ..site, robot: Robot { ..site.robot, relays: 0 }, rooms: [] }
+  while bare.radio.margin > 0 {
+    bare.radio.margin -= 0.1
+    if best_possible(bare) is some(best) { return best }
+  }
+
+  none
+}
+
+test "from inside, the margin is kept if it can be, and else given up only to drive out" {
+  set_time_limit(120s)
+  var rng = random.new(each(0..60))
+  var site = random_site(edit rng, 4, 6)
+  if each(false, true) {
+    site = site_with_stranded_robot(edit rng)
+  } else {
+    leave_relays(edit rng, edit site)
+    spots = survey(site).spots
+    site.start = spots[rng.below(spots.size)]
+  }
+
+  site.radio.margin = Decibels.units(1 + rng.below(80))
+  site.radio.weakest_signal -= site.radio.margin
+  expect best_found(site) == best_from_inside(site)
+}
+
 // `make_plan` panics if the search proposes a route that breaks a rule.
 test "the search only proposes safe routes" (seed: u32) {
   var rng = random.new(seed)
@@ -163,6 +192,17 @@ test "a relay is spent on a short way out only if the battery won't last for the
   floor = "@........ ._______. ._______. ._______. ........."
   expect planned("{settings}, battery 16", [floor]) == (0, 0, 16)
   expect planned("{settings}, battery 15", [floor]) == (0, 1, 8)
+}
+
+test "a way out that can't keep the margin keeps the most that the battery allows" {
+  settings = "weakest_signal -60, margin 12, robot 1,1,9, dropped 1,4,1 1,5,3 1,5,6 1,5,8 1,3,9"
+  floor = "@....A... ._______. ._______. ._______. ........."
+  (supplies, expected, to_spare) =
+    each(("relays 0, battery 16", (0, 0, 16), "10.4"), ("relays 0, battery 15", (0, 0, 8), "7.9"))
+  site = site_of("{settings}, {supplies}", [floor])
+  outcome = make_plan(site, 1)
+  expect score(site, outcome.plan) == expected
+  expect report.write(site, outcome, false).contains("drives out, with {to_spare} dB to spare.")
 }
 
 test "a way out is found though its relays aren't where each would reach furthest" {
@@ -221,6 +261,7 @@ test "a room's own trip is safe, and takes the relays and battery that its reaso
     drawing.put_robot_inside(edit rng)
   }
 
+  if each(false, true) { drawing.ask_for_margin(edit rng) }
   var site = drawing.site()
   site.robot.relays = 1000
   terrain = survey(site)
@@ -230,7 +271,7 @@ test "a room's own trip is safe, and takes the relays and battery that its reaso
   }
 
   for room in 0..site.rooms.size {
-    trip = own_trip(site, terrain, retreat, room, 100) else continue
+    trip = own_trip(site, terrain, retreat.trip, room, 100) else continue
     :own_trip(relays, battery) = reason(site, terrain, room, trip) else continue
     plan = to_plan(site, terrain, trip)
     expect not plan.missed_rooms(site).has(room) and score(site, plan) == (1, relays, battery)

@@ -19,6 +19,7 @@ pub fn rehearse(drawing: Drawing, rooms: Str, report: Str) -> Rehearsal {
   var rehearsal = Rehearsal { drawing, rooms: rooms.char_list(), relays: drawing.dropped }
   rehearsal.follow_directions(section(report, "Route"))
   rehearsal.check_summary(report)
+  rehearsal.check_margin(report)
   rehearsal.check_maps(report)
   rehearsal.check_steps_and_links(report)
   rehearsal.check_missed_rooms(section(report, "Out of reach"))
@@ -42,7 +43,6 @@ fn Rehearsal.arrive(edit self, action: Str, spot: Spot, cost: Int) {
   battery = (@visits.last()?.battery else @drawing.robot.battery) - cost
   weakest = @drawing.strongest_chain(@relays, spot)
   expect battery >= @drawing.robot.reserve and weakest >= @drawing.radio.weakest_signal
-  expect weakest - @drawing.radio.weakest_signal >= @drawing.radio.margin
   @visits.push(Visit { action, spot, battery, relays: @relays, weakest })
 }
 
@@ -119,6 +119,28 @@ fn Rehearsal.check_summary(self, report: Str) {
     "Battery: {robot.battery - left} of {robot.battery} used, {left} left (reserve {robot.reserve})",
     "Signal:  {weakest_of(@visits)} dBm at worst (a link needs {radio.weakest_signal}{margin})",
   ]
+}
+
+// A route without the margin has to say so, and be the strongest of the drives straight out.
+fn Rehearsal.check_margin(self, report: Str) {
+  weakest = weakest_of(@visits)
+  to_spare = weakest - @drawing.radio.weakest_signal
+  if to_spare >= @drawing.radio.margin {
+    expect report.lines()[4] == ""
+    return
+  }
+
+  expect report.lines()[4]
+    == "Warning: no way out was found that keeps the margin, so this plan only drives out, "
+      + "with {to_spare} dB to spare."
+  (start, entrance) = (@drawing.start(), @drawing.find('@'))
+  expect start != entrance and @inspected.is_empty() and @new_relays() == 0
+  stronger = @drawing.cheapest_drive(start, entrance, spot => {
+    @drawing.strongest_chain(@relays, spot) > weakest
+  })
+
+  usable = @drawing.robot.battery - @drawing.robot.reserve
+  expect @visits[0].weakest == weakest or not (stronger is some(cost) and cost <= usable)
 }
 
 // Returns a table's rows, without its heading, and with one space between words.

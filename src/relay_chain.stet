@@ -68,6 +68,9 @@ fn lay_relays(
   relay_limit: Int,
 ) -> List<Stop>? {
   var radios = trip.radios(edit navigator, leg), added = List<Stop>(), reached = 0
+
+  // No relay helps a robot that starts without the margin.
+  if not navigator.has_contact(radios, trip.ends(leg).0) { return none }
   path = choose_path(edit navigator, edit rng, radios, trip.ends(leg).0, target)
   loop {
     while reached + 1 < path.size and navigator.has_contact(radios, path[reached + 1]) {

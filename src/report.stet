@@ -33,8 +33,14 @@ fn summary(site: Site, plan: Plan) -> Text {
     Relays:  {dropped} of {robot.relays} dropped{already_down}
     Battery: {robot.battery - left} of {robot.battery} used, {left} left (reserve {robot.reserve})
     Signal:  {weakest} dBm at worst (a link needs {site.radio.weakest_signal}{margin})
-
+    {margin_warning(site, weakest)}
     """
+}
+
+fn margin_warning(site: Site, weakest: Decibels) -> Text {
+  if weakest >= site.radio.weakest_with_margin() { return "" }
+  "Warning: no way out was found that keeps the margin, so this plan only drives out, "
+    + "with {weakest - site.radio.weakest_signal} dB to spare.\n"
 }
 
 // Returns the weakest link in any chain from step `first` to step `last`.

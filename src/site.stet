@@ -66,6 +66,10 @@ pub data Site {
 
 pub fn Site.starts_inside(self) -> Bool { @start != @entrance }
 
+pub fn Site.with_margin_less(self, shortfall: Margin) -> Site {
+  Site { ..self, radio: Radio { ..@radio, margin: @radio.margin - shortfall } }
+}
+
 pub fn Site.contains(self, spot: Spot) -> Bool {
   0 <= spot.floor < @floor_names.size and 0 <= spot.row < @rows and 0 <= spot.column < @columns
 }

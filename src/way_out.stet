@@ -3,21 +3,24 @@
 import parallel
 import random
 import ./navigator { Navigator }
-import ./network { Link, Network, is_chain }
-import ./plan { Step, is_round_trip, is_safe, relays_down }
+import ./network { Link, Network, is_chain, is_unbeaten }
+import ./plan { Step, has_no_link_below, is_round_trip, is_safe, relays_down }
 import ./reach { least_to_get_out, stays_in_terrain, used }
 import ./relay_chain { reach_entrance }
 import ./search { Goal, improve, searches }
-import ./site { Site, Spot }
+import ./site { Decibels, Margin, Site, Spot }
 import ./terrain { Terrain, is_survey }
 import ./trip { Trip, drive }
+
+// `shortfall` is how much of the margin the trip gives up.
+pub data WayOut { trip: Trip, shortfall: Margin = 0 }
 
 // In the order that they're tried.
 pub type Stranded = no_contact | no_passage | too_far(battery: Int) | not_found
 
 pub spec fn is_true_reason(site: Site, stranded: Stranded) -> Bool {
   match stranded {
-    :no_contact => is_dead(site, site.start)
+    :no_contact => is_below(site, site.start, site.radio.weakest_signal)
     :no_passage => every steps: List<Step> { not is_round_trip(site, steps) }
     :too_far(battery) => battery > site.robot.battery - site.robot.reserve
       and every steps: List<Step> {
@@ -27,11 +30,11 @@ pub spec fn is_true_reason(site: Site, stranded: Stranded) -> Bool {
   }
 }
 
-// The relays that are already down give this spot no working chain.
-spec fn is_dead(site: Site, spot: Spot) -> Bool {
+// From this spot, every chain through the relays already down has a link below `signal`.
+spec fn is_below(site: Site, spot: Spot, signal: Decibels) -> Bool {
   every links: List<Link> {
     if is_chain(site, site.dropped, spot, links) {
-      any link in links { link.signal < site.radio.weakest_signal }
+      any link in links { link.signal < signal }
     }
   }
 }
@@ -43,6 +46,21 @@ pub spec fn needs_new_relays(site: Site) -> Bool {
       any step in steps { step.order is some(:drop) }
     }
   }
+}
+
+// Every safe route that drops no relay has a link below `signal`.
+spec fn every_drive_dips_below(site: Site, signal: Decibels) -> Bool {
+  every steps: List<Step> {
+    if is_safe(site, steps) and has_no_link_below(steps, signal) {
+      any step in steps { step.order is some(:drop) }
+    }
+  }
+}
+
+// No safe route gives up less of the margin than this, unless it drops a relay.
+pub spec fn is_unavoidable(site: Site, shortfall: Decibels) -> Bool {
+  shortfall == 0
+    or every_drive_dips_below(site, site.radio.weakest_signal + site.radio.margin - shortfall + 0.1)
 }
 
 // Returns the certain reason that the robot can't get out, if there's one.
@@ -67,10 +85,15 @@ fn obstacle(site: Site, terrain: Terrain) -> Stranded? {
   if least > site.robot.usable_battery() { :too_far(least) } else { none }
 }
 
-// Whether the robot can drive out with the margin and within the battery, without dropping a relay.
-fn can_drive_out(site: Site, terrain: Terrain) -> Bool {
-  proved require is_survey(site, terrain)
-  claim result or needs_new_relays(site)
+// Whether the robot can drive out within the battery, without dropping a relay, and with no link
+// below `needed`. `signals` has the weakest link of each node's chain.
+fn can_drive_out(site: Site, terrain: Terrain, signals: [Decibels], needed: Decibels) -> Bool {
+  proved require is_survey(site, terrain) and signals.size == terrain.spots.size
+  proved require every node, spot in terrain.spots {
+    is_unbeaten(site, site.dropped, spot, signals[node])
+  }
+
+  claim result or every_drive_dips_below(site, needed)
 
   prove every steps: List<Step> {
     if is_round_trip(site, steps) {
@@ -80,17 +103,20 @@ fn can_drive_out(site: Site, terrain: Terrain) -> Bool {
     stays_in_terrain(site, terrain.spots, steps, 0)
   }
 
-  network = Network(site)
   var covered = Set<Spot>()
   for node, spot in terrain.spots {
-    invariant every seen in terrain.spots[..node] { covered.has(seen) or is_dead(site, seen) }
+    invariant every seen in terrain.spots[..node] {
+      covered.has(seen) or is_below(site, seen, needed)
+    }
 
-    if network.best_chain(spot).weakest >= site.radio.weakest_with_margin() { covered.add(spot) }
+    if signals[node] >= needed { covered.add(spot) }
   }
 
   prove every steps: List<Step> {
-    if is_safe(site, steps) and not any step in steps { step.order is some(:drop) } {
-      every i in 0..steps.size { not is_dead(site, steps[i].spot) }
+    if is_safe(site, steps)
+        and has_no_link_below(steps, needed)
+        and not any step in steps { step.order is some(:drop) } {
+      every i in 0..steps.size { not is_below(site, steps[i].spot, needed) }
     }
   } by {
     prove every i in 0..steps.size { relays_down(site, steps[..i]) == site.dropped }
@@ -99,22 +125,69 @@ fn can_drive_out(site: Site, terrain: Terrain) -> Bool {
   least_to_get_out(site, terrain, covered) <= site.robot.usable_battery()
 }
 
-pub fn find(site: Site, terrain: Terrain, rounds: Int) -> Trip {
+// Returns how much of the margin the robot has to give up to drive out without dropping a relay, or
+// none if it can't even do that in contact.
+fn least_shortfall(site: Site, terrain: Terrain) -> Margin? {
   proved require is_survey(site, terrain)
+  claim match result {
+    none => needs_new_relays(site)
+    some(shortfall) => is_unavoidable(site, shortfall)
+  }
+
+  network = Network(site)
+  signals = terrain.spots.map(spot => network.best_chain(spot).weakest)
+  if not can_drive_out(site, terrain, signals, site.radio.weakest_signal) { return none }
+
+  var low: Margin = 0, high = site.radio.margin
+  while low < high {
+    invariant is_unavoidable(site, low)
+
+    middle = Decibels.units((low.units + high.units) / 2)
+    if can_drive_out(site, terrain, signals, site.radio.weakest_with_margin() - middle) {
+      high = middle
+    } else {
+      low = middle + 0.1
+    }
+  }
+
+  low
+}
+
+// Keeps the margin if it can. If not, the margin gives way, since it mustn't strand a robot that
+// the relays already down can bring out (rule 6 in NOTES.md).
+pub fn find(site: Site, terrain: Terrain, rounds: Int) -> WayOut {
+  proved require is_survey(site, terrain)
+  claim if succeeds {
+    result.shortfall == 0 or (site.starts_inside() and is_unavoidable(site, result.shortfall))
+  }
+
   claim if fails { site.starts_inside() and needs_new_relays(site) }
   claim if fails Stranded(stranded) { is_true_reason(site, stranded) }
 
   if site.starts_inside() and obstacle(site, terrain) is some(stranded) { fail stranded }
 
-  // The navigator finds the cheapest way that keeps contact, so no effort or luck comes into this.
-  var navigator = Navigator(site, terrain)
-  direct = drive(edit navigator, [])
-  if not site.starts_inside() or can_drive_out(site, terrain) { return direct }
-  if site.robot.relays == 0 { fail Stranded.not_found }
+  direct = drive_out(site, terrain)
+  if not site.starts_inside() { return WayOut { trip: direct } }
+  least = least_shortfall(site, terrain)
+  if least == 0 { return WayOut { trip: direct } }
 
-  tries = parallel.filled_by(searches, seed => with_new_relays(site, terrain, direct, seed, rounds))
-  tries.filter_map(found => found).first_where(trip => trip.relay_count() <= site.robot.relays)
-    else fail Stranded.not_found
+  if site.robot.relays > 0 {
+    tries =
+      parallel.filled_by(searches, seed => with_new_relays(site, terrain, direct, seed, rounds))
+    if tries.filter_map(found => found).first_where(trip => trip.relay_count() <= site.robot.relays)
+        is some(trip) {
+      return WayOut { trip }
+    }
+  }
+
+  shortfall = least else fail Stranded.not_found
+  WayOut { trip: drive_out(site.with_margin_less(shortfall), terrain), shortfall }
+}
+
+// The navigator finds the cheapest way that keeps the margin, so no effort or luck comes into this.
+fn drive_out(site: Site, terrain: Terrain) -> Trip {
+  var navigator = Navigator(site, terrain)
+  drive(edit navigator, [])
 }
 
 // Returns a feasible trip, which may take more relays than the robot carries. Starting with too
