@@ -75,6 +75,7 @@ function check_chain(first,    i, near, strength) {
     strength = signal(near, radio[$(i + 1)])
     if (strength != tenths(substr($i, 2) + 0)) refuse("a link should be " strength / 10)
     if (strength < tenths(setting["weakest_signal"])) refuse("a dead link")
+    if (strength - tenths(setting["weakest_signal"]) < tenths(setting["margin"])) refuse("no margin")
     near = radio[$(i + 1)]
   }
   if ($NF != "operator") refuse("no chain")
@@ -82,7 +83,8 @@ function check_chain(first,    i, near, strength) {
 
 BEGIN {
   count = split("reserve 0 drive_cost 1 stairs_cost 10 drop_cost 0 inspect_cost 0 cell_size 1" \
-    " floor_height 3 signal_at_1m -40 weakest_signal -85 distance_loss 20 floor_loss 20", words)
+    " floor_height 3 signal_at_1m -40 weakest_signal -85 distance_loss 20 floor_loss 20" \
+    " margin 0", words)
   for (i = 1; i < count; i += 2) setting[words[i]] = words[i + 1] + 0
   count = split("north 0,-1,0 south 0,1,0 east 0,0,1 west 0,0,-1" \
     " upstairs 1,0,0 downstairs -1,0,0", words)

@@ -1,7 +1,7 @@
 #!/bin/sh
 # Plans a building of three floors of 37 by 61 cells, with 30 rooms, and works the printed steps out
-# again from the site file, without using any of the program's code. Then does so for a plan
-# from partway through it, and for the examples.
+# again from the site file, without using any of the program's code. Then does so with a margin,
+# for a plan from partway through it, and for the examples.
 set -eu
 folder=$(dirname "$0")
 
@@ -48,6 +48,13 @@ for change in 's/5 brick/5.1 brick/' 's/drop_cost 2/drop_cost 3/' 's/relays 8/re
   if check other plan > /dev/null; then echo "the checker missed $change"; exit 1; fi
 done
 
+{ cat site; echo 'margin 3'; } > careful
+"$PROGRAM" careful --effort 2 --steps > careful_plan
+verdict=$(check careful careful_plan) || { echo "$verdict"; exit 1; }
+echo "$verdict"
+[ "${verdict%% *}" -ge 10 ]
+if check careful plan > /dev/null; then echo "the checker missed the margin"; exit 1; fi
+
 # Stops the robot once it has dropped five relays, and plans the rest from there.
 grep -v -e '^relays' -e '^battery' site > partway
 awk '/^Every step/ { in_steps = 1 }
@@ -58,11 +65,21 @@ awk '/^Every step/ { in_steps = 1 }
 grep -q '5 already down' rest
 check partway rest
 
+# No margin strands that robot.
+"$PROGRAM" partway --effort 2 --steps --margin 45 > rest
+grep -q '^Warning: no way out was found that keeps the margin' rest
+check partway rest
+
 examples=$folder/../examples
 "$PROGRAM" "$examples/school.txt" --steps > school
 check "$examples/school.txt" school
 
-# These two are README.md's.
+# These three are README.md's.
+{ cat "$examples/school.txt"; echo 'margin 3'; } > careful
+"$PROGRAM" careful --steps > school
+[ "$(check careful school)" = '5 inspected, 2 missed, 4 relays' ]
+grep -q '^Battery: 199 of' school
+
 cat "$examples/school.txt" "$examples/partway.txt" |
   sed -e 's/^relays 4/relays 0/' -e 's/^battery 260/battery 165/' > partway
 "$PROGRAM" partway --steps > rest
