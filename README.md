@@ -6,6 +6,7 @@ directions, each link's strength, and the rooms that stay out of reach, with the
 
     stet build -o relays
     ./relays examples/school.txt
+    ./relays examples/school.txt --margin 3                  # keep 3 dB to spare on every link
     ./relays examples/school.txt --relays 5 --battery 400    # what if it carried more?
     ./relays examples/school.txt --rooms TM --steps          # two rooms, with every step's chain
 
@@ -54,14 +55,20 @@ among them or on its `end` line. Floors, rows and columns count from 1.
 | `cell_size`, `floor_height` | 1, 3 | in meters |
 | `signal_at_1m` | -40 | the dBm received a meter from a radio |
 | `weakest_signal` | -85 | the least dBm at which a link works |
+| `margin` | 0 | the dB that every link of the route has to spare above that |
 | `distance_loss` | 20 | the dB lost each time the distance grows tenfold |
 | `floor_loss` | 20 | the dB lost in each slab between floors, except straight up a stairwell |
 
 A link's strength is `signal_at_1m`, less the losses for its distance, its slabs and each wall cell
 on the straight line between its ends. Between floors, each cell on that line counts as the heaviest
-one in its place on any floor that the link spans. **This is an estimate, and plans use links right
-down to `weakest_signal`.** Measure your own radios and walls, and set that figure above the level
-at which they fail.
+one in its place on any floor that the link spans. **This is an estimate, and with no margin,
+plans use links right down to `weakest_signal`.** Measure your own radios and walls, set
+`weakest_signal` to what the radios really need, and **add a margin, such as `margin 3`.**
+
+A margin has at most one decimal, and `--margin` overrides the file's. It may cost rooms, relays or
+battery. The school's plan has a link with only 0.4 dB to spare, and 3 dB costs 4 more battery.
+`To spare` is still measured from `weakest_signal`, and the map's `~` and the table's `none` still
+mean no working chain at all.
 
 ## Carrying on from where the robot is
 
@@ -93,6 +100,11 @@ Relays already down cost no battery, and only new ones count toward the fewest r
 working chain serves nobody until a new relay joins it up. One in a blocked cell is buried: it keeps
 its number, and never serves.
 
+A margin never strands a robot that the relays already down can bring out. If no way out is found
+that keeps the margin, the plan only drives out, with as much to spare as those relays and the
+battery allow. A `Warning:` line in the summary gives that figure. Pass it as `--margin` to plan for
+rooms too.
+
 If getting out takes new relays, the search looks for such a route. With no safe way out, it prints
 no plan, and gives the first of these that applies:
 
@@ -101,7 +113,8 @@ no plan, and gives the first of these that applies:
 3. `getting out takes at least 9 battery, and 8 can be used`, by the cheapest drive, whatever the
    signal
 4. `no way out was found that keeps contact`. The relays already down aren't enough, but the search
-   may have missed a way with new ones, so try `--effort 100`.
+   may have missed a way with new ones, so try `--effort 100`. A way with new relays has to keep the
+   margin, so with one the message goes on: `with 3.0 dB to spare; try a lower --margin`.
 
 ## What's proved and what's tested
 
@@ -111,6 +124,8 @@ written for a plan that keeps these rules, on the site as it was read, with the 
 
 - Every step, including the way out, has a chain of working links to the operator, using only relays
   that are down by then and aren't buried.
+- Every link in those chains has the margin to spare, unless the robot starts inside, and the route
+  drops no relay and inspects no room.
 - The robot drops no more relays than it carries now.
 - The route starts where the robot is, and ends at the entrance. Each move, drop and inspection is
   paid for, and the battery never goes below the reserve.
@@ -122,7 +137,10 @@ proposes a route which the checker accepts is only tested.
 **Proved,** for any run that finishes:
 
 - The planner never refuses a robot that's at the entrance, or one that can get out in contact
-  through the relays already down, within the battery that can be used. That holds at any effort.
+  through the relays already down, within the battery that can be used. That holds at any effort,
+  and with any margin.
+- If a plan doesn't keep the margin, no safe way out through the relays already down has a stronger
+  weakest link. So none of them keeps it either.
 - If the planner says that the robot has no contact, or that no passage leads out, that's so. If it
   says that getting out takes at least some battery, every way out takes that much, and that's more
   than can be used.
@@ -133,7 +151,7 @@ proposes a route which the checker accepts is only tested.
   trip takes at least" some battery, every trip that inspects the room takes that much, and that's
   more than can be used.
 - A link's losses in slabs and walls are those of the model above, which src/radio_model.stet spells
-  out. The quick test that the search and the maps use agrees with the link's strength. The loss for
+  out. The quick tests that the search and the maps use agree with the link's strength. The loss for
   distance is only tested.
 
 The proofs start after the file is read and the options are applied, and stop before the plan is
@@ -144,16 +162,19 @@ turned into text. They can't say whether the radio model fits a real building.
 - Reading the file, the options, and all that's printed. On generated buildings of up to four
   floors, a test drives by the printed directions, with its own models of the robot and the radio.
   It checks every position, battery figure, chain and map mark against that drive, also from inside
-  and with relays already down. That covers those relays' rows in the Links table.
+  and with relays already down. That covers those relays' rows in the Links table. It does so with
+  and without a margin, which its radio model ignores, and checks the warning.
 - test/large.sh works out every step's position, battery and links again from the site file, for the
-  example and for three floors of 37 by 61 cells, each from the entrance and from partway.
+  example and for three floors of 37 by 61 cells, each from the entrance and from partway, and
+  with a margin.
 - The loss for distance, against exact arithmetic and on generated buildings.
 - That the model charges for each wall cell whose middle a link goes through, however high the
   radios are held.
 - That a certain reason is given wherever one applies, with the exact figure, and that a room's own
-  trip takes the relays and battery that are stated. "No route was found" doesn't mean that there's
-  none.
+  trip keeps the margin, and takes the relays and battery that are stated. "No route was found"
+  doesn't mean that there's none.
 - That a robot with no way out is given the first reason that applies, with the exact figure.
 - That the search finds good routes, and ways out that take new relays. On 180 small buildings, its
   plan is compared with the best of all possible routes. 60 of those have relays already down, and
-  in 60 more the robot can't get out without new ones.
+  in 60 more the robot can't get out without new ones. Another 180 have a margin, with the robot
+  inside in 120, where the margin has to be kept if any route can keep it.
