@@ -140,6 +140,7 @@ fn least_shortfall(site: Site, terrain: Terrain) -> Margin? {
 
   var low: Margin = 0, high = site.radio.margin
   while low < high {
+    // Giving up `high` is enough to get out, and less than `low` isn't.
     invariant is_unavoidable(site, low)
 
     middle = Decibels.units((low.units + high.units) / 2)

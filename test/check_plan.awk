@@ -75,7 +75,7 @@ function check_chain(first,    i, near, strength) {
     strength = signal(near, radio[$(i + 1)])
     if (strength != tenths(substr($i, 2) + 0)) refuse("a link should be " strength / 10)
     if (strength < tenths(setting["weakest_signal"])) refuse("a dead link")
-    if (strength - tenths(setting["weakest_signal"]) < tenths(setting["margin"])) refuse("no margin")
+    if (strength < tenths(setting["weakest_signal"] + setting["margin"])) refuse("no margin")
     near = radio[$(i + 1)]
   }
   if ($NF != "operator") refuse("no chain")
