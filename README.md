@@ -61,7 +61,8 @@ among them or on its `end` line. Floors, rows and columns count from 1.
 
 A link's strength is `signal_at_1m`, less the losses for its distance, its slabs and each wall cell
 on the straight line between its ends. Between floors, each cell on that line counts as the heaviest
-one in its place on any floor that the link spans. **This is an estimate, and with no margin,
+one in its place on any floor that the link spans. A line that only cuts through a wall cell's
+corner may pay nothing for it, however heavy the wall is. **This is an estimate, and with no margin,
 plans use links right down to `weakest_signal`.** Measure your own radios and walls, set
 `weakest_signal` to what the radios really need, and **add a margin, such as `margin 3`.**
 
@@ -118,44 +119,43 @@ no plan, and gives the first of these that applies:
 
 ## What's proved and what's tested
 
+The proofs start after the file is read and the options are applied, and stop before the plan is
+turned into text. They go by the estimated strengths above, and can't say whether those fit a real
+building.
+
 **Checked on every run, by a proved checker.** Every route goes through a checker (src/plan.stet),
 and the program stops rather than print one that's refused. It's proved that a report is only
-written for a plan that keeps these rules, on the site as it was read, with the options applied:
+written for a plan that keeps these rules:
 
 - Every step, including the way out, has a chain of working links to the operator, using only relays
   that are down by then and aren't buried.
-- Every link in those chains has the margin to spare, unless the robot starts inside, and the route
-  drops no relay and inspects no room.
+- Every link in those chains has the margin to spare. The one exception is a route from inside that
+  only drives out, dropping no relay and inspecting no room.
 - The robot drops no more relays than it carries now.
 - The route starts where the robot is, and ends at the entrance. Each move, drop and inspection is
   paid for, and the battery never goes below the reserve.
 - Each move is to a neighboring open cell or along stairs, and the robot is in a room to inspect it.
 
-A step is a whole move, so contact is checked in each cell, and not between two. That the search
-proposes a route which the checker accepts is only tested.
+A step is a whole move, so contact is checked in each cell, and not between two.
 
-**Proved,** for any run that finishes:
+**Proved,** unless the program crashes or the checker stops it. That neither happens is only tested.
 
-- The planner never refuses a robot that's at the entrance, or one that can get out in contact
-  through the relays already down, within the battery that can be used. That holds at any effort,
-  and with any margin.
-- If a plan doesn't keep the margin, no safe way out through the relays already down has a stronger
-  weakest link. So none of them keeps it either.
+- A robot gets a plan if it's at the entrance, or if it can get out in contact through the relays
+  already down, within the battery that can be used. That holds at any effort, and with any margin.
+- If a plan doesn't keep the margin, no safe way out through the relays already down has more to
+  spare. A way out that drops new relays might.
 - If the planner says that the robot has no contact, or that no passage leads out, that's so. If it
   says that getting out takes at least some battery, every way out takes that much, and that's more
   than can be used.
 - At each step, no chain through the relays that are down has a stronger weakest link than the one
   in the plan.
-- A room is on the planner's out-of-reach list exactly when the route doesn't inspect it.
-- If the planner's reason is "no open passage", no route at all enters that room. If it's "the round
-  trip takes at least" some battery, every trip that inspects the room takes that much, and that's
-  more than can be used.
-- A link's losses in slabs and walls are those of the model above, which src/radio_model.stet spells
-  out. The quick tests that the search and the maps use agree with the link's strength. The loss for
-  distance is only tested.
-
-The proofs start after the file is read and the options are applied, and stop before the plan is
-turned into text. They can't say whether the radio model fits a real building.
+- Each room that was to be done is either inspected or listed as out of reach, and never both.
+- If a room's reason is "no open passage", no route at all enters it. If it's "the round trip takes
+  at least" some battery, every trip that inspects the room takes that much, and that's more than
+  can be used. With any other reason, a better plan might reach the room.
+- A link pays for its slabs, and for the wall cells on a line that's drawn one cell at a time, as
+  src/radio_model.stet spells out. That line can miss a wall's corner. The search and the maps judge
+  a single link by the same strength as the checker. The loss for distance is only tested.
 
 **Only tested:**
 
