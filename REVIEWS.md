@@ -43,3 +43,92 @@ These all follow README.md or NOTES.md, but could hurt a user. The worst is firs
 5. **The reserve is never spent to save the robot.** Partway with `--relays 0 --battery 90` exits
    with 4, since getting out takes 63 and 60 can be used. The message doesn't mention the reserve
    of 30, and no option lowers it, so the file has to be edited.
+
+## 2027-01-09, at fe8ef53
+**No bug was found.** The review above judged the search on tiny buildings, so this one tried
+buildings of a real size, with rooms and doors, and compared the program's answers with each other.
+
+What was tried:
+- 140 buildings of up to three floors of 25 by 41: mirrored, with a relay fewer, with a margin, with
+  only what their own plan used, and with missed rooms asked for alone. Some 5,000 more plans, just
+  short of relays, were checked for a room that the unused relays could reach.
+- About 900 such buildings, planned again from up to three steps of the route. No robot was
+  stranded, and one lost a room. In 129 more, a blocked door meant new relays to get out.
+- The school with 224 mixes of relays, battery and margin. No plan inspected fewer rooms than
+  another that would have fit.
+- The ticket's "must hold", against a build of 246d1b7, on 120 buildings, half from inside. With no
+  margin the output is identical, and as fast (39.9 s against 39.8 s in all). Wherever
+  `weakest_signal -82` gave a plan before, `--margin 3` gives the same steps and strengths.
+- Other shapes, for time: 15 floors, 100 rooms, rubble fields, weak radios, 0.25 m cells and a 1 km
+  corridor (23 s at worst), and five floors of 101 by 101, also 44 relays deep (51 s at worst).
+- Huge and oddly written numbers, Latin-1, UTF-16, a link, a pipe and a folder as the site file.
+
+### For the owner to decide
+The five gaps above still stand. README.md or NOTES.md allows these too, but they could hurt a user.
+The worst is first.
+
+1. **With a tight battery, a robot that has a safe way out may get no plan, even at
+   `--effort 1000`.** This exits with 4, "no way out was found that keeps contact". With
+   `--battery 72`, it prints a way out that uses 4 relays and 70 battery, so it fits the file as it
+   is, and test/check_plan.awk accepts such a route. README.md's advice, `--effort 100`, doesn't
+   help. 2 of the 129 robots were refused at the default effort when given just enough. Should a
+   refusal show the nearest way that can be found, and what it takes?
+
+       relays 4
+       battery 70
+       drop_cost 2
+       material # 25 concrete
+       material = 8 brick
+       material % 12 rubble
+       robot 1,5,15
+       floor
+       #.......=......%..........
+       #.....%.=...=.......#####.
+       #.......=...........#.....
+       #.......=.....=.....#.....
+       @.......%........%..#.....
+       #.....%.=.....=.....#..%..
+       #.......=...........#.....
+       #####.###############.####
+       #...=.......=.......#.....
+       #...=.......=.....%.#.....
+       #.%.=...............#.....
+       #...=.......=.......#.....
+       #.##=.###.##=.======#.....
+       #...........=.............
+       end
+
+2. **A room can be called out of reach while the robot brings home the relays that would reach
+   it.** Take `relays 6`, `battery 5000`, `material # 25 concrete`, `material = 4 brick`, a `room`
+   line for each of A to I, and the floor below. The plan drops 4 relays, uses 178 battery, and says
+   of I, "no route was found with 6 relays; the best one found to it alone takes 7". Yet the same
+   plan, with the last two relays then dropped at 1,10,34 and 1,8,40, reaches I, and `--effort 20`
+   inspects all nine. This was seen in four buildings. In the other three, the reason was "it
+   didn't fit in this trip", which wasn't so, and in one `--effort 100` didn't help. Apart from
+   that, 7 of the 140 buildings had a room said to take more relays than the robot carries, which
+   `--rooms` then reached. Should the report suggest `--rooms` or `--effort` there, and should a
+   plan with relays left over be searched further?
+
+       #########################################
+       #.=.........#D..#...#...=...#.....=.#..I#
+       #.=##.=.====#.==#.#.#...=.#.#...=.=.#.#.#
+       #.=...=.#...#.....#.....=.#.#.....=.....#
+       #.=...=.#.#.#.=.#.#.#.=.=.#.#====.=.#.==#
+       @E....=.....#...#A..#...=.#F#.#.....#...#
+       #.=====.#...#...#######.=.#.#.#...=.###.#
+       #.....=.#.........=...#.=.#.#.....=.#...#
+       #####.=.#####.==#.=...#.=.#.#######.#...#
+       #....H=.........#C...G....#....B........#
+       #########################################
+
+3. **A missing minus sign makes every link 80 dB too strong.** The school with `signal_at_1m 40`
+   gets a plan for 6 rooms with 1 relay, "-72.8 dBm at worst", and no warning. The same slip in
+   `weakest_signal` is refused. Should a signal above 0 dBm be refused as a likely mistake?
+4. **README.md's `cat` can lose a line.** If the site file ends in a comment with no final newline,
+   the next file's first line joins the comment. With `// end of site` added to the school in that
+   way, and partway.txt less its own first comment, the `blocked` line vanishes, and the plan drives
+   through the blocked door to T. Should the command take several files itself?
+5. **`--battery` doesn't always override the file.** The school with `battery 20` and
+   `--battery 260`, as for a second trip after charging, exits with 2: "the reserve is more than
+   the battery". `--help` says "whatever the file says". Should only the final figure be checked,
+   as it is for the margin?
