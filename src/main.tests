@@ -373,6 +373,63 @@ test "with no safe way out, the first reason that applies is given with 4" with 
   })
 }
 
+test "a robot that's inside needs both its figures, once the file has no mistake" with scenarios {
+  with_tool(() => {
+    command = each("-", "- --relays 1", "- --battery 30")
+    expect run_command(command, input: fallen_behind)
+      == refusal("the robot is inside, so give --relays and --battery as they are now")
+    expect run_command(command, input: fallen_behind + "inspected Z")
+      == refusal("line 20: `Z` isn't a room's symbol")
+    expect run_command(command, input: fallen_behind + "margin 31")
+      == refusal("no link could have that margin: signal_at_1m less weakest_signal is 30.0 dB")
+  })
+}
+
+test "a robot whose line names the entrance needs neither figure" with scenarios {
+  site = """
+    relays 1
+    battery 20
+    signal_at_1m 0
+    weakest_signal -10
+    room A Aula
+    dropped 1,1,4
+    robot 1,1,1
+    floor
+      @.....A
+    end
+
+    """
+  plan = """
+    Rooms:   1 of 1 inspected
+    Relays:  0 of 1 dropped, 1 already down
+    Battery: 12 of 20 used, 8 left (reserve 0)
+    Signal:  -9.6 dBm at worst (a link needs -10.0)
+
+    Floor 1
+      1       5
+    1 @ * * R1* * A
+
+    @  entrance   ^  stairs   *  route   R1 relay 1 (A1 if it's in room A)   !! blocked passage
+    A  inspected room   A! room out of reach   ~  no signal, even with every relay in place
+
+    Route (north is the top of the map, and positions are floor,row,column)
+      Start at the entrance, 1,1,1.
+        Drive 6 east (weakest link -9.6 dBm).
+      Inspect A (Aula) at 1,1,7, leaving 14 battery.
+        Drive 6 west (weakest link -9.6 dBm).
+      Finish at the entrance.
+
+    Links
+      From               At     To         dBm  To spare
+      R1                 1,1,4  operator  -9.6       0.4
+      robot in A (Aula)  1,1,7  R1        -9.6       0.4
+
+    No room is out of reach.
+
+    """
+  expect_plan("-", site, plan)
+}
+
 // Returns the first of the three certain reasons for printing no plan that applies.
 fn certain_refusal(drawing: Drawing) -> Text? {
   start = drawing.start()
