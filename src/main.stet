@@ -41,6 +41,11 @@ claim before report.write(site, outcome, _) {
 type BadInput { message: Text }
 
 fn read_site(options: Options) -> Site {
+  // The file says what the robot set out with, so a plan from inside never counts on that.
+  claim if succeeds and result.starts_inside() {
+    options.relays == result.robot.relays and options.battery == result.robot.battery
+  }
+
   bytes = io.reader_or_stdin(options.site.path()).read_all() catch e {
     fail BadInput { message: "{e}" }
   }
