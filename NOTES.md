@@ -10,7 +10,8 @@
 ## Rules that must always hold
 1. The robot is never out of contact. From wherever it starts, and on the way out too, every step
    has a chain of working links to the operator, through relays that are down and not buried.
-2. The robot never drops more relays than it carries now.
+2. The robot never drops more relays than it carries now. From inside, that and the battery come
+   from the options, and never from the file.
 3. The robot always gets back out. The route ends at the entrance, and the whole of it, with every
    drop and inspection, fits in the battery without touching the reserve. With no such route, no
    plan is printed.
@@ -36,6 +37,8 @@
   the first step, even from a cell that the robot can't drive to.
 - In the reason for a missed room, a round trip or a room's own trip runs from the robot, by the
   room, to the entrance, and counts only new relays.
+- A mistake in the file, or a margin that no link could have, is reported before a missing
+  `--relays` or `--battery`.
 - A battery that's already below the reserve is refused with 2, even if the robot is inside.
   Lowering `reserve` gives a plan that spends it.
 - The margin only decides which links a route may rely on. `To spare`, the map's `~`, the table's

@@ -94,8 +94,8 @@ Add that to the site file, and give the relays and the battery that the robot ha
     cat examples/school.txt examples/partway.txt | ./relays - --relays 0 --battery 165
 
 The new route starts at 2,7,11, inspects M and A, and ends at the entrance, where the operator
-stays. For a second trip, leave out `robot`. With those four relays down, one more reaches the
-laboratory.
+stays. With the robot inside, both options are required, and it exits with 2 if either is missing.
+For a second trip, leave out `robot`. With those four relays down, one more reaches the laboratory.
 
 Relays already down cost no battery, and only new ones count toward the fewest relays. One with no
 working chain serves nobody until a new relay joins it up. One in a blocked cell is buried: it keeps
@@ -119,8 +119,8 @@ no plan, and gives the first of these that applies:
 
 ## What's proved and what's tested
 
-The proofs start after the file is read and the options are applied, and stop before the plan is
-turned into text. They go by the estimated strengths above, and can't say whether those fit a real
+The proofs start after the file and the options are read, and stop before the plan is turned into
+text. They go by the estimated strengths above, and can't say whether those fit a real
 building.
 
 **Checked on every run, by a proved checker.** Every route goes through a checker (src/plan.stet),
@@ -140,6 +140,7 @@ A step is a whole move, so contact is checked in each cell, and not between two.
 
 **Proved,** unless the program crashes or the checker stops it. That neither happens is only tested.
 
+- A plan from inside goes by `--relays` and `--battery`, and never by the file's figures.
 - A robot gets a plan if it's at the entrance, or if it can get out in contact through the relays
   already down, within the battery that can be used. That holds at any effort, and with any margin.
 - If a plan doesn't keep the margin, no safe way out through the relays already down has more to

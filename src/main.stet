@@ -11,8 +11,8 @@ import ./site_file
 // Plans a rescue robot's route through a building, and where it should drop its radio relays.
 data Options {
   site: cli.FileOrDash,  // the site file, or - for standard input
-  relays: Amount?,       // carry this many relays, whatever the file says
-  battery: Amount?,      // start with this much battery, whatever the file says
+  relays: Amount?,       // carry this many relays, whatever the file says (required from inside)
+  battery: Amount?,      // start with this much battery, whatever the file says (likewise)
   margin: Margin?,       // keep this many dB to spare on every link, whatever the file says
   rooms: List<Symbols>,  // plan only for the rooms with these symbols, as in --rooms ABD
   effort: Effort = 10,   // how long to search: 1 is quick, and 100 may find a better plan
@@ -68,6 +68,10 @@ fn read_site(options: Options) -> Site {
     fail BadInput {
       message: "no link could have that margin: signal_at_1m less weakest_signal is {most} dB",
     }
+  }
+
+  if site.starts_inside() and (options.relays is none or options.battery is none) {
+    fail BadInput { message: "the robot is inside, so give --relays and --battery as they are now" }
   }
 
   still_to_do = site.rooms.filter(room => not room.is_done).map(room => "{room.symbol}").join("")

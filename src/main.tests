@@ -293,7 +293,7 @@ test "a route from inside may go further in, and inspect a room again" with scen
       D (Taller) at 1,1,23: the round trip takes at least 39 battery, and 26 can be used.
 
     """
-  expect_plan("- --rooms ABD", site, plan)
+  expect_plan("- --rooms ABD --relays 0 --battery 30", site, plan)
 }
 
 const fallen_behind = """
@@ -351,7 +351,7 @@ test "a new relay is dropped to get out, once the passage behind has fallen" wit
     No room is out of reach.
 
     """
-  expect_plan("-", fallen_behind, plan)
+  expect_plan("- --relays 1 --battery 30", fallen_behind, plan)
 }
 
 fn stranded(message: Str) -> CommandResult {
@@ -360,13 +360,13 @@ fn stranded(message: Str) -> CommandResult {
 
 test "with no safe way out, the first reason that applies is given with 4" with scenarios {
   with_tool(() => {
-    expect run_command("-", input: broken_chain + "robot 1,1,13")
+    expect run_command("- --relays 1 --battery 40", input: broken_chain + "robot 1,1,13")
       == stranded("the robot has no contact at 1,1,13")
-    expect run_command("- --battery 10", input: fallen_behind + "blocked % 1,4,3")
+    expect run_command("- --relays 1 --battery 10", input: fallen_behind + "blocked % 1,4,3")
       == stranded("no open passage leads out")
-    expect run_command("- --battery 18", input: fallen_behind)
+    expect run_command("- --relays 1 --battery 18", input: fallen_behind)
       == stranded("getting out takes at least 9 battery, and 8 can be used")
-    expect run_command("- --relays 0", input: fallen_behind)
+    expect run_command("- --relays 0 --battery 30", input: fallen_behind)
       == stranded("no way out was found that keeps contact")
     expect run_command("-", input: fallen_behind.replace("dropped 1,2,8", "dropped 1,2,8 1,3,5"))
       == refusal("line 10: 1,3,5 is in a wall")
@@ -457,7 +457,8 @@ test "from inside, there's a plan if the relays that are down allow one, or else
   }
 
   with_tool(() => {
-    result = run_command("- --effort 1 --steps", input: drawing.site_text())
+    figures = "--relays {drawing.robot.relays} --battery {drawing.robot.battery}"
+    result = run_command("- --effort 1 --steps {figures}", input: drawing.site_text())
     if certain_refusal(drawing) is some(message) {
       expect result == stranded(message)
     } else if result.exit_code == 0 {
@@ -785,14 +786,15 @@ test "a margin doesn't strand a robot that can drive out in contact" with scenar
       A (Aula) at 1,1,7: no route was found that keeps the margin within the battery, with any number of relays.
 
     """
-  expect_plan("-", hall + "robot 1,1,6", plan)
+  expect_plan("- --relays 2 --battery 40", hall + "robot 1,1,6", plan)
 }
 
 test "a way out that takes new relays has to keep the margin" with scenarios {
   with_tool(() => {
-    expect run_command("- --margin 1", input: fallen_behind).stdout
-      == run_command("-", input: fallen_behind).stdout.replace("-70.0)", "-70.0, margin 1.0)")
-    expect run_command("- --margin 1.1", input: fallen_behind) == stranded(
+    command = "- --relays 1 --battery 30"
+    expect run_command("{command} --margin 1", input: fallen_behind).stdout
+      == run_command(command, input: fallen_behind).stdout.replace("-70.0)", "-70.0, margin 1.0)")
+    expect run_command("{command} --margin 1.1", input: fallen_behind) == stranded(
       "no way out was found that keeps contact with 1.1 dB to spare; try a lower --margin"
     )
   })

@@ -61,12 +61,13 @@ awk '/^Every step/ { in_steps = 1 }
   in_steps && $2 == "Inspect" { print "inspected", $3 }
   in_steps && $2 == "Drop" { print "dropped", $4 }
   in_steps && $3 == "R5" { print "robot " $4 "\nrelays 3\nbattery " $5; exit }' plan >> partway
-"$PROGRAM" partway --effort 2 --steps > rest
+figures=$(awk '$1 == "relays" || $1 == "battery" { print "--" $1, $2 }' partway)
+"$PROGRAM" partway $figures --effort 2 --steps > rest
 grep -q '5 already down' rest
 check partway rest
 
 # No margin strands that robot.
-"$PROGRAM" partway --effort 2 --steps --margin 45 > rest
+"$PROGRAM" partway $figures --effort 2 --steps --margin 45 > rest
 grep -q '^Warning: no way out was found that keeps the margin' rest
 check partway rest
 
@@ -82,7 +83,7 @@ grep -q '^Battery: 199 of' school
 
 cat "$examples/school.txt" "$examples/partway.txt" |
   sed -e 's/^relays 4/relays 0/' -e 's/^battery 260/battery 165/' > partway
-"$PROGRAM" partway --steps > rest
+"$PROGRAM" partway --relays 0 --battery 165 --steps > rest
 [ "$(check partway rest)" = '2 inspected, 3 missed, 0 relays' ]
 
 { cat "$examples/school.txt"; grep '^dropped' "$examples/partway.txt"; } > second
