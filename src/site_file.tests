@@ -85,6 +85,13 @@ test "mistakes in settings" {
   expect mistake_in(small + "weakest_signal x").starts_with("9: expected -1000 to 1000 dBm")
 }
 
+test "a signal_at_1m above 0 is taken for a missing minus sign" {
+  word = each("0.1", "40", "1000", "1000.1")
+  expect mistake_in(small + "signal_at_1m {word}")
+    == "9: signal_at_1m can't be above 0 dBm; is the minus sign missing from `{word}`?"
+  expect mistake_in(small + "signal_at_1m 0") == "none"
+}
+
 test "mistakes in the margin" {
   word = each("-1", "-0.1", "1.25", "1,5", "3 dB", "x", "", "99999999999999999999")
   expect mistake_in(small + "margin {word}")
