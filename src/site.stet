@@ -10,6 +10,9 @@ pub type Length = Meters where 0.01 <= it <= 1000
 pub type Amount = Int where 0 <= it <= 1_000_000_000
 pub type MoveCost = Int where 1 <= it <= 1_000_000_000
 
+// No link is stronger than this. A real one is well below 0 dBm, so more is a missing minus sign.
+pub type StrongestSignal = Signal where it <= 0
+
 // Its upper limit depends on the radio, and is checked once the options are applied.
 pub type Margin = Decibels where it >= 0, "can't be negative"
 
@@ -40,7 +43,7 @@ pub fn Robot.usable_battery(self) -> Int { @battery - @reserve }
 
 // The operator, the relays and the robot all have the same radio.
 pub data Radio {
-  signal_at_1m: Signal = -40,
+  signal_at_1m: StrongestSignal = -40,
   weakest_signal: Signal = -85,
   distance_loss: Loss = 20,  // for each tenfold distance
   floor_loss: Loss = 20,
