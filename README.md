@@ -53,7 +53,7 @@ among them or on its `end` line. Floors, rows and columns count from 1.
 | `drive_cost`, `stairs_cost` | 1, 10 | the charge to move one cell, or one floor |
 | `drop_cost`, `inspect_cost` | 0, 0 | the charge to drop a relay, or inspect a room |
 | `cell_size`, `floor_height` | 1, 3 | in meters |
-| `signal_at_1m` | -40 | the dBm received a meter from a radio |
+| `signal_at_1m` | -40 | the dBm received a meter from a radio, at most 0 |
 | `weakest_signal` | -85 | the least dBm at which a link works |
 | `margin` | 0 | the dB that every link of the route has to spare above that |
 | `distance_loss` | 20 | the dB lost each time the distance grows tenfold |
@@ -65,6 +65,9 @@ one in its place on any floor that the link spans. A line that only cuts through
 corner may pay nothing for it, however heavy the wall is. **This is an estimate, and with no margin,
 plans use links right down to `weakest_signal`.** Measure your own radios and walls, set
 `weakest_signal` to what the radios really need, and **add a margin, such as `margin 3`.**
+
+A `signal_at_1m` above 0 is refused as a missing minus sign. For radios that really are stronger,
+lower it and `weakest_signal` by the same amount, which gives the same plan.
 
 A margin has at most one decimal, and `--margin` overrides the file's. It may cost rooms, relays or
 battery. The school's plan has a link with only 0.4 dB to spare, and 3 dB costs 4 more battery.

@@ -513,7 +513,7 @@ test "a margin that no link could have is refused, once the option is applied" w
     }
 
     expect run_command("flat --margin 45").exit_code == 0
-    widest = flat + "signal_at_1m 1000\nweakest_signal -1000\nmargin 2000"
+    widest = flat + "signal_at_1m 0\nweakest_signal -1000\nmargin 1000"
     expect run_command("-", input: widest).exit_code == 0
   })
 }

@@ -17,8 +17,8 @@ test "the signal fades with distance, and is no stronger within a meter" {
   expect signal("", ["@.A"]) == -46.1
   expect signal("", ["@.........A"]) == -60
   expect signal("cell_size 0.1", ["@A"]) == -40
-  expect signal("cell_size 20, distance_loss 30, signal_at_1m 5", ["@.... ..... ..... ....A"])
-    == -55
+  expect signal("cell_size 20, distance_loss 30, signal_at_1m -5", ["@.... ..... ..... ....A"])
+    == -65
 }
 
 test "each wall cell and blocked passage on the line takes its loss" {

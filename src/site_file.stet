@@ -1,7 +1,7 @@
 // Reads a site file. README.md describes the format.
 import unicode
 import ./site { Amount, Decibels, Length, Loss, Margin, Meters, MoveCost, Radio, Robot, Room }
-import ./site { Signal, Site, Spot, Tile }
+import ./site { Signal, Site, Spot, StrongestSignal, Tile }
 
 // `line` is none for a mistake that isn't on any one line.
 pub data Mistake { line: Int?, message: Text }
@@ -142,7 +142,7 @@ fn Draft.read_setting(edit self, line: Int, name: Str, value: Str) {
     "stairs_cost" => @robot.stairs_cost = read_move_cost(line, value)
     "drop_cost" => @robot.drop_cost = read_amount(line, value)
     "inspect_cost" => @robot.inspect_cost = read_amount(line, value)
-    "signal_at_1m" => @radio.signal_at_1m = read_signal(line, value)
+    "signal_at_1m" => @radio.signal_at_1m = read_signal_at_1m(line, value)
     "weakest_signal" => @radio.weakest_signal = read_signal(line, value)
     "margin" => @radio.margin = read_margin(line, value)
     "distance_loss" => @radio.distance_loss = read_loss(line, value)
@@ -182,6 +182,18 @@ fn read_loss(line: Int, word: Str) -> Loss {
 fn read_signal(line: Int, word: Str) -> Signal {
   if Decibels.read(word) is some(number) and Signal.of(number) is some(signal) { return signal }
   reject(line, "expected -1000 to 1000 dBm, with at most one decimal, but found `{word}`")
+}
+
+fn read_signal_at_1m(line: Int, word: Str) -> StrongestSignal {
+  if Decibels.read(word) is some(number) {
+    if number > 0 {
+      reject(line, "signal_at_1m can't be above 0 dBm; is the minus sign missing from `{word}`?")
+    }
+
+    if StrongestSignal.of(number) is some(signal) { return signal }
+  }
+
+  reject(line, "expected -1000 to 0 dBm, with at most one decimal, but found `{word}`")
 }
 
 fn read_margin(line: Int, word: Str) -> Margin {

@@ -90,6 +90,7 @@ test "a signal_at_1m above 0 is taken for a missing minus sign" {
   expect mistake_in(small + "signal_at_1m {word}")
     == "9: signal_at_1m can't be above 0 dBm; is the minus sign missing from `{word}`?"
   expect mistake_in(small + "signal_at_1m 0") == "none"
+  expect mistake_in(small + "signal_at_1m -1000.1").starts_with("9: expected -1000 to 0 dBm")
 }
 
 test "mistakes in the margin" {
