@@ -799,3 +799,38 @@ test "a way out that takes new relays has to keep the margin" with scenarios {
     )
   })
 }
+
+const long_way_round = """
+  relays 4
+  battery 70
+  drop_cost 2
+  material # 25 concrete
+  material = 8 brick
+  material % 12 rubble
+  robot 1,5,15
+  floor
+  #.......=......%..........
+  #.....%.=...=.......#####.
+  #.......=...........#.....
+  #.......=.....=.....#.....
+  @.......%........%..#.....
+  #.....%.=.....=.....#..%..
+  #.......=...........#.....
+  #####.###############.####
+  #...=.......=.......#.....
+  #...=.......=.....%.#.....
+  #.%.=...............#.....
+  #...=.......=.......#.....
+  #.##=.###.##=.======#.....
+  #...........=.............
+  end
+
+  """
+
+test "a robot with just the relays and battery for a way out gets a plan" with scenarios {
+  set_time_limit(120s)
+  with_tool(() => {
+    result = run_command("- --relays 4 --battery 70", input: long_way_round)
+    expect result.exit_code == 0 and result.stdout.contains("\nBattery: 70 of 70 used")
+  })
+}
