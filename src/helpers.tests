@@ -58,3 +58,52 @@ pub fn random_site(edit rng: random.Rng, rows: Size, columns: Size) -> Site {
   ]
   site_of(settings.join(", "), floors.map(floor => floor[..]))
 }
+
+// Makes a floor of a real size: rooms with doors, in concrete and brick, with some rubble, and nine
+// cells to inspect. The battery is ample.
+pub fn random_building(edit rng: random.Rng, rows: Int, columns: Int) -> Site {
+  var grid = List.filled(rows, List.filled(columns, u8('#')))
+  for row in 1..rows - 1 {
+    for column in 1..columns - 1 { grid[row][column] = '.' }
+  }
+
+  divide(edit rng, edit grid, (0, 0), (rows - 1, columns - 1))
+  for symbol in "ABCDEFGHI{"%".repeat(rng.below(30))}".bytes {
+    edit cell = grid[1 + rng.below(rows - 2)][1 + rng.below(columns - 2)]
+    if cell == '.' { cell = symbol }
+  }
+
+  grid[1 + 2 * rng.below(rows / 2)][0] = '@'
+  settings = [
+    "relays {2 + rng.below(5)}",
+    "battery 5000",
+    "drop_cost {rng.below(3)}",
+    "weakest_signal {-70 - rng.below(21)}",
+    "material % 12",
+  ]
+  site_of(settings.join(", "), [grid.map(row => row.utf8_lossy()).join(" ")])
+}
+
+// Splits the space between two corners by a wall with a door or two, and then each side of that.
+// Walls are in even rows and columns, and doors in odd ones, so no wall closes a door.
+fn divide(edit rng: random.Rng, edit grid: List<List<u8>>, from: (Int, Int), to: (Int, Int)) {
+  (height, width) = (to.0 - from.0, to.1 - from.1)
+  if height * width < 16 + rng.below(60) { return }
+  is_across = rng.below(height + width - 4) < height - 2
+  (depth, length) = if is_across { (height, width) } else { (width, height) }
+  place = 2 + 2 * rng.below(depth / 2 - 1)
+  material: u8 = if rng.chance(0.6) { '#' } else { '=' }
+  doors = List.filled_by(1 + rng.below(2), _ => 1 + 2 * rng.below(length / 2))
+  for along in 1..length {
+    (down, across) = if is_across { (place, along) } else { (along, place) }
+    if not doors.has(along) { grid[from.0 + down][from.1 + across] = material }
+  }
+
+  if is_across {
+    divide(edit rng, edit grid, from, (from.0 + place, to.1))
+    divide(edit rng, edit grid, (from.0 + place, from.1), to)
+  } else {
+    divide(edit rng, edit grid, from, (to.0, from.1 + place))
+    divide(edit rng, edit grid, (from.0, from.1 + place), to)
+  }
+}

@@ -1,5 +1,5 @@
 import ./drawing { random_drawing }
-import ./helpers { leave_relays, random_site, site_of }
+import ./helpers { leave_relays, random_building, random_site, site_of }
 import ./network { Network }
 import ./radio
 import ./report
@@ -157,6 +157,36 @@ test "from inside, the margin is kept if it can be, and else given up only to dr
   site.radio.margin = Decibels.units(1 + rng.below(80))
   site.radio.weakest_signal -= site.radio.margin
   expect best_found(site) == best_from_inside(site)
+}
+
+const default_rounds = 3000
+
+// Draws buildings until the robot has contact somewhere, far in, that it can't just drive out from.
+fn building_with_stranded_robot(edit rng: random.Rng) -> Site {
+  loop {
+    var site = Site { ..random_building(edit rng, 15, 27), rooms: [] }
+    if rng.chance(0.5) { leave_relays(edit rng, edit site) }
+    network = Network(site)
+    site.start = survey(site).spots.last_where(spot => {
+      network.best_chain(spot).weakest >= site.radio.weakest_signal
+    }) else continue
+
+    if plan_with(site, 0, 5000, 1) is none { return site }
+  }
+}
+
+fn plan_with(site: Site, relays: Int, battery: Int, rounds: Int) -> Plan? {
+  robot = Robot { ..site.robot, relays, battery }
+  (make_plan(Site { ..site, robot }, rounds) catch _ { return none }).plan
+}
+
+// A short search settles most of these, which keeps the test quick.
+test "in a building, a robot that has just what some way out takes gets a plan" {
+  set_time_limit(120s)
+  var rng = random.new(each(0..300))
+  site = building_with_stranded_robot(edit rng)
+  (_, relays, battery) = score(site, plan_with(site, 9, 5000, 100) else return)
+  expect [10, default_rounds].any(rounds => plan_with(site, relays, battery, rounds) is not none)
 }
 
 // `make_plan` panics if the search proposes a route that breaks a rule.
