@@ -139,6 +139,44 @@ pub fn Navigator.path(
   nodes
 }
 
+// Returns each node that the robot can drive to in contact, with the battery for that. It leaves
+// out those by which any way to `target` would take more than `limit`. `from` has to have contact.
+pub fn Navigator.costs_from(
+  edit self,
+  radios: [Radio],
+  from: Node,
+  target: Landmark,
+  limit: Int,
+) -> List<(Node, Int)> {
+  terrain = @terrain
+  var reached = List<(Node, Int)>()
+  if target.distances[from] > limit { return reached }
+  @begin_search(radios, from)
+  while @queue.pop(goes_before) is some(here) {
+    if here.cost > @visits[here.node].cost { continue }
+    reached.push((here.node, here.cost))
+    for exit in terrain.exits[here.node] {
+      visit = @visits[exit.to]
+      cost = here.cost + exit.cost
+      if visit.search == @searches and visit.cost <= cost { continue }
+      if cost + target.distances[exit.to] > limit { continue }
+      if not @has_contact_in_search(radios, exit.to) { continue }
+      @visits[exit.to] = Visit { search: @searches, cost, came_from: here.node }
+      @queue.push(Candidate { total: cost, cost, node: exit.to }, goes_before)
+    }
+  }
+
+  reached
+}
+
+fn Navigator.begin_search(edit self, radios: [Radio], start: Node) {
+  @searches += 1
+  for placed in radios { @placed_in[placed] = @searches }
+  @visits[start] = Visit { search: @searches, cost: 0, came_from: start }
+  @queue.clear()
+  @queue.push(Candidate { total: 0, cost: 0, node: start }, goes_before)
+}
+
 data Found { start: Node, end: Node, cost: Int }
 
 // This is A*. A way costs the same in both directions, so it's searched toward the landmark, whose
@@ -156,11 +194,7 @@ fn Navigator.search(
   (start, end) = if guide[a] >= guide[b] { (a, b) } else { (b, a) }
   if guide[start] - guide[end] > limit { return none }
 
-  @searches += 1
-  for placed in radios { @placed_in[placed] = @searches }
-  @visits[start] = Visit { search: @searches, cost: 0, came_from: start }
-  @queue.clear()
-  @queue.push(Candidate { total: 0, cost: 0, node: start }, goes_before)
+  @begin_search(radios, start)
   while @queue.pop(goes_before) is some(here) {
     if here.node == end { return Found { start, end, cost: here.cost } }
     if here.cost > @visits[here.node].cost { continue }

@@ -51,6 +51,22 @@ test "costs and paths match a plain search" (seed: u32) {
   }
 }
 
+test "the costs to all nodes match a plain search, within the limit" (seed: u32) {
+  var rng = random.new(seed)
+  site = random_site(edit rng, 4, 5)
+  terrain = survey(site)
+  nodes = terrain.spots.size
+  (from, limit) = (rng.below(nodes), rng.below(20))
+  radios = [entrance_node, from]
+  var navigator = Navigator(site, terrain), expected = List<(Node, Int)>()
+  for node in 0..nodes {
+    cost = plain_cost(site, terrain, radios, from, node) else continue
+    if cost + terrain.entrance.distances[node] <= limit { expected.push((node, cost)) }
+  }
+
+  expect navigator.costs_from(radios, from, terrain.entrance, limit).sorted() == expected
+}
+
 test "a path may cross dead cells, if it's told to" {
   site = site_of("relays 0, battery 0, weakest_signal -50", ["@....A"])
   terrain = survey(site)

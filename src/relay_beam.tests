@@ -1,0 +1,54 @@
+import random
+import ./helpers { leave_relays, random_site, site_of }
+import ./plan
+import ./site { Site }
+import ./terrain { survey }
+import ./trip { drive }
+
+// Returns the best layout that's found from the robot to the entrance.
+fn layout_out(site: Site) -> Layout? {
+  terrain = survey(site)
+  var navigator = Navigator(site, terrain), rng = random.new(1)
+  crossing = Crossing {
+    radios: drive(edit navigator, []).radios(edit navigator, 0),
+    from: terrain.start_node(),
+    to: terrain.entrance,
+    relays: site.robot.relays,
+    battery: site.robot.usable_battery(),
+  }
+
+  best_layout(edit navigator, edit rng, crossing, 100)
+}
+
+// The relays that are down cover the long way round, and one more covers the short way.
+fn relays_and_battery(supplies: Str) -> (Int, Int)? {
+  settings = "weakest_signal -50, drop_cost 2, robot 1,1,9, dropped 1,4,1 1,5,3 1,5,6 1,5,8 1,3,9"
+  floor = "@........ ._______. ._______. ._______. ........."
+  layout_out(site_of("{settings}, {supplies}", [floor]))
+    .map(best => (best.drops.size, best.battery))
+}
+
+test "the fewest relays that fit the battery are best, or else the least battery" {
+  expect relays_and_battery("relays 1000000000, battery 16") == (0, 16)
+  expect relays_and_battery("relays 1, battery 15") == (1, 10)
+  expect relays_and_battery("relays 1, battery 9") == (1, 10)
+  expect relays_and_battery("relays 0, battery 9") == (0, 16)
+}
+
+test "a layout is found again with just its battery, and is safe with that" (seed: u32) {
+  var rng = random.new(seed)
+  var site = random_site(edit rng, 5, 8)
+  leave_relays(edit rng, edit site)
+  terrain = survey(site)
+  site.start = terrain.spots[rng.below(terrain.spots.size)]
+  site.robot.battery = site.robot.reserve
+  layout = layout_out(site) else return
+
+  site.robot.battery += layout.battery
+  expect layout_out(site) is some(again) and again.battery <= layout.battery
+  from_inside = survey(site)
+  var navigator = Navigator(site, from_inside)
+  trip = drive(edit navigator, layout.stops())
+  steps = plan.follow(site, trip.orders(edit navigator)).steps
+  expect steps.last()?.battery_left == site.robot.reserve
+}
