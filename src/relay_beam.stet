@@ -22,6 +22,8 @@ pub data Layout { drops: List<Node> = [], battery: Int = 0 }
 
 pub fn Layout.stops(self) -> List<Stop> { @drops.map(node => Stop { node, task: :drop }) }
 
+pub fn Layout.fits(self, robot: Robot) -> Bool { @battery <= robot.usable_battery() }
+
 // The least battery over `usable` is best, then the fewest relays, and then the least battery.
 pub fn Layout.rank(self, usable: Int) -> (Int, Int, Int) {
   (-max(@battery - usable, 0), -@drops.size, -@battery)

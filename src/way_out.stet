@@ -2,15 +2,19 @@
 // built from this one.
 import parallel
 import random
-import ./navigator { Navigator }
+import ./navigator { Navigator, Radio }
 import ./network { Link, Network, is_chain, is_unbeaten }
 import ./plan { Step, has_no_link_below, is_round_trip, is_safe, relays_down }
 import ./reach { least_to_get_out, stays_in_terrain, used }
+import ./relay_beam { Crossing, Layout, best_layout }
 import ./relay_chain { reach_entrance }
 import ./search { Goal, improve, searches }
 import ./site { Decibels, Margin, Site, Spot }
-import ./terrain { Terrain, is_survey }
+import ./terrain { Terrain, entrance_node, is_survey }
 import ./trip { Trip, drive }
+
+// A layout is much quicker to try than a round of the main search.
+const tries_per_round = 3
 
 // `shortfall` is how much of the margin the trip gives up.
 pub data WayOut { trip: Trip, shortfall: Margin = 0 }
@@ -172,13 +176,8 @@ pub fn find(site: Site, terrain: Terrain, rounds: Int) -> WayOut {
   least = least_shortfall(site, terrain)
   if least == 0 { return WayOut { trip: direct } }
 
-  if site.robot.relays > 0 {
-    tries =
-      parallel.filled_by(searches, seed => with_new_relays(site, terrain, direct, seed, rounds))
-    if tries.filter_map(found => found).first_where(trip => trip.relay_count() <= site.robot.relays)
-        is some(trip) {
-      return WayOut { trip }
-    }
+  if best_way(site, terrain, rounds) is some(layout) and layout.fits(site.robot) {
+    return WayOut { trip: drive_out(site, terrain, layout) }
   }
 
   shortfall = least else fail Stranded.not_found
@@ -186,9 +185,44 @@ pub fn find(site: Site, terrain: Terrain, rounds: Int) -> WayOut {
 }
 
 // The navigator finds the cheapest way that keeps the margin, so no effort or luck comes into this.
-fn drive_out(site: Site, terrain: Terrain) -> Trip {
+fn drive_out(site: Site, terrain: Terrain, layout: Layout = Layout {}) -> Trip {
   var navigator = Navigator(site, terrain)
-  drive(edit navigator, [])
+  drive(edit navigator, layout.stops())
+}
+
+// Returns relays for a way out that keeps the margin. It only takes more battery than can be used
+// if none is found that fits. Each of the two searches finds some ways that the other misses.
+fn best_way(site: Site, terrain: Terrain, rounds: Int) -> Layout? {
+  if site.robot.relays > 0 {
+    direct = drive_out(site, terrain)
+    tries =
+      parallel.filled_by(searches, seed => with_new_relays(site, terrain, direct, seed, rounds))
+    if tries.filter_map(found => found).first_where(trip => trip.relay_count() <= site.robot.relays)
+        is some(trip) {
+      return Layout { drops: trip.stops.map(stop => stop.node), battery: trip.battery }
+    }
+  }
+
+  beam_search(site, terrain, rounds)
+}
+
+fn beam_search(site: Site, terrain: Terrain, rounds: Int) -> Layout? {
+  battery = site.robot.usable_battery()
+  found = parallel.filled_by(searches, seed => {
+    var navigator = Navigator(site, terrain), rng = random.new(seed), radios = List<Radio>()
+    navigator.place(edit radios, entrance_node)
+    crossing = Crossing {
+      radios,
+      from: terrain.start_node(),
+      to: terrain.entrance,
+      relays: site.robot.relays,
+      battery,
+    }
+
+    best_layout(edit navigator, edit rng, crossing, tries_per_round * rounds)
+  })
+
+  found.filter_map(layout => layout).max_by(layout => layout.rank(battery))
 }
 
 // Returns a feasible trip, which may take more relays than the robot carries. Starting with too
