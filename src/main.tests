@@ -800,6 +800,61 @@ test "a way out that takes new relays has to keep the margin" with scenarios {
   })
 }
 
+test "a margin doesn't strand a robot that a new relay can bring out" with scenarios {
+  site = """
+    relays 1
+    battery 50
+    drop_cost 2
+    weakest_signal -56
+    margin 6
+    material = 0 hole
+    room A Aula
+    robot 1,3,1
+    floor
+      @.A....
+      ======.
+      .......
+    end
+
+    """
+  plan = """
+    Rooms:   0 of 1 inspected
+    Relays:  1 of 1 dropped
+    Battery: 16 of 50 used, 34 left (reserve 0)
+    Signal:  -51.2 dBm at worst (a link needs -56.0, margin 6.0)
+    Warning: no way out was found that keeps the margin, so this plan only drives out, with 4.8 dB to spare.
+
+    Floor 1
+      1       5
+    1 @ * A!* * * *
+    2 ============*
+    3 * * * R1* * *
+
+    @  entrance   ^  stairs   *  route   R1 relay 1 (A1 if it's in room A)   !! blocked passage
+    A  inspected room   A! room out of reach   ~  no signal, even with every relay in place
+
+    Route (north is the top of the map, and positions are floor,row,column)
+      Start at 1,3,1.
+        Drive 3 east (weakest link -51.2 dBm).
+      Drop R1 at 1,3,4, leaving 45 battery.
+        Drive 3 east, 2 north, 6 west (weakest link -51.2 dBm).
+      Finish at the entrance.
+
+    Links
+      From  At     To          dBm  To spare
+      R1    1,3,4  operator  -51.2       4.8
+
+    Out of reach
+      A (Aula) at 1,1,3: no route was found with 1 relay; the best one found to it alone takes 2 relays and 18 battery.
+
+    """
+  expect_plan("- --relays 1 --battery 50", site, plan)
+  with_tool(() => {
+    expect run_command("- --relays 0 --battery 50", input: site)
+      == stranded("no way out was found that keeps contact")
+  })
+}
+
 const long_way_round = """
   relays 4
   battery 70
