@@ -130,19 +130,29 @@ test "where getting out takes new relays, the plan is the best there is, even wi
   expect best_found(site) == best
 }
 
-// Returns the best score with the margin, or else with as much of it as a bare drive out can keep.
-fn best_from_inside(site: Site) -> (Int, Int, Int)? {
-  if best_possible(site) is some(best) { return best }
-  var bare = Site { ..site, robot: Robot { ..site.robot, relays: 0 }, rooms: [] }
-  while bare.radio.margin > 0 {
-    bare.radio.margin -= 0.1
-    if best_possible(bare) is some(best) { return best }
+// Returns how much of the margin can be kept, and the best score with that. Short of all of it, the
+// robot inspects nothing, and only drops relays if it can't get out without them.
+fn best_from_inside(site: Site) -> (Decibels, (Int, Int, Int))? {
+  if best_possible(site) is some(best) { return (site.radio.margin, best) }
+  for relays in [0, site.robot.relays] {
+    var bare = Site { ..site, robot: Robot { ..site.robot, relays }, rooms: [] }
+    if best_possible(bare.with_margin_less(site.radio.margin)) is none { continue }
+    loop {
+      bare.radio.margin -= 0.1
+      if best_possible(bare) is some(best) { return (bare.radio.margin, best) }
+    }
   }
 
   none
 }
 
-test "from inside, the margin is kept if it can be, and else given up only to drive out" {
+fn found_from_inside(site: Site) -> (Decibels, (Int, Int, Int))? {
+  plan = (make_plan(site, 300) catch _ { return none }).plan
+  weakest = try plan.steps.map(step => step.chain.weakest).min()
+  (min(weakest - site.radio.weakest_signal, site.radio.margin), score(site, plan))
+}
+
+test "from inside, the margin is kept if it can be, and else given up only to get out" {
   set_time_limit(120s)
   var rng = random.new(each(0..60))
   var site = random_site(edit rng, 4, 6)
@@ -155,8 +165,9 @@ test "from inside, the margin is kept if it can be, and else given up only to dr
   }
 
   site.radio.margin = Decibels.units(1 + rng.below(80))
+  expect found_from_inside(site) == best_from_inside(site)
   site.radio.weakest_signal -= site.radio.margin
-  expect best_found(site) == best_from_inside(site)
+  expect found_from_inside(site) == best_from_inside(site)
 }
 
 const default_rounds = 3000
@@ -187,6 +198,21 @@ test "in a building, a robot that has just what some way out takes gets a plan" 
   site = building_with_stranded_robot(edit rng)
   (_, relays, battery) = score(site, plan_with(site, 9, 5000, 100) else return)
   expect [10, default_rounds].any(rounds => plan_with(site, relays, battery, rounds) is not none)
+}
+
+test "in a building, no margin strands a robot that gets a plan without one" {
+  set_time_limit(120s)
+  var rng = random.new(each(0..100))
+  var site = building_with_stranded_robot(edit rng)
+  rounds = 1 + rng.below(20)
+  (_, relays, battery) = score(site, plan_with(site, 9, 5000, rounds) else return)
+  if plan_with(site, relays, battery, rounds) is none { return }
+
+  most = site.radio.signal_at_1m - site.radio.weakest_signal
+  for margin in [0.1, Decibels.units(rng.below(most.units)), most] {
+    site.radio.margin = margin
+    expect plan_with(site, relays, battery, rounds) is not none
+  }
 }
 
 // `make_plan` panics if the search proposes a route that breaks a rule.
