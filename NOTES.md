@@ -1,11 +1,7 @@
 # Notes
 
 ## Open questions about the spec
-- What if the robot is inside, and can get out in contact, but not with the margin? The margin asks
-  for no plan, and rule 6 for one. Here rule 6 wins: the plan only drives out, as strongly as the
-  relays already down allow, and the summary says so. Should it also inspect rooms, or drop relays?
-- And if even that way out takes new relays? Rule 6 doesn't cover that, so the margin stands: it
-  exits with 4, and the message suggests a lower `--margin`. Should it lower the margin by itself?
+None.
 
 ## Rules that must always hold
 1. The robot is never out of contact. From wherever it starts, and on the way out too, every step
@@ -19,10 +15,11 @@
 5. No room is forgotten. Each that's still to do is either inspected, with the robot standing in it,
    or listed as out of reach.
 6. If the robot can get out in contact through the relays already down, within the battery that can
-   be used, a plan is always printed, at any effort and with any margin.
+   be used, a plan is always printed, at any effort and with any margin. Any other robot that gets a
+   plan with no margin gets one with any margin that's allowed, at the same effort.
 7. Every link in each step's chain has the margin to spare above `weakest_signal`, and exactly that
-   much is enough. Only rule 6 overrides this, for a route from inside that does nothing but drive
-   out.
+   much is enough. Only rule 6 overrides this, for a route from inside that inspects no room, and
+   warns. It drops no relay if those already down can bring the robot out.
 8. A margin never changes the strength that's reported for a link. With no margin, or 0, the output
    is what it was before there were margins, and comes as fast.
 

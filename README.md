@@ -104,10 +104,11 @@ Relays already down cost no battery, and only new ones count toward the fewest r
 working chain serves nobody until a new relay joins it up. One in a blocked cell is buried: it keeps
 its number, and never serves.
 
-A margin never strands a robot that the relays already down can bring out. If no way out is found
-that keeps the margin, the plan only drives out, with as much to spare as those relays and the
-battery allow. A `Warning:` line in the summary gives that figure. Pass it as `--margin` to plan for
-rooms too.
+A margin never strands a robot. If no way out is found that keeps the margin, the plan only drives
+out, and inspects no room. If the relays already down can bring the robot out, it drops none, and has
+as much to spare as they and the battery allow. If they can't, it has the most to spare that can be
+found with new ones, then the fewest relays, and then the least battery. A `Warning:` line in the
+summary gives what it has to spare. Pass that as `--margin` to plan for rooms too.
 
 If getting out takes new relays, the search looks for such a route. With no safe way out, it prints
 no plan, and gives the first of these that applies:
@@ -117,8 +118,7 @@ no plan, and gives the first of these that applies:
 3. `getting out takes at least 9 battery, and 8 can be used`, by the cheapest drive, whatever the
    signal
 4. `no way out was found that keeps contact`. The relays already down aren't enough, but the search
-   may have missed a way with new ones, so try `--effort 100`. A way with new relays has to keep the
-   margin, so with one the message goes on: `with 3.0 dB to spare; try a lower --margin`.
+   may have missed a way with new ones, so try `--effort 100`.
 
 ## What's proved and what's tested
 
@@ -133,7 +133,7 @@ written for a plan that keeps these rules:
 - Every step, including the way out, has a chain of working links to the operator, using only relays
   that are down by then and aren't buried.
 - Every link in those chains has the margin to spare. The one exception is a route from inside that
-  only drives out, dropping no relay and inspecting no room.
+  inspects no room, and that only drops a relay if there's no safe way out without one.
 - The robot drops no more relays than it carries now.
 - The route starts where the robot is, and ends at the entrance. Each move, drop and inspection is
   paid for, and the battery never goes below the reserve.

@@ -2,11 +2,12 @@
 import cli
 import io
 import system
-import ./plan { is_safe, keeps_margin, only_drives }
+import ./plan { inspects_nothing, is_safe, keeps_margin, only_drives }
 import ./planner
 import ./report
 import ./site { Amount, Margin, Site }
 import ./site_file
+import ./way_out { needs_new_relays }
 
 // Plans a rescue robot's route through a building, and where it should drop its radio relays.
 data Options {
@@ -32,10 +33,13 @@ claim before report.write(site, outcome, _) {
   last read_site returned given and identical(site, given) and is_safe(site, outcome.plan.steps)
 }
 
-// That plan keeps the margin, unless it does nothing but bring the robot out.
+// That plan keeps the margin, unless it does nothing but bring the robot out. It then only drops a
+// relay if there's no way out without one.
 claim before report.write(site, outcome, _) {
   keeps_margin(site, outcome.plan.steps)
-    or (site.starts_inside() and only_drives(outcome.plan.steps))
+    or (site.starts_inside()
+      and inspects_nothing(outcome.plan.steps)
+      and (only_drives(outcome.plan.steps) or needs_new_relays(site)))
 }
 
 type BadInput { message: Text }

@@ -465,9 +465,8 @@ test "from inside, there's a plan if the relays that are down allow one, or else
       expect result.stderr == ""
       _ = rehearse(drawing, room_symbols, result.stdout)
     } else {
-      margin = drawing.radio.margin
-      more = if margin == 0 { "" } else { " with {margin} dB to spare; try a lower --margin" }
-      expect result == stranded("no way out was found that keeps contact{more}")
+      expect result == stranded("no way out was found that keeps contact")
+      expect run_command("- --effort 1 {figures} --margin 0", input: drawing.site_text()) == result
       expect not (direct is some(cost) and cost <= drawing.robot.battery - drawing.robot.reserve)
     }
   })
@@ -789,14 +788,16 @@ test "a margin doesn't strand a robot that can drive out in contact" with scenar
   expect_plan("- --relays 2 --battery 40", hall + "robot 1,1,6", plan)
 }
 
-test "a way out that takes new relays has to keep the margin" with scenarios {
+test "a way out that takes new relays keeps the margin if it can, and else warns" with scenarios {
   with_tool(() => {
     command = "- --relays 1 --battery 30"
     expect run_command("{command} --margin 1", input: fallen_behind).stdout
       == run_command(command, input: fallen_behind).stdout.replace("-70.0)", "-70.0, margin 1.0)")
-    expect run_command("{command} --margin 1.1", input: fallen_behind) == stranded(
-      "no way out was found that keeps contact with 1.1 dB to spare; try a lower --margin"
-    )
+    warning = "Warning: no way out was found that keeps the margin, so this plan only drives out, "
+      + "with 1.0 dB to spare."
+    expect run_command("{command} --margin 1.1", input: fallen_behind).stdout
+      == run_command(command, input: fallen_behind).stdout
+        .replace("-70.0)", "-70.0, margin 1.1)\n{warning}")
   })
 }
 

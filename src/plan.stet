@@ -64,6 +64,10 @@ pub spec fn only_drives(steps: [Step]) -> Bool {
   every step in steps { step.order is none | some(:move(_)) }
 }
 
+pub spec fn inspects_nothing(steps: [Step]) -> Bool {
+  every step in steps { step.order is not some(:inspect(_)) }
+}
+
 // Of all the chains through those relays, each step has one whose weakest link is strongest.
 pub spec fn has_strongest_chains(site: Site, steps: [Step]) -> Bool {
   every i, step in steps {
@@ -71,15 +75,29 @@ pub spec fn has_strongest_chains(site: Site, steps: [Step]) -> Bool {
   }
 }
 
-// A route that only drives may fall short of the margin by `shortfall`.
-pub fn follow(site: Site, orders: [Order], shortfall: Margin = 0) -> Plan {
+// How far a route that inspects no room may fall short of the margin, and whether it may then drop
+// relays.
+pub data Leeway { shortfall: Margin = 0, may_drop: Bool = false }
+
+fn Leeway.covers(self, order: Order?) -> Bool {
+  match order {
+    none | some(:move(_)) => true
+    some(:drop) => @may_drop
+    some(:inspect(_)) => false
+  }
+}
+
+pub fn follow(site: Site, orders: [Order], leeway: Leeway = Leeway {}) -> Plan {
   claim if succeeds { is_safe(site, result.steps) }
-  claim if succeeds {
-    keeps_margin(site, result.steps) or only_drives(result.steps)
+  claim if succeeds and not keeps_margin(site, result.steps) {
+    inspects_nothing(result.steps) and (leeway.may_drop or only_drives(result.steps))
   }
 
   claim if succeeds {
-    has_no_link_below(result.steps, site.radio.weakest_signal + site.radio.margin - shortfall)
+    has_no_link_below(
+      result.steps,
+      site.radio.weakest_signal + site.radio.margin - leeway.shortfall,
+    )
   }
 
   claim if succeeds { has_strongest_chains(site, result.steps) }
@@ -112,7 +130,7 @@ pub fn follow(site: Site, orders: [Order], shortfall: Margin = 0) -> Plan {
 
   if steps[steps.size - 1].spot != site.entrance { fail Violation.not_back_out }
   var needed = site.radio.weakest_with_margin()
-  if steps.all(step => step.order is none | some(:move(_))) { needed -= shortfall }
+  if steps.all(step => leeway.covers(step.order)) { needed -= leeway.shortfall }
   if steps.any(step => step.chain.weakest < needed) { fail Violation.under_margin }
   Plan { steps }
 }

@@ -61,12 +61,23 @@ test "a route needs the margin on every link, and exactly that much is enough" {
   expect follow(far, orders("eeeewwww")) fails :under_margin
 }
 
-test "only a route that just drives may fall short of the margin, and never out of contact" {
+test "only a route with no room may fall short of the margin, and never out of contact" {
   site = corridor("relays 1, battery 99, margin 1, dropped 1,1,4")
-  _ = follow(site, orders("eeeeewwwww"), shortfall: 0.6)
-  expect follow(site, orders("eeeeewwwww"), shortfall: 0.5) fails :under_margin
-  expect follow(site, orders(each("eeeeeawwwww", "eeeeedwwwww")), shortfall: 1) fails :under_margin
-  expect follow(corridor("relays 0, battery 99"), orders("eeeewwww"), 9) fails :out_of_contact
+  may_drop = each(false, true)
+  leeway = Leeway { shortfall: 0.6, may_drop }
+  _ = follow(site, orders("eeeeewwwww"), leeway)
+  expect follow(site, orders("eeeeewwwww"), Leeway { shortfall: 0.5, may_drop }) fails :under_margin
+  expect follow(site, orders("eeeeeawwwww"), leeway) fails :under_margin
+  expect follow(corridor("relays 0, battery 99"), orders("eeeewwww"), Leeway {
+    shortfall: 9,
+    may_drop,
+  }) fails :out_of_contact
+}
+
+test "a route that falls short of the margin only drops a relay if it's allowed to" {
+  site = corridor("relays 1, battery 99, margin 1, dropped 1,1,4")
+  _ = follow(site, orders("eeeeedwwwww"), Leeway { shortfall: 1, may_drop: true })
+  expect follow(site, orders("eeeeedwwwww"), Leeway { shortfall: 1 }) fails :under_margin
 }
 
 test "of two working chains, the one with the stronger weakest link is reported" {

@@ -2,11 +2,11 @@
 import parallel
 import random
 import ./navigator { Navigator }
-import ./plan { Plan, Step, has_no_link_below, has_strongest_chains, is_safe, keeps_margin }
-import ./plan { only_drives }
+import ./plan { Leeway, Plan, Step, has_no_link_below, has_strongest_chains, inspects_nothing }
+import ./plan { is_safe, keeps_margin, only_drives }
 import ./reach { is_cut_off, round_trip, takes_at_least }
 import ./search { Goal, improve, searches }
-import ./site { Decibels, Margin, Site }
+import ./site { Decibels, Site }
 import ./terrain { Terrain, is_survey, survey }
 import ./trip { Trip }
 import ./way_out { Stranded, WayOut, is_true_reason, needs_new_relays }
@@ -47,10 +47,11 @@ pub fn make_plan(site: Site, rounds: Int) -> Outcome {
   claim if succeeds { has_strongest_chains(site, result.plan.steps) }
 
   // The margin only gives way to bring the robot out, and no more than the relays already down
-  // need.
+  // need. If they're enough, no other is dropped.
   claim if succeeds and not keeps_margin(site, result.plan.steps) {
     site.starts_inside()
-      and only_drives(result.plan.steps)
+      and inspects_nothing(result.plan.steps)
+      and (only_drives(result.plan.steps) or needs_new_relays(site))
       and is_strongest_drive(site, result.plan.steps)
   }
 
@@ -72,13 +73,13 @@ pub fn make_plan(site: Site, rounds: Int) -> Outcome {
   claim if fails Stranded(stranded) { is_true_reason(site, stranded) }
 
   terrain = survey(site)
-  WayOut { trip: retreat, shortfall } = way_out.find(site, terrain, rounds)
+  WayOut { trip: retreat, leeway } = way_out.find(site, terrain, rounds)
   own_trips =
     parallel.filled_by(site.rooms.size, room => own_trip(site, terrain, retreat, room, rounds))
   best = best_trip(site, terrain, retreat, own_trips, rounds)
 
-  // The searches keep the whole margin, and only a trip to some room can beat a drive straight out.
-  plan = to_plan(site, terrain, best, if best.room_count() == 0 { shortfall } else { 0 })
+  // Any trip that the searches made keeps the whole margin.
+  plan = to_plan(site, terrain, best, if best == retreat { leeway } else { Leeway {} })
   misses = plan.missed_rooms(site)
     .map(room => Miss { room, reason: reason(site, terrain, room, own_trips[room]) })
   Outcome { plan, misses }
@@ -127,10 +128,10 @@ fn run_search(
   improve(edit navigator, edit rng, goal, start, rounds)
 }
 
-fn to_plan(site: Site, terrain: Terrain, trip: Trip, shortfall: Margin = 0) -> Plan {
-  eased = site.with_margin_less(shortfall)
+fn to_plan(site: Site, terrain: Terrain, trip: Trip, leeway: Leeway = Leeway {}) -> Plan {
+  eased = site.with_margin_less(leeway.shortfall)
   var navigator = Navigator(eased, terrain)
-  plan.follow(site, trip.orders(edit navigator), shortfall) catch violation {
+  plan.follow(site, trip.orders(edit navigator), leeway) catch violation {
     panic("the search proposed an unsafe route: {violation}")
   }
 }

@@ -121,7 +121,8 @@ fn Rehearsal.check_summary(self, report: Str) {
   ]
 }
 
-// A route without the margin has to say so, and be the strongest of the drives straight out.
+// A route without the margin has to say so. If any drive straight out would do, it has to be the
+// strongest of those.
 fn Rehearsal.check_margin(self, report: Str) {
   weakest = weakest_of(@visits)
   to_spare = weakest - @drawing.radio.weakest_signal
@@ -134,13 +135,14 @@ fn Rehearsal.check_margin(self, report: Str) {
     == "Warning: no way out was found that keeps the margin, so this plan only drives out, "
       + "with {to_spare} dB to spare."
   (start, entrance) = (@drawing.start(), @drawing.find('@'))
-  expect start != entrance and @inspected.is_empty() and @new_relays() == 0
+  expect start != entrance and @inspected.is_empty()
+  too_weak = if @new_relays() == 0 { weakest } else { @drawing.radio.weakest_signal - 0.1 }
   stronger = @drawing.cheapest_drive(start, entrance, spot => {
-    @drawing.strongest_chain(@relays, spot) > weakest
+    @drawing.strongest_chain(@drawing.dropped, spot) > too_weak
   })
 
   usable = @drawing.robot.battery - @drawing.robot.reserve
-  expect @visits[0].weakest == weakest or not (stronger is some(cost) and cost <= usable)
+  expect @visits[0].weakest == too_weak or not (stronger is some(cost) and cost <= usable)
 }
 
 // Returns a table's rows, without its heading, and with one space between words.

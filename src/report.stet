@@ -172,9 +172,6 @@ pub fn why_no_plan(site: Site, stranded: Stranded) -> Text {
     :no_passage => "no open passage leads out"
     :too_far(battery) =>
       "getting out takes at least {battery} battery, and {site.robot.usable_battery()} can be used"
-    :not_found if site.radio.margin > 0 =>
-      "no way out was found that keeps contact with {site.radio.margin} dB to spare; "
-        + "try a lower --margin"
     :not_found => "no way out was found that keeps contact"
   }
 }

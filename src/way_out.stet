@@ -4,7 +4,7 @@ import parallel
 import random
 import ./navigator { Navigator, Radio }
 import ./network { Link, Network, is_chain, is_unbeaten }
-import ./plan { Step, has_no_link_below, is_round_trip, is_safe, relays_down }
+import ./plan { Leeway, Step, has_no_link_below, is_round_trip, is_safe, relays_down }
 import ./reach { least_to_get_out, stays_in_terrain, used }
 import ./relay_beam { Crossing, Layout, best_layout }
 import ./relay_chain { reach_entrance }
@@ -16,8 +16,8 @@ import ./trip { Trip, drive }
 // A layout is much quicker to try than a round of the main search.
 const tries_per_round = 3
 
-// `shortfall` is how much of the margin the trip gives up.
-pub data WayOut { trip: Trip, shortfall: Margin = 0 }
+// `leeway` is how much of the margin the trip gives up.
+pub data WayOut { trip: Trip, leeway: Leeway = Leeway {} }
 
 // In the order that they're tried.
 pub type Stranded = no_contact | no_passage | too_far(battery: Int) | not_found
@@ -158,13 +158,16 @@ fn least_shortfall(site: Site, terrain: Terrain) -> Margin? {
   low
 }
 
-// Keeps the margin if it can. If not, the margin gives way, since it mustn't strand a robot that
-// the relays already down can bring out (rule 6 in NOTES.md).
+// Keeps the margin if it can. If not, the margin gives way, since it mustn't strand a robot (rule 6
+// in NOTES.md).
 pub fn find(site: Site, terrain: Terrain, rounds: Int) -> WayOut {
   proved require is_survey(site, terrain)
   claim if succeeds {
-    result.shortfall == 0 or (site.starts_inside() and is_unavoidable(site, result.shortfall))
+    result.leeway.shortfall == 0
+      or (site.starts_inside() and is_unavoidable(site, result.leeway.shortfall))
   }
+
+  claim if succeeds and result.leeway.may_drop { needs_new_relays(site) }
 
   claim if fails { site.starts_inside() and needs_new_relays(site) }
   claim if fails Stranded(stranded) { is_true_reason(site, stranded) }
@@ -176,12 +179,48 @@ pub fn find(site: Site, terrain: Terrain, rounds: Int) -> WayOut {
   least = least_shortfall(site, terrain)
   if least == 0 { return WayOut { trip: direct } }
 
-  if best_way(site, terrain, rounds) is some(layout) and layout.fits(site.robot) {
+  var found = best_way(site, terrain, rounds)
+  if found is some(layout) and layout.fits(site.robot) {
     return WayOut { trip: drive_out(site, terrain, layout) }
   }
 
-  shortfall = least else fail Stranded.not_found
-  WayOut { trip: drive_out(site.with_margin_less(shortfall), terrain), shortfall }
+  if least is some(shortfall) {
+    trip = drive_out(site.with_margin_less(shortfall), terrain)
+    return WayOut { trip, leeway: Leeway { shortfall } }
+  }
+
+  // This is the very search that's made with no margin, so a margin can't change who's refused.
+  margin = site.radio.margin
+  if margin > 0 {
+    found = best_way(site.with_margin_less(margin), terrain, rounds)
+  }
+
+  layout = found else fail Stranded.not_found
+  if not layout.fits(site.robot) { fail Stranded.not_found }
+
+  (strongest, shortfall) = strongest_way(site, terrain, layout, rounds)
+  trip = drive_out(site.with_margin_less(shortfall), terrain, strongest)
+  WayOut { trip, leeway: Leeway { shortfall, may_drop: true } }
+}
+
+// Given a way out that fits but has no margin, returns the one that gives up the least of it that
+// can be found, and how much that is.
+fn strongest_way(site: Site, terrain: Terrain, known: Layout, rounds: Int) -> (Layout, Margin) {
+  usable = site.robot.usable_battery()
+  var best = copy known, shortfall = site.radio.margin
+  var low: Decibels = 0, high: Decibels = shortfall
+  while low <= high {
+    middle = Decibels.units((low.units + high.units) / 2)
+    if beam_search(site.with_margin_less(middle), terrain, rounds, ceiling: usable)
+        is some(layout) {
+      if middle < shortfall or layout.rank(usable) > best.rank(usable) { best = layout }
+      (shortfall, high) = (middle, middle - 0.1)
+    } else {
+      low = middle + 0.1
+    }
+  }
+
+  (best, shortfall)
 }
 
 // The navigator finds the cheapest way that keeps the margin, so no effort or luck comes into this.
@@ -203,10 +242,10 @@ fn best_way(site: Site, terrain: Terrain, rounds: Int) -> Layout? {
     }
   }
 
-  beam_search(site, terrain, rounds)
+  beam_search(site, terrain, rounds, ceiling: Int.max_value())
 }
 
-fn beam_search(site: Site, terrain: Terrain, rounds: Int) -> Layout? {
+fn beam_search(site: Site, terrain: Terrain, rounds: Int, ceiling: Int) -> Layout? {
   battery = site.robot.usable_battery()
   found = parallel.filled_by(searches, seed => {
     var navigator = Navigator(site, terrain), rng = random.new(seed), radios = List<Radio>()
@@ -217,6 +256,7 @@ fn beam_search(site: Site, terrain: Terrain, rounds: Int) -> Layout? {
       to: terrain.entrance,
       relays: site.robot.relays,
       battery,
+      ceiling,
     }
 
     best_layout(edit navigator, edit rng, crossing, tries_per_round * rounds)
