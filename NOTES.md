@@ -22,6 +22,7 @@ None.
    warns. It drops no relay if those already down can bring the robot out.
 8. A margin never changes the strength that's reported for a link. With no margin, or 0, the output
    is what it was before there were margins, and comes as fast.
+9. A refusal never names a way out that would fit the battery.
 
 ## Other rules that a user would notice
 - The robot moves north, south, east or west, never diagonally.
@@ -38,6 +39,8 @@ None.
   `--relays` or `--battery`.
 - A battery that's already below the reserve is refused with 2, even if the robot is inside.
   Lowering `reserve` gives a plan that spends it.
+- A refusal is the same with any margin. If it names the cost of a way out, then with that much
+  usable battery there's a plan, at the same effort. That way may drop no relay.
 - The margin only decides which links a route may rely on. `To spare`, the map's `~`, the table's
   `none` and "the robot has no contact" all go by `weakest_signal`. So a relay already down may be
   listed with less than the margin.

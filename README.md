@@ -118,7 +118,9 @@ no plan, and gives the first of these that applies:
 3. `getting out takes at least 9 battery, and 8 can be used`, by the cheapest drive, whatever the
    signal
 4. `no way out was found that keeps contact`. The relays already down aren't enough, but the search
-   may have missed a way with new ones, so try `--effort 100`.
+   may have missed a way with new ones, so try `--effort 100`. If it found a way that takes the
+   relays carried but too much battery, the message goes on: `the best one found takes 11 battery,
+   and 10 can be used`. That way needn't keep the margin. To take it, lower the file's `reserve`.
 
 ## What's proved and what's tested
 

@@ -373,6 +373,19 @@ test "with no safe way out, the first reason that applies is given with 4" with 
   })
 }
 
+test "a refusal gives the cost of a way out that's over the battery, whatever the margin"
+    with scenarios {
+  with_tool(() => {
+    expect run_command("- --relays 1 --battery 20 --margin {each(0, 5)}", input: fallen_behind)
+      == stranded(best_found_takes(11, 10))
+  })
+}
+
+fn best_found_takes(battery: Int, usable: Int) -> Text {
+  "no way out was found that keeps contact; the best one found takes {battery} battery, "
+    + "and {usable} can be used"
+}
+
 test "a robot that's inside needs both its figures, once the file has no mistake" with scenarios {
   with_tool(() => {
     command = each("-", "- --relays 1", "- --battery 30")
@@ -465,11 +478,30 @@ test "from inside, there's a plan if the relays that are down allow one, or else
       expect result.stderr == ""
       _ = rehearse(drawing, room_symbols, result.stdout)
     } else {
-      expect result == stranded("no way out was found that keeps contact")
       expect run_command("- --effort 1 {figures} --margin 0", input: drawing.site_text()) == result
-      expect not (direct is some(cost) and cost <= drawing.robot.battery - drawing.robot.reserve)
+      check_not_found(drawing, direct, result)
     }
   })
+}
+
+// `direct` is the cheapest drive out through the relays already down. A cost that's named has to be
+// no more than that, too much for the battery, and enough for a plan.
+fn check_not_found(drawing: Drawing, direct: Int?, result: CommandResult) {
+  (_, some(rest)) = result.stderr.cut_text(" takes ") else {
+    expect result == stranded("no way out was found that keeps contact") and direct is none
+    return
+  }
+
+  cost = rest.cut(' ').0.to_int() else panic("can't read `{rest}`")
+  usable = drawing.robot.battery - drawing.robot.reserve
+  expect result == stranded(best_found_takes(cost, usable)) and usable < cost <= (direct else cost)
+
+  var charged = copy drawing
+  charged.robot.battery = drawing.robot.reserve + cost
+  figures = "--relays {charged.robot.relays} --battery {charged.robot.battery}"
+  again = run_command("- --effort 1 --steps {figures}", input: charged.site_text())
+  expect again.exit_code == 0
+  _ = rehearse(charged, room_symbols, again.stdout)
 }
 
 const hall = """

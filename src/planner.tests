@@ -130,6 +130,26 @@ test "where getting out takes new relays, the plan is the best there is, even wi
   expect best_found(site) == best
 }
 
+test "a robot that's short of battery is told the least that any way out takes" {
+  set_time_limit(120s)
+  var rng = random.new(each(0..60))
+  var site = Site { ..site_with_stranded_robot(edit rng), rooms: [] }
+  site.robot.battery = 999
+  var least: Int? = none
+  while best_possible(site) is some((_, _, battery)) {
+    least = battery
+    site.robot.battery = site.robot.reserve + battery - 1
+  }
+
+  site.radio.margin = each(0, 3)
+  _ = make_plan(site, 300) catch stranded {
+    expect stranded == :not_found(least) or (stranded is :too_far(battery) and battery == least)
+    return
+  }
+
+  panic("there's no way out")
+}
+
 // Returns how much of the margin can be kept, and the best score with that. Short of all of it, the
 // robot inspects nothing, and only drops relays if it can't get out without them.
 fn best_from_inside(site: Site) -> (Decibels, (Int, Int, Int))? {

@@ -172,7 +172,10 @@ pub fn why_no_plan(site: Site, stranded: Stranded) -> Text {
     :no_passage => "no open passage leads out"
     :too_far(battery) =>
       "getting out takes at least {battery} battery, and {site.robot.usable_battery()} can be used"
-    :not_found => "no way out was found that keeps contact"
+    :not_found(some(battery)) =>
+      "no way out was found that keeps contact; the best one found takes {battery} battery, "
+        + "and {site.robot.usable_battery()} can be used"
+    :not_found(none) => "no way out was found that keeps contact"
   }
 }
 

@@ -19,8 +19,8 @@ const tries_per_round = 3
 // `leeway` is how much of the margin the trip gives up.
 pub data WayOut { trip: Trip, leeway: Leeway = Leeway {} }
 
-// In the order that they're tried.
-pub type Stranded = no_contact | no_passage | too_far(battery: Int) | not_found
+// In the order that they're tried. `not_found` has the battery for the best way that was found.
+pub type Stranded = no_contact | no_passage | too_far(battery: Int) | not_found(battery: Int?)
 
 pub spec fn is_true_reason(site: Site, stranded: Stranded) -> Bool {
   match stranded {
@@ -30,7 +30,8 @@ pub spec fn is_true_reason(site: Site, stranded: Stranded) -> Bool {
       and every steps: List<Step> {
         if is_round_trip(site, steps) { used(site, steps) >= battery }
       }
-    :not_found => true
+    :not_found(some(battery)) => battery > site.robot.battery - site.robot.reserve
+    :not_found(none) => true
   }
 }
 
@@ -195,8 +196,8 @@ pub fn find(site: Site, terrain: Terrain, rounds: Int) -> WayOut {
     found = best_way(site.with_margin_less(margin), terrain, rounds)
   }
 
-  layout = found else fail Stranded.not_found
-  if not layout.fits(site.robot) { fail Stranded.not_found }
+  layout = found else fail Stranded.not_found(none)
+  if not layout.fits(site.robot) { fail Stranded.not_found(layout.battery) }
 
   (strongest, shortfall) = strongest_way(site, terrain, layout, rounds)
   trip = drive_out(site.with_margin_less(shortfall), terrain, strongest)
