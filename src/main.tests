@@ -922,3 +922,40 @@ test "a robot with just the relays and battery for a way out gets a plan" with s
     expect result.exit_code == 0 and result.stdout.contains("\nBattery: 70 of 70 used")
   })
 }
+
+const nine_rooms = """
+  relays 6
+  battery 5000
+  material # 25 concrete
+  material = 4 brick
+  room A Sala A
+  room B Sala B
+  room C Sala C
+  room D Sala D
+  room E Sala E
+  room F Sala F
+  room G Sala G
+  room H Sala H
+  room I Sala I
+  floor
+  #########################################
+  #.=.........#D..#...#...=...#.....=.#..I#
+  #.=##.=.====#.==#.#.#...=.#.#...=.=.#.#.#
+  #.=...=.#...#.....#.....=.#.#.....=.....#
+  #.=...=.#.#.#.=.#.#.#.=.=.#.#====.=.#.==#
+  @E....=.....#...#A..#...=.#F#.#.....#...#
+  #.=====.#...#...#######.=.#.#.#...=.###.#
+  #.....=.#.........=...#.=.#.#.....=.#...#
+  #####.=.#####.==#.=...#.=.#.#######.#...#
+  #....H=.........#C...G....#....B........#
+  #########################################
+  end
+
+  """
+
+test "the last two relays go to the room that they can reach" with scenarios {
+  set_time_limit(120s)
+  with_tool(() => {
+    expect run_command("-", input: nine_rooms).stdout.lines()[0] == "Rooms:   9 of 9 inspected"
+  })
+}
