@@ -235,6 +235,60 @@ test "in a building, no margin strands a robot that gets a plan without one" {
   }
 }
 
+// Returns the cells that the robot can get to, however much battery that takes, with these radios
+// and `spare` more relays anywhere. `heard` has the cells that link to each cell.
+fn within_reach(terrain: Terrain, heard: [List<Bool>], radios: [Int], spare: Int) -> Set<Int> {
+  var cells: List<Int> = [0], seen = List.filled(heard.size, false), edge = List<Int>(), next = 0
+  while next < cells.size {
+    for exit in terrain.exits[cells[next]] {
+      if replace(edit seen[exit.to], true) { continue }
+      if radios.any(placed => heard[placed][exit.to]) {
+        cells.push(exit.to)
+      } else {
+        edge.push(exit.to)
+      }
+    }
+
+    next += 1
+  }
+
+  // A relay that lets the robot go no further could as well be dropped later.
+  var reach = Set.of(cells)
+  for cell in cells {
+    if spare > 0 and edge.any(beyond => heard[cell][beyond]) {
+      reach.add_all(within_reach(terrain, heard, radios + [cell], spare - 1))
+    }
+  }
+
+  reach
+}
+
+// Whether one or two of the relays that a plan brings home would reach a room that it misses.
+fn wastes_relays(site: Site, heard: [List<Bool>], rounds: Int) -> Bool {
+  terrain = survey(site)
+  Outcome { plan, misses } = make_plan(site, rounds)
+  if misses.is_empty() { return false }
+  drops = plan.steps.filter(step => step.order is some(:drop))
+  radios = [0] + drops.filter_map(step => terrain.spots.find(step.spot))
+  reach = within_reach(terrain, heard, radios, min(site.robot.relays - drops.size, 2))
+  misses.any(miss => terrain.rooms[miss.room] is some(room) and reach.has(room.node))
+}
+
+// A short search settles most of these too.
+test "in a building, no room is missed that the relays brought home would reach" {
+  set_time_limit(120s)
+  var rng = random.new(each(300..500))
+  site = random_building(edit rng, 11, 41)
+  spots = survey(site).spots
+  heard = spots.map(a => spots.map(b => radio.is_linked(site, a, b)))
+  expect [10, default_rounds].any(rounds => not wastes_relays(site, heard, rounds))
+
+  for room in 0..site.rooms.size {
+    alone = Site { ..with_one_room(site, room), robot: Robot { ..site.robot, relays: 2 } }
+    expect [10, default_rounds].any(rounds => not wastes_relays(alone, heard, rounds))
+  }
+}
+
 // `make_plan` panics if the search proposes a route that breaks a rule.
 test "the search only proposes safe routes" (seed: u32) {
   var rng = random.new(seed)
