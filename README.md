@@ -16,6 +16,8 @@ the best plan, and `--effort 100` searches ten times as long as usual. With 8 re
 times as long, so use `--effort 1` or larger cells beyond that. The same file and options always
 give the same plan.
 
+If a plan would bring relays home and miss a room, a second search tries to reach it with those.
+
 The reason for a missed room comes from a short search. If "no route was found" to a room that
 matters, ask for it alone with `--rooms`, which gives it the whole search.
 

@@ -7,6 +7,7 @@ import ./plan { is_safe, keeps_margin, only_drives }
 import ./reach { is_cut_off, round_trip, takes_at_least }
 import ./search { Goal, improve, searches }
 import ./site { Decibels, Site }
+import ./spare_relays
 import ./terrain { Terrain, is_survey, survey }
 import ./trip { Trip }
 import ./way_out { Stranded, WayOut, is_true_reason, needs_new_relays }
@@ -113,7 +114,8 @@ fn best_trip(site: Site, terrain: Terrain, retreat: Trip, own_trips: [Trip?], ro
     run_search(site, terrain, goal, starts[seed * starts.size / searches], seed, rounds)
   })
 
-  trips.max_by(trip => trip.rank()) else panic("there's at least one search")
+  best = trips.max_by(trip => trip.rank()) else panic("there's at least one search")
+  spare_relays.spend(site, terrain, goal, best, rounds)
 }
 
 fn run_search(

@@ -13,7 +13,7 @@ pub data Stop { node: Node, task: Task }
 pub type Trip {
   start: Node,
   pub readonly stops: List<Stop> = [],
-  legs: List<Int> = [],  // the battery to drive to each stop, and then back out
+  pub readonly legs: List<Int> = [],  // the battery to drive to each stop, and then back out
   pub readonly battery: Int = 0,
   gets_out: Bool = false,
 }
