@@ -39,7 +39,13 @@ pub type Navigator {
   placed_in: List<Int>,      // for each radio, the last search in which it was in place
   last_heard: List<Radio?>,  // for each node, a radio that it's known to link to
   queue: Heap<Candidate> = Heap(),
+  // The nodes visited and the links worked out. Unlike a time, this is the same in every run.
+  pub readonly work: Int = 0,
+  pub work_limit: Int = Int.max_value(),
 }
+
+// A search that uses this navigator should then stop, and return the best that it has.
+pub fn Navigator.is_over_limit(self) -> Bool { @work >= @work_limit }
 
 pub fn Navigator.new(site: Site, terrain: Terrain) -> Navigator {
   nodes = terrain.spots.size
@@ -76,6 +82,7 @@ pub inline fn Navigator.has_contact(edit self, radios: [Radio], node: Node) -> B
   for placed in reverse radios {
     if @links[placed].is_empty() { @make_room_for(placed) }
     if @links[placed][node] is :unknown {
+      @work += 1
       @links[placed][node] = if @reaches(placed, node) { :linked } else { :dead }
     }
 
@@ -153,6 +160,7 @@ pub fn Navigator.costs_from(
   if target.distances[from] > limit { return reached }
   @begin_search(radios, from)
   while @queue.pop(goes_before) is some(here) {
+    @work += 1
     if here.cost > @visits[here.node].cost { continue }
     reached.push((here.node, here.cost))
     for exit in terrain.exits[here.node] {
@@ -196,6 +204,7 @@ fn Navigator.search(
 
   @begin_search(radios, start)
   while @queue.pop(goes_before) is some(here) {
+    @work += 1
     if here.node == end { return Found { start, end, cost: here.cost } }
     if here.cost > @visits[here.node].cost { continue }
     for exit in terrain.exits[here.node] {

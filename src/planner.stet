@@ -7,7 +7,7 @@ import ./plan { is_safe, keeps_margin, only_drives }
 import ./reach { is_cut_off, round_trip, takes_at_least }
 import ./search { Goal, improve, searches }
 import ./site { Decibels, Site }
-import ./spare_relays
+import ./spare_relays { Effort }
 import ./terrain { Terrain, is_survey, survey }
 import ./trip { Trip }
 import ./way_out { Stranded, WayOut, is_true_reason, needs_new_relays }
@@ -96,7 +96,7 @@ fn own_trip(site: Site, terrain: Terrain, retreat: Trip, room: Size, rounds: Int
 
   if (try round_trip(site, terrain, room)) > site.robot.usable_battery() { return none }
   goal = Goal { rooms: [room], relay_limit: Int.max_value() }
-  run_search(site, terrain, goal, retreat, room, rounds.ceil_div(20))
+  run_search(site, terrain, goal, retreat, room, rounds.ceil_div(20)).trip
 }
 
 fn best_trip(site: Site, terrain: Terrain, retreat: Trip, own_trips: [Trip?], rounds: Int) -> Trip {
@@ -110,13 +110,16 @@ fn best_trip(site: Site, terrain: Terrain, retreat: Trip, own_trips: [Trip?], ro
   // The searches start from different rooms, spread from the easiest to the hardest. So the plan is
   // never worse than the best trip to a single room.
   starts.sort_with((a, b) => a.rank() > b.rank())
-  trips = parallel.filled_by(searches, seed => {
+  results = parallel.filled_by(searches, seed => {
     run_search(site, terrain, goal, starts[seed * starts.size / searches], seed, rounds)
   })
 
-  best = trips.max_by(trip => trip.rank()) else panic("there's at least one search")
-  spare_relays.spend(site, terrain, goal, best, rounds)
+  best = results.max_by(found => found.trip.rank()) else panic("there's at least one search")
+  effort = Effort { rounds: rounds * searches, work: results.sum(found => found.work) }
+  spare_relays.spend(site, terrain, goal, best.trip, effort)
 }
+
+data Searched { trip: Trip, work: Int }
 
 fn run_search(
   site: Site,
@@ -125,9 +128,10 @@ fn run_search(
   start: Trip,
   seed: Int,
   rounds: Int,
-) -> Trip {
+) -> Searched {
   var navigator = Navigator(site, terrain), rng = random.new(seed)
-  improve(edit navigator, edit rng, goal, start, rounds)
+  trip = improve(edit navigator, edit rng, goal, start, rounds)
+  Searched { trip, work: navigator.work }
 }
 
 fn to_plan(site: Site, terrain: Terrain, trip: Trip, leeway: Leeway = Leeway {}) -> Plan {

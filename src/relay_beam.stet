@@ -104,6 +104,7 @@ fn Search.pass(edit self, edit navigator: Navigator, edit rng: Rng, width: Int) 
 // Returns the cells that the robot can get to after a layout's last drop, each with its battery
 // from there. If the end is one, the layout may be the best so far.
 fn Search.try_layout(edit self, edit navigator: Navigator, layout: Layout) -> List<(Node, Int)> {
+  if navigator.is_over_limit() { @tries_left = 0 }
   if @tries_left == 0 { return [] }
   @tries_left -= 1
   var radios = copy @crossing.radios

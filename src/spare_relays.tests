@@ -2,7 +2,7 @@ import ./helpers { site_of }
 import ./terrain { survey }
 
 // Spends the relays of a trip that inspects room A, and so far drops none.
-fn rank_after(supplies: Str, floor: Str) -> (Int, Int, Int) {
+fn rank_after(supplies: Str, floor: Str, work: Int = 1_000_000) -> (Int, Int, Int) {
   site = site_of("weakest_signal -50, {supplies}", [floor])
   terrain = survey(site)
   var navigator = Navigator(site, terrain)
@@ -12,7 +12,7 @@ fn rank_after(supplies: Str, floor: Str) -> (Int, Int, Int) {
     relay_limit: site.robot.relays,
   }
 
-  spend(site, terrain, goal, trip, 600).rank()
+  spend(site, terrain, goal, trip, Effort { rounds: 4800, work }).rank()
 }
 
 test "spare relays go to one room after another, while they and the battery last" {
@@ -25,4 +25,8 @@ test "spare relays go to one room after another, while they and the battery last
 
 test "a room that the same new relay serves is inspected too" {
   expect rank_after("relays 1, battery 99", "@A...BC") == (3, -1, -12)
+}
+
+test "a main search that did little work leaves little for this" {
+  expect rank_after("relays 1, battery 99", "@A...BC", work: 100) == (1, 0, -2)
 }
