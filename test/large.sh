@@ -1,7 +1,7 @@
 #!/bin/sh
 # Plans a building of three floors of 37 by 61 cells, with 30 rooms, and works the printed steps out
 # again from the site file, without using any of the program's code. Then does so with a margin,
-# for a plan from partway through it, and for the examples.
+# for plans from inside it, and for the examples.
 set -eu
 folder=$(dirname "$0")
 
@@ -70,6 +70,24 @@ check partway rest
 "$PROGRAM" partway $figures --effort 2 --steps --margin 45 > rest
 grep -q '^Warning: no way out was found that keeps the margin' rest
 check partway rest
+
+# A robot that's upstairs needs new relays to get out. No margin strands it either.
+upstairs() {
+  sed -e 's/^relays 8/relays 3/' -e "s/^battery 900/battery $1/" site > upstairs
+  printf 'robot 2,21,2\nblocked # 1,21,7\nmargin %s\n' "$2" >> upstairs
+  "$PROGRAM" upstairs --relays 3 --battery "$1" --effort 2 --steps --margin 45 > rest 2> refusal
+}
+
+upstairs 900 10
+grep -q '^Warning: .* with 10.0 dB to spare' rest
+check upstairs rest
+
+# With too little battery it's told what getting out takes, and that and the reserve are enough.
+if upstairs 100 0; then echo "50 battery got the robot out"; exit 1; fi
+cost=$(sed -n 's/.*the best one found takes \([0-9]*\) battery, and 50 can be used$/\1/p' refusal)
+[ "$cost" -gt 50 ]
+upstairs $((cost + 50)) 0
+check upstairs rest
 
 examples=$folder/../examples
 "$PROGRAM" "$examples/school.txt" --steps > school
