@@ -20,8 +20,8 @@ None.
 7. Every link in each step's chain has the margin to spare above `weakest_signal`, and exactly that
    much is enough. Only rule 6 overrides this, for a route from inside that inspects no room, and
    warns. It drops no relay if those already down can bring the robot out.
-8. A margin never changes the strength that's reported for a link. With no margin, or 0, the output
-   is what it was before there were margins, and comes as fast.
+8. A margin never changes the strength that's reported for a link. A margin of 0 gives the same
+   output as none, and as fast.
 9. A refusal never names a way out that would fit the battery.
 
 ## Other rules that a user would notice

@@ -16,10 +16,10 @@ the best plan, and `--effort 100` searches ten times as long as usual. With 8 re
 times as long, so use `--effort 1` or larger cells beyond that. The same file and options always
 give the same plan.
 
-If a plan would bring relays home and miss a room, a second search tries to reach it with those.
-
-The reason for a missed room comes from a short search. If "no route was found" to a room that
-matters, ask for it alone with `--rooms`, which gives it the whole search.
+If a plan would bring relays home and miss a room, a second search tries to reach the room with
+those. That may miss a route too, and the reason for a missed room comes from a short search. If "no
+route was found" to a room that matters, ask for it alone with `--rooms`, which gives it the whole
+search.
 
 It exits with 0 if it printed a plan, even one that misses rooms, with 2 for a mistake in the input,
 with 3 if the output couldn't be written, and with 4 if the robot has no safe way out.
@@ -107,9 +107,9 @@ working chain serves nobody until a new relay joins it up. One in a blocked cell
 its number, and never serves.
 
 A margin never strands a robot. If no way out is found that keeps the margin, the plan only drives
-out, and inspects no room. If the relays already down can bring the robot out, it drops none, and has
-as much to spare as they and the battery allow. If they can't, it has the most to spare that can be
-found with new ones, then the fewest relays, and then the least battery. A `Warning:` line in the
+out, and inspects no room. If the relays already down can bring the robot out, it drops none, and
+has as much to spare as they and the battery allow. If they can't, it has the most to spare that can
+be found with new ones, then the fewest relays, and then the least battery. A `Warning:` line in the
 summary gives what it has to spare. Pass that as `--margin` to plan for rooms too.
 
 If getting out takes new relays, the search looks for such a route. With no safe way out, it prints
@@ -120,15 +120,14 @@ no plan, and gives the first of these that applies:
 3. `getting out takes at least 9 battery, and 8 can be used`, by the cheapest drive, whatever the
    signal
 4. `no way out was found that keeps contact`. The relays already down aren't enough, but the search
-   may have missed a way with new ones, so try `--effort 100`. If it found a way that takes the
-   relays carried but too much battery, the message goes on: `the best one found takes 11 battery,
-   and 10 can be used`. That way needn't keep the margin. To take it, lower the file's `reserve`.
+   may have missed a way with new ones, so try `--effort 100`. If it found a way that the relays
+   allow and the battery doesn't, it adds `the best one found takes 11 battery, and 10 can be used`.
+   That way needn't keep the margin. To spend the reserve on it, lower the file's `reserve`.
 
 ## What's proved and what's tested
 
 The proofs start after the file and the options are read, and stop before the plan is turned into
-text. They go by the estimated strengths above, and can't say whether those fit a real
-building.
+text. They go by the estimated strengths above, and can't say whether those fit a real building.
 
 **Checked on every run, by a proved checker.** Every route goes through a checker (src/plan.stet),
 and the program stops rather than print one that's refused. It's proved that a report is only
@@ -154,7 +153,8 @@ A step is a whole move, so contact is checked in each cell, and not between two.
   spare. A way out that drops new relays might.
 - If the planner says that the robot has no contact, or that no passage leads out, that's so. If it
   says that getting out takes at least some battery, every way out takes that much, and that's more
-  than can be used.
+  than can be used. If it gives the battery for the best way out that it found, that's more than can
+  be used too.
 - At each step, no chain through the relays that are down has a stronger weakest link than the one
   in the plan.
 - Each room that was to be done is either inspected or listed as out of reach, and never both.
@@ -174,15 +174,21 @@ A step is a whole move, so contact is checked in each cell, and not between two.
   and without a margin, which its radio model ignores, and checks the warning.
 - test/large.sh works out every step's position, battery and links again from the site file, for the
   example and for three floors of 37 by 61 cells, each from the entrance and from partway, and
-  with a margin.
+  with a margin. It also replays ways out of those floors that take new relays.
 - The loss for distance, against exact arithmetic and on generated buildings.
 - That the model charges for each wall cell whose middle a link goes through, however high the
   radios are held.
 - That a certain reason is given wherever one applies, with the exact figure, and that a room's own
   trip keeps the margin, and takes the relays and battery that are stated. "No route was found"
   doesn't mean that there's none.
-- That a robot with no way out is given the first reason that applies, with the exact figure.
+- That a robot with no way out is given the first reason that applies, with the exact figure. If
+  it's told the cost of the best way found, that much battery gets it a plan, and on 60 small
+  buildings no way out takes less.
+- That a robot that gets a plan with no margin gets one with any margin, when it takes new relays.
 - That the search finds good routes, and ways out that take new relays. On 180 small buildings, its
   plan is compared with the best of all possible routes. 60 of those have relays already down, and
   in 60 more the robot can't get out without new ones. Another 180 have a margin, with the robot
-  inside in 120, where the margin has to be kept if any route can keep it.
+  inside in 120, where the plan has to keep as much of it as the rules above allow.
+- That the search does well at a real size. In 300 buildings of 15 by 27 cells, a robot with just
+  the relays and battery of a known way out gets a plan. In 200 of 11 by 41, with ample battery, no
+  room is missed that one or two of the relays brought home would reach.

@@ -190,7 +190,7 @@ pub fn find(site: Site, terrain: Terrain, rounds: Int) -> WayOut {
     return WayOut { trip, leeway: Leeway { shortfall } }
   }
 
-  // This is the very search that's made with no margin, so a margin can't change who's refused.
+  // This is the very search that's made with no margin, so no robot is refused for its margin.
   margin = site.radio.margin
   if margin > 0 {
     found = best_way(site.with_margin_less(margin), terrain, rounds)
