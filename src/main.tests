@@ -478,15 +478,43 @@ test "from inside, there's a plan if the relays that are down allow one, or else
       expect result.stderr == ""
       _ = rehearse(drawing, room_symbols, result.stdout)
     } else {
-      expect run_command("- --effort 1 {figures} --margin 0", input: drawing.site_text()) == result
       check_not_found(drawing, direct, result)
     }
   })
 }
 
+test "with just the battery for a drive that loses contact, a cost that's named gets a plan"
+    with scenarios {
+  set_time_limit(120s)
+  var rng = random.new(each(0..40))
+  loop {
+    var drawing = random_drawing(edit rng)
+    drawing.leave_relays(edit rng)
+    drawing.put_robot_inside(edit rng)
+    (start, entrance) = (drawing.start(), drawing.find('@'))
+    least = drawing.cheapest_drive(start, entrance, _ => true) else continue
+    direct = drawing.cheapest_drive(start, entrance, spot => drawing.has_contact(spot))
+    if direct == least or not drawing.has_contact(start) { continue }
+
+    if rng.chance(0.5) { drawing.ask_for_margin(edit rng) }
+    drawing.robot.battery = drawing.robot.reserve + least
+    command = "- --effort 1 --relays {drawing.robot.relays} --battery {drawing.robot.battery}"
+    with_tool(() => {
+      result = run_command(command, input: drawing.site_text())
+      if result.exit_code != 0 { check_not_found(drawing, direct, result) }
+    })
+
+    return
+  }
+}
+
 // `direct` is the cheapest drive out through the relays already down. A cost that's named has to be
 // no more than that, too much for the battery, and enough for a plan.
 fn check_not_found(drawing: Drawing, direct: Int?, result: CommandResult) {
+  command = "- --effort 1 --steps --relays {drawing.robot.relays} --battery"
+  expect run_command("{command} {drawing.robot.battery} --margin 0", input: drawing.site_text())
+    == result
+
   (_, some(rest)) = result.stderr.cut_text(" takes ") else {
     expect result == stranded("no way out was found that keeps contact") and direct is none
     return
@@ -498,8 +526,7 @@ fn check_not_found(drawing: Drawing, direct: Int?, result: CommandResult) {
 
   var charged = copy drawing
   charged.robot.battery = drawing.robot.reserve + cost
-  figures = "--relays {charged.robot.relays} --battery {charged.robot.battery}"
-  again = run_command("- --effort 1 --steps {figures}", input: charged.site_text())
+  again = run_command("{command} {charged.robot.battery}", input: charged.site_text())
   expect again.exit_code == 0
   _ = rehearse(charged, room_symbols, again.stdout)
 }
