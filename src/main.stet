@@ -12,8 +12,8 @@ import ./way_out { needs_new_relays }
 // Plans a rescue robot's route through a building, and where it should drop its radio relays.
 data Options {
   site: cli.FileOrDash,  // the site file, or - for standard input
-  relays: Amount?,       // carry this many relays, whatever the file says (required from inside)
-  battery: Amount?,      // start with this much battery, whatever the file says (likewise)
+  relays: Amount?,       // carry this many relays, whatever the file says; needed from inside
+  battery: Amount?,      // have this much battery, whatever the file says; needed from inside
   margin: Margin?,       // keep this many dB to spare on every link, whatever the file says
   rooms: List<Symbols>,  // plan only for the rooms with these symbols, as in --rooms ABD
   effort: Effort = 10,   // how long to search: 1 is quick, and 100 may find a better plan
