@@ -159,7 +159,7 @@ fn least_shortfall(site: Site, terrain: Terrain) -> Margin? {
   low
 }
 
-// Keeps the margin if it can. If not, the margin gives way, since it mustn't strand a robot (rule 6
+// Keeps the margin if it can. If not, the margin gives way, since it mustn't strand a robot (rule 7
 // in NOTES.md).
 pub fn find(site: Site, terrain: Terrain, rounds: Int) -> WayOut {
   proved require is_survey(site, terrain)
