@@ -3,27 +3,24 @@ import random
 import server/scenarios { CommandResult, run_command, start_command }
 import ./drawing { Drawing, position, random_drawing, room_symbols }
 import ./rehearsal { rehearse }
-
-const flat = """
-  relays 1
-  battery 30
-  reserve 5
-  material # 30 concrete
-  room A Baño
-  room B Bodega
-  floor Planta baja
-    @..#B
-    ##A##
-  end
-
-  """
+import ./samples { broken_chain, fallen_behind, flat, hall, legend }
 
 fn with_tool(scene: fn()) {
   scenarios.run(main, autostart: false, files: [("flat", flat)], scene)
 }
 
+fn expect_plan(command: Str, site: Str, plan: Str) {
+  with_tool(() => {
+    expect run_command(command, input: site) == CommandResult { exit_code: 0, stdout: plan }
+  })
+}
+
 fn refusal(message: Str) -> CommandResult {
   CommandResult { exit_code: 2, stderr: "relays: {message}\n" }
+}
+
+fn stranded(message: Str) -> CommandResult {
+  CommandResult { exit_code: 4, stderr: "relays: {message}\n" }
 }
 
 test "prints the plan for a file, or for standard input" with scenarios {
@@ -127,12 +124,6 @@ test "the printed plan can be carried out on the drawing, whatever the options" 
   })
 }
 
-fn expect_plan(command: Str, site: Str, plan: Str) {
-  with_tool(() => {
-    expect run_command(command, input: site) == CommandResult { exit_code: 0, stdout: plan }
-  })
-}
-
 test "a second trip uses the relays that the first left" with scenarios {
   site = """
     relays 2
@@ -160,8 +151,7 @@ test "a second trip uses the relays that the first left" with scenarios {
       1       5         10        15        20
     1 @ * * * R1* * * * R2* * * * R3* * * * B
 
-    @  entrance   ^  stairs   *  route   R1 relay 1 (A1 if it's in room A)   !! blocked passage
-    A  inspected room   A! room out of reach   ~  no signal, even with every relay in place
+    {legend}
 
     Route (north is the top of the map, and positions are floor,row,column)
       Start at the entrance, 1,1,1.
@@ -185,22 +175,6 @@ test "a second trip uses the relays that the first left" with scenarios {
   expect_plan("-", site, plan)
 }
 
-const broken_chain = """
-  relays 1
-  battery 40
-  weakest_signal -54
-  material # 25 concrete
-  material % 0 rubble
-  room A Aula
-  blocked % 1,2,6
-  dropped 1,2,6 1,1,11 1,1,23
-  floor
-    @..............A.........
-    #####.###################
-  end
-
-  """
-
 test "a new relay joins up one that has no chain, and a buried one never serves" with scenarios {
   plan = """
     Rooms:   1 of 1 inspected
@@ -214,8 +188,7 @@ test "a new relay joins up one that has no chain, and a buried one never serves"
     2 ##########!!######################################
     R1 is at 1,2,6, under another mark.
 
-    @  entrance   ^  stairs   *  route   R1 relay 1 (A1 if it's in room A)   !! blocked passage
-    A  inspected room   A! room out of reach   ~  no signal, even with every relay in place
+    {legend}
 
     Route (north is the top of the map, and positions are floor,row,column)
       Start at the entrance, 1,1,1.
@@ -270,8 +243,7 @@ test "a route from inside may go further in, and inspect a room again" with scen
       1       5         10        15        20
     1 @ * * A R2* * * * R1* * B . . ~ ~ ~ ~ ~ ~ ~ D!
 
-    @  entrance   ^  stairs   *  route   R1 relay 1 (A1 if it's in room A)   !! blocked passage
-    A  inspected room   A! room out of reach   ~  no signal, even with every relay in place
+    {legend}
 
     Route (north is the top of the map, and positions are floor,row,column)
       Start at 1,1,8.
@@ -296,29 +268,6 @@ test "a route from inside may go further in, and inspect a room again" with scen
   expect_plan("- --rooms ABD --relays 0 --battery 30", site, plan)
 }
 
-const fallen_behind = """
-  relays 1
-  battery 30
-  reserve 10
-  drop_cost 2
-  weakest_signal -70
-  material # 25 concrete
-  material % 12 rubble
-  room C Cocina
-  blocked % 1,2,5  // it fell behind the robot
-  dropped 1,2,8
-  inspected C
-  robot 1,4,8
-  floor Planta baja
-    #########
-    @.......#
-    #.#####.#
-    #......C#
-    #########
-  end
-
-  """
-
 test "a new relay is dropped to get out, once the passage behind has fallen" with scenarios {
   plan = """
     Rooms:   0 of 0 inspected
@@ -334,8 +283,7 @@ test "a new relay is dropped to get out, once the passage behind has fallen" wit
     4 ##* * * * * * R2##
     5 ##################
 
-    @  entrance   ^  stairs   *  route   R1 relay 1 (A1 if it's in room A)   !! blocked passage
-    A  inspected room   A! room out of reach   ~  no signal, even with every relay in place
+    {legend}
 
     Route (north is the top of the map, and positions are floor,row,column)
       Start at 1,4,8.
@@ -352,10 +300,6 @@ test "a new relay is dropped to get out, once the passage behind has fallen" wit
 
     """
   expect_plan("- --relays 1 --battery 30", fallen_behind, plan)
-}
-
-fn stranded(message: Str) -> CommandResult {
-  CommandResult { exit_code: 4, stderr: "relays: {message}\n" }
 }
 
 test "with no safe way out, the first reason that applies is given with 4" with scenarios {
@@ -422,8 +366,7 @@ test "a robot whose line names the entrance needs neither figure" with scenarios
       1       5
     1 @ * * R1* * A
 
-    @  entrance   ^  stairs   *  route   R1 relay 1 (A1 if it's in room A)   !! blocked passage
-    A  inspected room   A! room out of reach   ~  no signal, even with every relay in place
+    {legend}
 
     Route (north is the top of the map, and positions are floor,row,column)
       Start at the entrance, 1,1,1.
@@ -531,22 +474,6 @@ fn check_not_found(drawing: Drawing, direct: Int?, result: CommandResult) {
   _ = rehearse(charged, room_symbols, again.stdout)
 }
 
-const hall = """
-  relays 2
-  battery 40
-  reserve 5
-  drop_cost 2
-  inspect_cost 3
-  cell_size 2.5
-  weakest_signal -65
-  margin 6
-  room A Aula
-  floor
-    @.....A
-  end
-
-  """
-
 test "a negative or malformed margin is refused, in the file or as an option" with scenarios {
   with_tool(() => {
     expect run_command(each("-", "- --margin 1"), input: hall.replace("margin 6", "margin -1"))
@@ -587,8 +514,7 @@ test "a margin may cost a relay" with scenarios {
       1       5
     1 @ * * R1* * A
 
-    @  entrance   ^  stairs   *  route   R1 relay 1 (A1 if it's in room A)   !! blocked passage
-    A  inspected room   A! room out of reach   ~  no signal, even with every relay in place
+    {legend}
 
     Route (north is the top of the map, and positions are floor,row,column)
       Start at the entrance, 1,1,1.
@@ -621,8 +547,7 @@ test "--margin overrides the file, exactly that much is enough, and 0 is none" w
       1       5
     1 @ * * * * * A
 
-    @  entrance   ^  stairs   *  route   R1 relay 1 (A1 if it's in room A)   !! blocked passage
-    A  inspected room   A! room out of reach   ~  no signal, even with every relay in place
+    {legend}
 
     Route (north is the top of the map, and positions are floor,row,column)
       Start at the entrance, 1,1,1.
@@ -653,8 +578,7 @@ test "a margin may cost a room, whose own trip keeps it too" with scenarios {
       1       5
     1 @ . . . . . A!
 
-    @  entrance   ^  stairs   *  route   R1 relay 1 (A1 if it's in room A)   !! blocked passage
-    A  inspected room   A! room out of reach   ~  no signal, even with every relay in place
+    {legend}
 
     Route (north is the top of the map, and positions are floor,row,column)
       Start at the entrance, 1,1,1.
@@ -697,8 +621,7 @@ test "a margin may cost battery, and the map's ~ is still for no chain at all" w
     3 * ##* * * *
     4 @ oo. . oo##
 
-    @  entrance   ^  stairs   *  route   R1 relay 1 (A1 if it's in room A)   !! blocked passage
-    A  inspected room   A! room out of reach   ~  no signal, even with every relay in place
+    {legend}
 
     Route (north is the top of the map, and positions are floor,row,column)
       Start at the entrance, 1,4,1.
@@ -742,8 +665,7 @@ test "a relay that's down without the margin is listed, and a new one strengthen
       1       5         10
     1 @ * * R2* * R1* * A
 
-    @  entrance   ^  stairs   *  route   R1 relay 1 (A1 if it's in room A)   !! blocked passage
-    A  inspected room   A! room out of reach   ~  no signal, even with every relay in place
+    {legend}
 
     Route (north is the top of the map, and positions are floor,row,column)
       Start at the entrance, 1,1,1.
@@ -799,8 +721,7 @@ test "a room that no relays give the margin has that as its reason" with scenari
       1
     1 ##B!^
 
-    @  entrance   ^  stairs   *  route   R1 relay 1 (A1 if it's in room A)   !! blocked passage
-    A  inspected room   A! room out of reach   ~  no signal, even with every relay in place
+    {legend}
 
     Route (north is the top of the map, and positions are floor,row,column)
       Start at the entrance, 1,1,1.
@@ -832,8 +753,7 @@ test "a margin doesn't strand a robot that can drive out in contact" with scenar
       1       5
     1 @ * * * * * A!
 
-    @  entrance   ^  stairs   *  route   R1 relay 1 (A1 if it's in room A)   !! blocked passage
-    A  inspected room   A! room out of reach   ~  no signal, even with every relay in place
+    {legend}
 
     Route (north is the top of the map, and positions are floor,row,column)
       Start at 1,1,6.
@@ -890,8 +810,7 @@ test "a margin doesn't strand a robot that a new relay can bring out" with scena
     2 ============*
     3 * * * R1* * *
 
-    @  entrance   ^  stairs   *  route   R1 relay 1 (A1 if it's in room A)   !! blocked passage
-    A  inspected room   A! room out of reach   ~  no signal, even with every relay in place
+    {legend}
 
     Route (north is the top of the map, and positions are floor,row,column)
       Start at 1,3,1.
@@ -915,74 +834,72 @@ test "a margin doesn't strand a robot that a new relay can bring out" with scena
   })
 }
 
-const long_way_round = """
-  relays 4
-  battery 70
-  drop_cost 2
-  material # 25 concrete
-  material = 8 brick
-  material % 12 rubble
-  robot 1,5,15
-  floor
-  #.......=......%..........
-  #.....%.=...=.......#####.
-  #.......=...........#.....
-  #.......=.....=.....#.....
-  @.......%........%..#.....
-  #.....%.=.....=.....#..%..
-  #.......=...........#.....
-  #####.###############.####
-  #...=.......=.......#.....
-  #...=.......=.....%.#.....
-  #.%.=...............#.....
-  #...=.......=.......#.....
-  #.##=.###.##=.======#.....
-  #...........=.............
-  end
-
-  """
-
 test "a robot with just the relays and battery for a way out gets a plan" with scenarios {
   set_time_limit(120s)
+  site = """
+    relays 4
+    battery 70
+    drop_cost 2
+    material # 25 concrete
+    material = 8 brick
+    material % 12 rubble
+    robot 1,5,15
+    floor
+    #.......=......%..........
+    #.....%.=...=.......#####.
+    #.......=...........#.....
+    #.......=.....=.....#.....
+    @.......%........%..#.....
+    #.....%.=.....=.....#..%..
+    #.......=...........#.....
+    #####.###############.####
+    #...=.......=.......#.....
+    #...=.......=.....%.#.....
+    #.%.=...............#.....
+    #...=.......=.......#.....
+    #.##=.###.##=.======#.....
+    #...........=.............
+    end
+
+    """
   with_tool(() => {
-    result = run_command("- --relays 4 --battery 70", input: long_way_round)
+    result = run_command("- --relays 4 --battery 70", input: site)
     expect result.exit_code == 0 and result.stdout.contains("\nBattery: 70 of 70 used")
   })
 }
 
-const nine_rooms = """
-  relays 6
-  battery 5000
-  material # 25 concrete
-  material = 4 brick
-  room A Sala A
-  room B Sala B
-  room C Sala C
-  room D Sala D
-  room E Sala E
-  room F Sala F
-  room G Sala G
-  room H Sala H
-  room I Sala I
-  floor
-  #########################################
-  #.=.........#D..#...#...=...#.....=.#..I#
-  #.=##.=.====#.==#.#.#...=.#.#...=.=.#.#.#
-  #.=...=.#...#.....#.....=.#.#.....=.....#
-  #.=...=.#.#.#.=.#.#.#.=.=.#.#====.=.#.==#
-  @E....=.....#...#A..#...=.#F#.#.....#...#
-  #.=====.#...#...#######.=.#.#.#...=.###.#
-  #.....=.#.........=...#.=.#.#.....=.#...#
-  #####.=.#####.==#.=...#.=.#.#######.#...#
-  #....H=.........#C...G....#....B........#
-  #########################################
-  end
-
-  """
-
 test "the last two relays go to the room that they can reach" with scenarios {
   set_time_limit(120s)
+  site = """
+    relays 6
+    battery 5000
+    material # 25 concrete
+    material = 4 brick
+    room A Sala A
+    room B Sala B
+    room C Sala C
+    room D Sala D
+    room E Sala E
+    room F Sala F
+    room G Sala G
+    room H Sala H
+    room I Sala I
+    floor
+    #########################################
+    #.=.........#D..#...#...=...#.....=.#..I#
+    #.=##.=.====#.==#.#.#...=.#.#...=.=.#.#.#
+    #.=...=.#...#.....#.....=.#.#.....=.....#
+    #.=...=.#.#.#.=.#.#.#.=.=.#.#====.=.#.==#
+    @E....=.....#...#A..#...=.#F#.#.....#...#
+    #.=====.#...#...#######.=.#.#.#...=.###.#
+    #.....=.#.........=...#.=.#.#.....=.#...#
+    #####.=.#####.==#.=...#.=.#.#######.#...#
+    #....H=.........#C...G....#....B........#
+    #########################################
+    end
+
+    """
   with_tool(() => {
-    expect run_command("-", input: nine_rooms).stdout.lines()[0] == "Rooms:   9 of 9 inspected"
+    expect run_command("-", input: site).stdout.lines()[0] == "Rooms:   9 of 9 inspected"
   })
 }

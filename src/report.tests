@@ -3,6 +3,7 @@ import ./drawing { Drawing, Heading, random_drawing, room_symbols }
 import ./helpers { at, site_of }
 import ./plan { Order, follow }
 import ./rehearsal { rehearse }
+import ./samples { legend }
 
 test "the whole report, for a route with two relays and stairs" {
   site = site_of(
@@ -39,8 +40,7 @@ test "the whole report, for a route with two relays and stairs" {
     1 ####^2####
     2 ####A ####
 
-    @  entrance   ^  stairs   *  route   R1 relay 1 (A1 if it's in room A)   !! blocked passage
-    A  inspected room   A! room out of reach   ~  no signal, even with every relay in place
+    {legend}
 
     Route (north is the top of the map, and positions are floor,row,column)
       Start at the entrance, 1,1,1.
