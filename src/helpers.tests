@@ -1,17 +1,28 @@
 import random
-import ./site { Site, Spot }
+import ./site { Robot, Site, Spot }
 import ./site_file
+import ./terrain { survey }
 
-// Makes a site from floors whose rows are separated by spaces. Each capital letter is a room, and
-// the walls are concrete (#, 30 dB), brick (=, 6 dB) and a drop that only stops the robot (_).
-pub fn site_of(settings: Str, floors: [Str]) -> Site {
+// Writes a site file from floors whose rows are separated by spaces. Each capital letter is a room,
+// and the walls are concrete (#, 30 dB), brick (=, 6 dB) and a drop that only stops the robot (_).
+pub fn site_text(settings: Str, floors: [Str]) -> Text {
   var text = "{settings.replace(", ", "\n")}\nmaterial # 30\nmaterial = 6\nmaterial _ 0\n"
   for letter in floors.join("").bytes.filter(byte => byte is 'A'..='Z').sorted() {
     text.add("room {Char(letter)} Room {Char(letter)}\n")
   }
 
   for floor in floors { text.add("floor\n{floor.replace(" ", "\n")}\nend\n") }
+  text
+}
+
+pub fn parsed(text: Str) -> Site {
   site_file.parse(text) catch e { panic("the test's site is wrong: {e.message}") }
+}
+
+pub fn site_of(settings: Str, floors: [Str]) -> Site { parsed(site_text(settings, floors)) }
+
+pub fn carrying(site: Site, relays: Int, battery: Int) -> Site {
+  Site { ..site, robot: Robot { ..site.robot, relays, battery } }
 }
 
 // Counts from 1, as a user does.
@@ -27,6 +38,12 @@ pub fn leave_relays(edit rng: random.Rng, edit site: Site) {
     index = site.index(site.dropped[0])
     site.tiles[index].ground = :blocked
   }
+}
+
+// Puts the robot in any cell that a passage leads to, with or without contact.
+pub fn put_robot_anywhere(edit rng: random.Rng, edit site: Site) {
+  spots = survey(site).spots
+  site.start = spots[rng.below(spots.size)]
 }
 
 // Makes a site of one or two floors, with scattered walls, three rooms and short-range radios.

@@ -1,8 +1,10 @@
 import ./drawing { random_drawing }
-import ./helpers { leave_relays, random_building, random_site, site_of }
+import ./helpers { carrying, leave_relays, parsed, put_robot_anywhere, random_building }
+import ./helpers { random_site, site_of }
 import ./network { Network }
 import ./radio
 import ./report
+import ./samples { ring }
 import ./site { Decibels, Robot, Spot }
 
 // The rooms inspected, the relays dropped and the battery used.
@@ -89,8 +91,7 @@ test "on small sites with relays already down, the plan is the best that there i
   var rng = random.new(each(0..60))
   var site = random_site(edit rng, 4, 6)
   leave_relays(edit rng, edit site)
-  spots = survey(site).spots
-  site.start = each(site.entrance, spots[rng.below(spots.size)])
+  if each(false, true) { put_robot_anywhere(edit rng, edit site) }
   expect best_found(site) == best_possible(site)
 }
 
@@ -109,11 +110,9 @@ fn site_with_stranded_robot(edit rng: random.Rng) -> Site {
   loop {
     var site = random_site(edit rng, 4, 6)
     leave_relays(edit rng, edit site)
-    spots = survey(site).spots
-    site.start = spots[rng.below(spots.size)]
+    put_robot_anywhere(edit rng, edit site)
     if Network(site).best_chain(site.start).weakest < site.radio.weakest_signal { continue }
-    robot = Robot { ..site.robot, relays: 0, battery: 999 }
-    if best_possible(Site { ..site, robot, rooms: [] }) is none { return site }
+    if best_possible(Site { ..carrying(site, 0, 999), rooms: [] }) is none { return site }
   }
 }
 
@@ -180,8 +179,7 @@ test "from inside, the margin is kept if it can be, and else given up only to ge
     site = site_with_stranded_robot(edit rng)
   } else {
     leave_relays(edit rng, edit site)
-    spots = survey(site).spots
-    site.start = spots[rng.below(spots.size)]
+    put_robot_anywhere(edit rng, edit site)
   }
 
   site.radio.margin = Decibels.units(1 + rng.below(80))
@@ -318,18 +316,15 @@ test "a relay that the robot can't drive to serves all the same" {
 }
 
 test "a relay is spent on a short way out only if the battery won't last for the long one" {
-  settings = "relays 1, weakest_signal -50, robot 1,1,9, dropped 1,4,1 1,5,3 1,5,6 1,5,8 1,3,9"
-  floor = "@........ ._______. ._______. ._______. ........."
-  expect planned("{settings}, battery 16", [floor]) == (0, 0, 16)
-  expect planned("{settings}, battery 15", [floor]) == (0, 1, 8)
+  (battery, expected) = each((16, (0, 0, 16)), (15, (0, 1, 8)))
+  site = parsed(ring("relays 1, battery {battery}, weakest_signal -50"))
+  expect score(site, make_plan(site, 100).plan) == expected
 }
 
 test "a way out that can't keep the margin keeps the most that the battery allows" {
-  settings = "weakest_signal -60, margin 12, robot 1,1,9, dropped 1,4,1 1,5,3 1,5,6 1,5,8 1,3,9"
-  floor = "@....A... ._______. ._______. ._______. ........."
   (supplies, expected, to_spare) =
     each(("relays 0, battery 16", (0, 0, 16), "10.4"), ("relays 0, battery 15", (0, 0, 8), "7.9"))
-  site = site_of("{settings}, {supplies}", [floor])
+  site = parsed(ring("weakest_signal -60, margin 12, {supplies}", top_row: "@....A..."))
   outcome = make_plan(site, 1)
   expect score(site, outcome.plan) == expected
   expect report.write(site, outcome, false).contains("drives out, with {to_spare} dB to spare.")

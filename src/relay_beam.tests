@@ -1,6 +1,7 @@
 import random
-import ./helpers { leave_relays, random_site, site_of }
+import ./helpers { leave_relays, parsed, put_robot_anywhere, random_site }
 import ./plan
+import ./samples { ring }
 import ./site { Site }
 import ./terrain { survey }
 import ./trip { drive }
@@ -20,11 +21,8 @@ fn layout_out(site: Site) -> Layout? {
   best_layout(edit navigator, edit rng, crossing, 100)
 }
 
-// The relays that are down cover the long way round, and one more covers the short way.
 fn relays_and_battery(supplies: Str) -> (Int, Int)? {
-  settings = "weakest_signal -50, drop_cost 2, robot 1,1,9, dropped 1,4,1 1,5,3 1,5,6 1,5,8 1,3,9"
-  floor = "@........ ._______. ._______. ._______. ........."
-  layout_out(site_of("{settings}, {supplies}", [floor]))
+  layout_out(parsed(ring("weakest_signal -50, drop_cost 2, {supplies}")))
     .map(best => (best.drops.size, best.battery))
 }
 
@@ -39,15 +37,14 @@ test "a layout is found again with just its battery, and is safe with that" (see
   var rng = random.new(seed)
   var site = random_site(edit rng, 5, 8)
   leave_relays(edit rng, edit site)
-  terrain = survey(site)
-  site.start = terrain.spots[rng.below(terrain.spots.size)]
+  put_robot_anywhere(edit rng, edit site)
   site.robot.battery = site.robot.reserve
   layout = layout_out(site) else return
 
   site.robot.battery += layout.battery
   expect layout_out(site) is some(again) and again.battery <= layout.battery
-  from_inside = survey(site)
-  var navigator = Navigator(site, from_inside)
+  terrain = survey(site)
+  var navigator = Navigator(site, terrain)
   trip = drive(edit navigator, layout.stops())
   steps = plan.follow(site, trip.orders(edit navigator)).steps
   expect steps.last()?.battery_left == site.robot.reserve

@@ -1,4 +1,5 @@
 // The sites and the text that several tests share.
+import ./helpers { site_text }
 
 // This is typed out apart from the one in floor_map.stet, so that a slip there shows.
 pub const legend = """
@@ -78,3 +79,12 @@ pub const fallen_behind = """
   end
 
   """
+
+// A passage goes round a hole, with the robot at the far end of its top row. The short way out
+// takes 8 moves, and has a link of -52.1 dBm unless a new relay is dropped. The long way takes 16,
+// and the five relays that are down keep it to -49.6 dBm.
+pub fn ring(settings: Str, top_row: Str = "@........") -> Text {
+  site_text("{settings}, robot 1,1,9, dropped 1,4,1 1,5,3 1,5,6 1,5,8 1,3,9", [
+    "{top_row} ._______. ._______. ._______. .........",
+  ])
+}
