@@ -5,85 +5,15 @@ import ./network { Network }
 import ./radio
 import ./report
 import ./samples { ring }
-import ./site { Decibels, Robot, Spot }
-
-// The rooms inspected, the relays dropped and the battery used.
-fn score(site: Site, plan: Plan) -> (Int, Int, Int) {
-  (
-    site.rooms.size - plan.missed_rooms(site).size,
-    plan.steps.count(step => step.order is some(:drop)),
-    site.robot.battery - plan.steps[plan.steps.size - 1].battery_left,
-  )
-}
-
-// Relays and rooms are sets of bits. A relay's bit is its cell's index, so a site has to be small.
-data State { cell: Int, relays: u64, rooms: u64 }
-
-// Returns the cells whose radios have a working chain, by passing it on until nothing changes.
-fn serving(site: Site, heard: [u64], new_relays: u64) -> u64 {
-  var bits = new_relays | (1 << site.index(site.entrance))
-  for _ in site.dropped {
-    for spot in site.dropped {
-      cell = site.index(spot)
-      if site.is_passable(spot) and (heard[cell] & bits) != 0 { bits |= 1 << cell }
-    }
-  }
-
-  bits
-}
-
-// Finds the best score there is, by trying every move, drop and inspection from every state. It's
-// none if the robot can't get out with the margin.
-fn best_possible(site: Site) -> (Int, Int, Int)? {
-  robot = site.robot
-  spots = site.spots()
-  home = site.index(site.entrance)
-  heard = spots.map(spot => {
-    var bits: u64 = 0
-    for cell, other in spots {
-      to_spare = radio.strength(site, spot, other) - site.radio.weakest_signal
-      bits |= u64(Int(to_spare >= site.radio.margin)) << cell
-    }
-
-    bits
-  })
-
-  var best: (Int, Int, Int)? = none, done = Set<State>(), queue = Heap<(Int, Int, u64, u64)>()
-  queue.push((0, site.index(site.start), 0, 0), (a, b) => a < b)
-  while queue.pop((a, b) => a < b) is some((used, cell, relays, rooms)) {
-    if used > robot.battery - robot.reserve { break }
-    if (heard[cell] & serving(site, heard, relays)) == 0 { continue }
-    if not done.add(State { cell, relays, rooms }) { continue }
-    dropped = Int(relays.count_ones())
-    rank = (Int(rooms.count_ones()), -dropped, -used)
-    if cell == home { best = max(best else rank, rank) }
-
-    if dropped < robot.relays {
-      queue.push((used + robot.drop_cost, cell, relays | (1 << cell), rooms), (a, b) => a < b)
-    }
-
-    if site.rooms.find_where(room => room.spot == spots[cell]) is some(room) {
-      queue.push((used + robot.inspect_cost, cell, relays, rooms | (1 << room)), (a, b) => a < b)
-    }
-
-    for next, spot in spots {
-      cost = site.move_cost(spots[cell], spot) else continue
-      queue.push((used + cost, next, relays, rooms), (a, b) => a < b)
-    }
-  }
-
-  best.map(rank => (rank.0, -rank.1, -rank.2))
-}
+import ./scoring { default_rounds, planned, score }
+import ./site { Decibels, Robot }
+import ./solver { best_from_inside, best_possible }
 
 test "on small sites, the plan is the best that there is" {
   set_time_limit(120s)
   var rng = random.new(each(0..60))
   site = random_site(edit rng, 4, 6)
-  expect score(site, make_plan(site, 300).plan) == best_possible(site)
-}
-
-fn best_found(site: Site) -> (Int, Int, Int)? {
-  score(site, (make_plan(site, 300) catch _ { return none }).plan)
+  expect planned(site, 300) == best_possible(site)
 }
 
 test "on small sites with relays already down, the plan is the best that there is" {
@@ -92,7 +22,7 @@ test "on small sites with relays already down, the plan is the best that there i
   var site = random_site(edit rng, 4, 6)
   leave_relays(edit rng, edit site)
   if each(false, true) { put_robot_anywhere(edit rng, edit site) }
-  expect best_found(site) == best_possible(site)
+  expect planned(site, 300) == best_possible(site)
 }
 
 test "on small sites with a margin, the plan is the best that keeps it" {
@@ -101,7 +31,7 @@ test "on small sites with a margin, the plan is the best that keeps it" {
   var site = random_site(edit rng, 4, 6)
   if rng.chance(0.5) { leave_relays(edit rng, edit site) }
   site.radio.margin = Decibels.units(1 + rng.below(80))
-  expect best_found(site) == best_possible(site)
+  expect planned(site, 300) == best_possible(site)
 }
 
 // Draws sites until the robot has contact and an open passage, but can't get out without new
@@ -121,12 +51,12 @@ test "where getting out takes new relays, the plan is the best there is, even wi
   var rng = random.new(each(0..60))
   var site = site_with_stranded_robot(edit rng)
   best = best_possible(site)
-  expect best_found(site) == best
+  expect planned(site, 300) == best
 
-  (_, relays, battery) = best else return
+  (_, relays, battery) = best?.score else return
   site.robot.relays = relays
   site.robot.battery = site.robot.reserve + battery
-  expect best_found(site) == best
+  expect planned(site, 300) == best
 }
 
 test "a robot that's short of battery is told the least that any way out takes" {
@@ -135,7 +65,7 @@ test "a robot that's short of battery is told the least that any way out takes" 
   var site = Site { ..site_with_stranded_robot(edit rng), rooms: [] }
   site.robot.battery = 999
   var least: Int? = none
-  while best_possible(site) is some((_, _, battery)) {
+  while best_possible(site)?.score is some((_, _, battery)) {
     least = battery
     site.robot.battery = site.robot.reserve + battery - 1
   }
@@ -147,28 +77,6 @@ test "a robot that's short of battery is told the least that any way out takes" 
   }
 
   panic("there's no way out")
-}
-
-// Returns how much of the margin can be kept, and the best score with that. Short of all of it, the
-// robot inspects nothing, and only drops relays if it can't get out without them.
-fn best_from_inside(site: Site) -> (Decibels, (Int, Int, Int))? {
-  if best_possible(site) is some(best) { return (site.radio.margin, best) }
-  for relays in [0, site.robot.relays] {
-    var bare = Site { ..site, robot: Robot { ..site.robot, relays }, rooms: [] }
-    if best_possible(bare.with_margin_less(site.radio.margin)) is none { continue }
-    loop {
-      bare.radio.margin -= 0.1
-      if best_possible(bare) is some(best) { return (bare.radio.margin, best) }
-    }
-  }
-
-  none
-}
-
-fn found_from_inside(site: Site) -> (Decibels, (Int, Int, Int))? {
-  plan = (make_plan(site, 300) catch _ { return none }).plan
-  weakest = try plan.steps.map(step => step.chain.weakest).min()
-  (min(weakest - site.radio.weakest_signal, site.radio.margin), score(site, plan))
 }
 
 test "from inside, the margin is kept if it can be, and else given up only to get out" {
@@ -183,12 +91,10 @@ test "from inside, the margin is kept if it can be, and else given up only to ge
   }
 
   site.radio.margin = Decibels.units(1 + rng.below(80))
-  expect found_from_inside(site) == best_from_inside(site)
+  expect planned(site, 300) == best_from_inside(site)
   site.radio.weakest_signal -= site.radio.margin
-  expect found_from_inside(site) == best_from_inside(site)
+  expect planned(site, 300) == best_from_inside(site)
 }
-
-const default_rounds = 3000
 
 // Draws buildings until the robot has contact somewhere, far in, that it can't just drive out from.
 fn building_with_stranded_robot(edit rng: random.Rng) -> Site {
@@ -200,22 +106,18 @@ fn building_with_stranded_robot(edit rng: random.Rng) -> Site {
       network.best_chain(spot).weakest >= site.radio.weakest_signal
     }) else continue
 
-    if plan_with(site, 0, 5000, 1) is none { return site }
+    if planned(carrying(site, 0, 5000), 1) is none { return site }
   }
-}
-
-fn plan_with(site: Site, relays: Int, battery: Int, rounds: Int) -> Plan? {
-  robot = Robot { ..site.robot, relays, battery }
-  (make_plan(Site { ..site, robot }, rounds) catch _ { return none }).plan
 }
 
 // A short search settles most of these, which keeps the test quick.
 test "in a building, a robot that has just what some way out takes gets a plan" {
   set_time_limit(120s)
   var rng = random.new(each(0..300))
-  site = building_with_stranded_robot(edit rng)
-  (_, relays, battery) = score(site, plan_with(site, 9, 5000, 100) else return)
-  expect [10, default_rounds].any(rounds => plan_with(site, relays, battery, rounds) is not none)
+  var site = building_with_stranded_robot(edit rng)
+  (_, relays, battery) = planned(carrying(site, 9, 5000), 100)?.score else return
+  site = carrying(site, relays, battery)
+  expect [10, default_rounds].any(rounds => planned(site, rounds) is not none)
 }
 
 test "in a building, no margin strands a robot that gets a plan without one" {
@@ -223,13 +125,14 @@ test "in a building, no margin strands a robot that gets a plan without one" {
   var rng = random.new(each(0..100))
   var site = building_with_stranded_robot(edit rng)
   rounds = 1 + rng.below(20)
-  (_, relays, battery) = score(site, plan_with(site, 9, 5000, rounds) else return)
-  if plan_with(site, relays, battery, rounds) is none { return }
+  (_, relays, battery) = planned(carrying(site, 9, 5000), rounds)?.score else return
+  site = carrying(site, relays, battery)
+  if planned(site, rounds) is none { return }
 
   most = site.radio.signal_at_1m - site.radio.weakest_signal
   for margin in [0.1, Decibels.units(rng.below(most.units)), most] {
     site.radio.margin = margin
-    expect plan_with(site, relays, battery, rounds) is not none
+    expect planned(site, rounds) is not none
   }
 }
 
@@ -293,32 +196,31 @@ test "the search only proposes safe routes" (seed: u32) {
   _ = make_plan(random_site(edit rng, 6, 9), 10)
 }
 
-fn planned(settings: Str, floors: [Str]) -> (Int, Int, Int) {
-  site = site_of(settings, floors)
-  score(site, make_plan(site, 100).plan)
-}
-
 test "the only relay goes to the wing with more rooms" {
-  expect planned("relays 1, battery 99, weakest_signal -50", ["A...@...BC"]) == (2, 1, 10)
+  site = site_of("relays 1, battery 99, weakest_signal -50", ["A...@...BC"])
+  expect planned(site, 100)?.score == (2, 1, 10)
 }
 
 test "a near room is given up for two further ones" {
-  expect planned("relays 0, battery 10", ["A@...BC"]) == (2, 0, 10)
+  site = site_of("relays 0, battery 10", ["A@...BC"])
+  expect planned(site, 100)?.score == (2, 0, 10)
 }
 
 test "spare relays stay on the robot" {
-  expect planned("relays 1000000000, battery 1000000000", ["@..A"]) == (1, 0, 6)
+  site = site_of("relays 1000000000, battery 1000000000", ["@..A"])
+  expect planned(site, 100)?.score == (1, 0, 6)
 }
 
 test "a relay that the robot can't drive to serves all the same" {
   settings = "relays 0, battery 99, weakest_signal -52, dropped 1,3,4"
-  expect planned(settings, ["@.....A _______ ___.___"]) == (1, 0, 12)
+  site = site_of(settings, ["@.....A _______ ___.___"])
+  expect planned(site, 100)?.score == (1, 0, 12)
 }
 
 test "a relay is spent on a short way out only if the battery won't last for the long one" {
   (battery, expected) = each((16, (0, 0, 16)), (15, (0, 1, 8)))
   site = parsed(ring("relays 1, battery {battery}, weakest_signal -50"))
-  expect score(site, make_plan(site, 100).plan) == expected
+  expect planned(site, 100)?.score == expected
 }
 
 test "a way out that can't keep the margin keeps the most that the battery allows" {
@@ -341,11 +243,13 @@ test "a way out is found though its relays aren't where each would reach furthes
     ".=#=.###.=....",
     ".....#=.=.#=..",
   ].join(" ")
-  expect planned("{settings}, dropped 1,5,11 1,4,6 1,2,10", [floor]) == (0, 2, 27)
+  site = site_of("{settings}, dropped 1,5,11 1,4,6 1,2,10", [floor])
+  expect planned(site, 100)?.score == (0, 2, 27)
 }
 
 test "with nowhere to go, the robot stays at the entrance" {
-  expect planned("relays 1, battery 9", [each("@", "@#A", "@....A")]) == (0, 0, 0)
+  site = site_of("relays 1, battery 9", [each("@", "@#A", "@....A")])
+  expect planned(site, 100)?.score == (0, 0, 0)
 }
 
 fn misses(settings: Str, floor: Str) -> List<(Size, Reason)> {
