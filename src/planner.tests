@@ -1,139 +1,23 @@
+// Which rooms a plan inspects, and its reasons for the others. Getting out is in way_out.tests.
 import ./drawing { random_drawing }
-import ./helpers { carrying, leave_relays, parsed, put_robot_anywhere, random_building }
-import ./helpers { random_site, site_of }
-import ./network { Network }
+import ./helpers { leave_relays, put_robot_anywhere, random_building, random_site, site_of }
 import ./radio
 import ./report
-import ./samples { ring }
 import ./scoring { default_rounds, planned, score }
 import ./site { Decibels, Robot }
-import ./solver { best_from_inside, best_possible }
+import ./solver { best_possible }
 
-test "on small sites, the plan is the best that there is" {
-  set_time_limit(120s)
-  var rng = random.new(each(0..60))
-  site = random_site(edit rng, 4, 6)
-  expect planned(site, 300) == best_possible(site)
+fn misses(settings: Str, floor: Str) -> List<(Size, Reason)> {
+  make_plan(site_of(settings, [floor]), 100).misses.map(miss => (miss.room, miss.reason))
 }
 
-test "on small sites with relays already down, the plan is the best that there is" {
-  set_time_limit(120s)
-  var rng = random.new(each(0..60))
-  var site = random_site(edit rng, 4, 6)
-  leave_relays(edit rng, edit site)
-  if each(false, true) { put_robot_anywhere(edit rng, edit site) }
-  expect planned(site, 300) == best_possible(site)
-}
+fn with_one_room(site: Site, room: Size) -> Site { Site { ..site, rooms: [site.rooms[room]] } }
 
-test "on small sites with a margin, the plan is the best that keeps it" {
-  set_time_limit(120s)
-  var rng = random.new(each(0..60))
-  var site = random_site(edit rng, 4, 6)
-  if rng.chance(0.5) { leave_relays(edit rng, edit site) }
-  site.radio.margin = Decibels.units(1 + rng.below(80))
-  expect planned(site, 300) == best_possible(site)
-}
-
-// Draws sites until the robot has contact and an open passage, but can't get out without new
-// relays.
-fn site_with_stranded_robot(edit rng: random.Rng) -> Site {
-  loop {
-    var site = random_site(edit rng, 4, 6)
-    leave_relays(edit rng, edit site)
-    put_robot_anywhere(edit rng, edit site)
-    if Network(site).best_chain(site.start).weakest < site.radio.weakest_signal { continue }
-    if best_possible(Site { ..carrying(site, 0, 999), rooms: [] }) is none { return site }
-  }
-}
-
-test "where getting out takes new relays, the plan is the best there is, even with none to spare" {
-  set_time_limit(120s)
-  var rng = random.new(each(0..60))
-  var site = site_with_stranded_robot(edit rng)
-  best = best_possible(site)
-  expect planned(site, 300) == best
-
-  (_, relays, battery) = best?.score else return
-  site.robot.relays = relays
-  site.robot.battery = site.robot.reserve + battery
-  expect planned(site, 300) == best
-}
-
-test "a robot that's short of battery is told the least that any way out takes" {
-  set_time_limit(120s)
-  var rng = random.new(each(0..60))
-  var site = Site { ..site_with_stranded_robot(edit rng), rooms: [] }
-  site.robot.battery = 999
-  var least: Int? = none
-  while best_possible(site)?.score is some((_, _, battery)) {
-    least = battery
-    site.robot.battery = site.robot.reserve + battery - 1
-  }
-
-  site.radio.margin = each(0, 3)
-  _ = make_plan(site, 300) catch stranded {
-    expect stranded == :not_found(least) or (stranded is :too_far(battery) and battery == least)
-    return
-  }
-
-  panic("there's no way out")
-}
-
-test "from inside, the margin is kept if it can be, and else given up only to get out" {
-  set_time_limit(120s)
-  var rng = random.new(each(0..60))
-  var site = random_site(edit rng, 4, 6)
-  if each(false, true) {
-    site = site_with_stranded_robot(edit rng)
-  } else {
-    leave_relays(edit rng, edit site)
-    put_robot_anywhere(edit rng, edit site)
-  }
-
-  site.radio.margin = Decibels.units(1 + rng.below(80))
-  expect planned(site, 300) == best_from_inside(site)
-  site.radio.weakest_signal -= site.radio.margin
-  expect planned(site, 300) == best_from_inside(site)
-}
-
-// Draws buildings until the robot has contact somewhere, far in, that it can't just drive out from.
-fn building_with_stranded_robot(edit rng: random.Rng) -> Site {
-  loop {
-    var site = Site { ..random_building(edit rng, 15, 27), rooms: [] }
-    if rng.chance(0.5) { leave_relays(edit rng, edit site) }
-    network = Network(site)
-    site.start = survey(site).spots.last_where(spot => {
-      network.best_chain(spot).weakest >= site.radio.weakest_signal
-    }) else continue
-
-    if planned(carrying(site, 0, 5000), 1) is none { return site }
-  }
-}
-
-// A short search settles most of these, which keeps the test quick.
-test "in a building, a robot that has just what some way out takes gets a plan" {
-  set_time_limit(120s)
-  var rng = random.new(each(0..300))
-  var site = building_with_stranded_robot(edit rng)
-  (_, relays, battery) = planned(carrying(site, 9, 5000), 100)?.score else return
-  site = carrying(site, relays, battery)
-  expect [10, default_rounds].any(rounds => planned(site, rounds) is not none)
-}
-
-test "in a building, no margin strands a robot that gets a plan without one" {
-  set_time_limit(120s)
-  var rng = random.new(each(0..100))
-  var site = building_with_stranded_robot(edit rng)
-  rounds = 1 + rng.below(20)
-  (_, relays, battery) = planned(carrying(site, 9, 5000), rounds)?.score else return
-  site = carrying(site, relays, battery)
-  if planned(site, rounds) is none { return }
-
-  most = site.radio.signal_at_1m - site.radio.weakest_signal
-  for margin in [0.1, Decibels.units(rng.below(most.units)), most] {
-    site.radio.margin = margin
-    expect planned(site, rounds) is not none
-  }
+// Whether the report, with the room inspected or not, stops short of saying that it can't be done.
+fn leaves_hope(site: Site, outcome: Outcome, room: Size) -> Bool {
+  place = "at {site.rooms[room].spot.label()}: "
+  (_, some(reason)) = report.write(site, outcome, false).cut_text(place) else return true
+  reason.starts_with("it didn't fit in this trip") or reason.starts_with("no route was found")
 }
 
 // Returns the cells that the robot can get to, however much battery that takes, with these radios
@@ -175,25 +59,9 @@ fn wastes_relays(site: Site, heard: [List<Bool>], rounds: Int) -> Bool {
   misses.any(miss => terrain.rooms[miss.room] is some(room) and reach.has(room.node))
 }
 
-// A short search settles most of these too.
-test "in a building, no room is missed that the relays brought home would reach" {
-  set_time_limit(120s)
-  var rng = random.new(each(300..500))
-  site = random_building(edit rng, 11, 41)
-  spots = survey(site).spots
-  heard = spots.map(a => spots.map(b => radio.is_linked(site, a, b)))
-  expect [10, default_rounds].any(rounds => not wastes_relays(site, heard, rounds))
-
-  for room in 0..site.rooms.size {
-    alone = Site { ..with_one_room(site, room), robot: Robot { ..site.robot, relays: 2 } }
-    expect [10, default_rounds].any(rounds => not wastes_relays(alone, heard, rounds))
-  }
-}
-
-// `make_plan` panics if the search proposes a route that breaks a rule.
-test "the search only proposes safe routes" (seed: u32) {
-  var rng = random.new(seed)
-  _ = make_plan(random_site(edit rng, 6, 9), 10)
+test "with nowhere to go, the robot stays at the entrance" {
+  site = site_of("relays 1, battery 9", [each("@", "@#A", "@....A")])
+  expect planned(site, 100)?.score == (0, 0, 0)
 }
 
 test "the only relay goes to the wing with more rooms" {
@@ -217,43 +85,50 @@ test "a relay that the robot can't drive to serves all the same" {
   expect planned(site, 100)?.score == (1, 0, 12)
 }
 
-test "a relay is spent on a short way out only if the battery won't last for the long one" {
-  (battery, expected) = each((16, (0, 0, 16)), (15, (0, 1, 8)))
-  site = parsed(ring("relays 1, battery {battery}, weakest_signal -50"))
-  expect planned(site, 100)?.score == expected
+// `make_plan` panics if the search proposes a route that breaks a rule.
+test "the search only proposes safe routes" (seed: u32) {
+  var rng = random.new(seed)
+  _ = make_plan(random_site(edit rng, 6, 9), 10)
 }
 
-test "a way out that can't keep the margin keeps the most that the battery allows" {
-  (supplies, expected, to_spare) =
-    each(("relays 0, battery 16", (0, 0, 16), "10.4"), ("relays 0, battery 15", (0, 0, 8), "7.9"))
-  site = parsed(ring("weakest_signal -60, margin 12, {supplies}", top_row: "@....A..."))
-  outcome = make_plan(site, 1)
-  expect score(site, outcome.plan) == expected
-  expect report.write(site, outcome, false).contains("drives out, with {to_spare} dB to spare.")
+test "on small sites, the plan is the best that there is" {
+  set_time_limit(120s)
+  var rng = random.new(each(0..60))
+  site = random_site(edit rng, 4, 6)
+  expect planned(site, 300) == best_possible(site)
 }
 
-test "a way out is found though its relays aren't where each would reach furthest" {
-  settings = "relays 2, battery 27, drop_cost 2, weakest_signal -59, robot 1,6,5"
-  floor = [
-    "#.==....#.@.#.",
-    ".._..#......=.",
-    "##.._=...._..=",
-    "....#._..._=#_",
-    ".#.=..=.=...=#",
-    ".=#=.###.=....",
-    ".....#=.=.#=..",
-  ].join(" ")
-  site = site_of("{settings}, dropped 1,5,11 1,4,6 1,2,10", [floor])
-  expect planned(site, 100)?.score == (0, 2, 27)
+test "on small sites with relays already down, the plan is the best that there is" {
+  set_time_limit(120s)
+  var rng = random.new(each(0..60))
+  var site = random_site(edit rng, 4, 6)
+  leave_relays(edit rng, edit site)
+  if each(false, true) { put_robot_anywhere(edit rng, edit site) }
+  expect planned(site, 300) == best_possible(site)
 }
 
-test "with nowhere to go, the robot stays at the entrance" {
-  site = site_of("relays 1, battery 9", [each("@", "@#A", "@....A")])
-  expect planned(site, 100)?.score == (0, 0, 0)
+test "on small sites with a margin, the plan is the best that keeps it" {
+  set_time_limit(120s)
+  var rng = random.new(each(0..60))
+  var site = random_site(edit rng, 4, 6)
+  if rng.chance(0.5) { leave_relays(edit rng, edit site) }
+  site.radio.margin = Decibels.units(1 + rng.below(80))
+  expect planned(site, 300) == best_possible(site)
 }
 
-fn misses(settings: Str, floor: Str) -> List<(Size, Reason)> {
-  make_plan(site_of(settings, [floor]), 100).misses.map(miss => (miss.room, miss.reason))
+// A short search settles most of these, which keeps the test quick.
+test "in a building, no room is missed that the relays brought home would reach" {
+  set_time_limit(120s)
+  var rng = random.new(each(300..500))
+  site = random_building(edit rng, 11, 41)
+  spots = survey(site).spots
+  heard = spots.map(a => spots.map(b => radio.is_linked(site, a, b)))
+  expect [10, default_rounds].any(rounds => not wastes_relays(site, heard, rounds))
+
+  for room in 0..site.rooms.size {
+    alone = Site { ..with_one_room(site, room), robot: Robot { ..site.robot, relays: 2 } }
+    expect [10, default_rounds].any(rounds => not wastes_relays(alone, heard, rounds))
+  }
 }
 
 test "each room that's left out has its reason" {
@@ -306,15 +181,6 @@ test "a room's own trip is safe, and takes the relays and battery that its reaso
     expect not plan.missed_rooms(site).has(room) and score(site, plan) == (1, relays, battery)
   }
 }
-
-// Whether the report, with the room inspected or not, stops short of saying that it can't be done.
-fn leaves_hope(site: Site, outcome: Outcome, room: Size) -> Bool {
-  place = "at {site.rooms[room].spot.label()}: "
-  (_, some(reason)) = report.write(site, outcome, false).cut_text(place) else return true
-  reason.starts_with("it didn't fit in this trip") or reason.starts_with("no route was found")
-}
-
-fn with_one_room(site: Site, room: Size) -> Site { Site { ..site, rooms: [site.rooms[room]] } }
 
 test "the relays aren't called too few just because a short search needed more" {
   site = site_of("relays 1, battery 200, weakest_signal -60, material % 20, material - 10", [
