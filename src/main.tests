@@ -4,7 +4,7 @@ import random
 import server/scenarios { CommandResult, run_command, start_command }
 import ./drawing { random_drawing, room_symbols }
 import ./rehearsal { rehearse }
-import ./samples { flat }
+import ./samples { flat, legend }
 
 pub fn with_tool(scene: fn()) {
   scenarios.run(main, autostart: false, files: [("flat", flat)], scene)
@@ -72,6 +72,166 @@ test "--rooms may be given twice, but not left empty" with scenarios {
     expect run_command("flat --rooms=")
       == refusal("--rooms: needs at least one symbol (see --help)")
   })
+}
+
+test "a plan goes upstairs with a relay on each landing, and --steps lists every chain"
+    with scenarios {
+  site = """
+    relays 2
+    battery 40
+    reserve 5
+    stairs_cost 4
+    drop_cost 2
+    inspect_cost 3
+    weakest_signal -62
+    material # 25 concrete
+    room A Aula
+    floor Planta baja
+      @..^
+    end
+    floor Primer piso
+      ##A^
+    end
+
+    """
+  plan = """
+    Rooms:   1 of 1 inspected
+    Relays:  2 of 2 dropped
+    Battery: 23 of 40 used, 17 left (reserve 5)
+    Signal:  -49.6 dBm at worst (a link needs -62.0)
+
+    Floor 1: Planta baja
+      1
+    1 @ * * ^1
+
+    Floor 2: Primer piso
+      1
+    1 ####A ^2
+
+    {legend}
+
+    Route (north is the top of the map, and positions are floor,row,column)
+      Start at the entrance, 1,1,1.
+        Drive 3 east (weakest link -49.6 dBm).
+      Drop R1 at 1,1,4, leaving 35 battery.
+        Drive 1 upstairs (weakest link -49.6 dBm).
+      Drop R2 at 2,1,4, leaving 29 battery.
+        Drive 1 west (weakest link -49.6 dBm).
+      Inspect A (Aula) at 2,1,3, leaving 25 battery.
+        Drive 1 east, 1 downstairs, 3 west (weakest link -49.6 dBm).
+      Finish at the entrance.
+
+    Links
+      From               At     To          dBm  To spare
+      R1                 1,1,4  operator  -49.6      12.4
+      R2                 2,1,4  R1        -49.6      12.4
+      robot in A (Aula)  2,1,3  R2        -40.0      22.0
+
+    No room is out of reach.
+
+    Every step
+      Step  Action            At     Battery  Chain (dBm)
+         0  Start             1,1,1       40  robot (-40.0) operator
+         1  Drive east        1,1,2       39  robot (-40.0) operator
+         2  Drive east        1,1,3       38  robot (-46.1) operator
+         3  Drive east        1,1,4       37  robot (-49.6) operator
+         4  Drop R1           1,1,4       35  robot (-49.6) operator
+         5  Drive upstairs    2,1,4       31  robot (-49.6) R1 (-49.6) operator
+         6  Drop R2           2,1,4       29  robot (-49.6) R1 (-49.6) operator
+         7  Drive west        2,1,3       28  robot (-40.0) R2 (-49.6) R1 (-49.6) operator
+         8  Inspect A (Aula)  2,1,3       25  robot (-40.0) R2 (-49.6) R1 (-49.6) operator
+         9  Drive east        2,1,4       24  robot (-49.6) R1 (-49.6) operator
+        10  Drive downstairs  1,1,4       20  robot (-49.6) operator
+        11  Drive west        1,1,3       19  robot (-46.1) operator
+        12  Drive west        1,1,2       18  robot (-40.0) operator
+        13  Drive west        1,1,1       17  robot (-40.0) operator
+
+    """
+  expect_plan("- --steps", site, plan)
+}
+
+test "a room that doesn't fit in the trip is inspected once --rooms leaves out its rival"
+    with scenarios {
+  site = """
+    relays 1
+    battery 30
+    weakest_signal -50
+    material _ 0 hole
+    room A Aula
+    room B Bodega
+    room D Taller
+    floor
+      D_......@.....B
+      __A____________
+    end
+
+    """
+  plan = """
+    Rooms:   1 of 3 inspected
+    Relays:  1 of 1 dropped
+    Battery: 12 of 30 used, 18 left (reserve 0)
+    Signal:  -49.6 dBm at worst (a link needs -50.0)
+
+    Floor 1
+      1       5         10        15
+    1 D!__~ ~ ~ . . . @ * * R1* * B
+    2 ____A!________________________
+
+    {legend}
+
+    Route (north is the top of the map, and positions are floor,row,column)
+      Start at the entrance, 1,1,9.
+        Drive 3 east (weakest link -49.6 dBm).
+      Drop R1 at 1,1,12, leaving 27 battery.
+        Drive 3 east (weakest link -49.6 dBm).
+      Inspect B (Bodega) at 1,1,15, leaving 24 battery.
+        Drive 6 west (weakest link -49.6 dBm).
+      Finish at the entrance.
+
+    Links
+      From                 At      To          dBm  To spare
+      R1                   1,1,12  operator  -49.6       0.4
+      robot in B (Bodega)  1,1,15  R1        -49.6       0.4
+
+    Out of reach
+      A (Aula) at 1,2,3: it didn't fit in this trip, but a trip of its own would do, with 1 relay and 14 battery.
+      D (Taller) at 1,1,1: no open passage leads there.
+
+    """
+  expect_plan("-", site, plan)
+
+  without_b = """
+    Rooms:   1 of 2 inspected
+    Relays:  1 of 1 dropped
+    Battery: 14 of 30 used, 16 left (reserve 0)
+    Signal:  -50.0 dBm at worst (a link needs -50.0)
+
+    Floor 1
+      1       5         10        15
+    1 D!__* * * R1* * @ . . . ~ ~ ~
+    2 ____A ________________________
+
+    {legend}
+
+    Route (north is the top of the map, and positions are floor,row,column)
+      Start at the entrance, 1,1,9.
+        Drive 3 west (weakest link -49.6 dBm).
+      Drop R1 at 1,1,6, leaving 27 battery.
+        Drive 3 west, 1 south (weakest link -50.0 dBm).
+      Inspect A (Aula) at 1,2,3, leaving 23 battery.
+        Drive 1 north, 6 east (weakest link -49.6 dBm).
+      Finish at the entrance.
+
+    Links
+      From               At     To          dBm  To spare
+      R1                 1,1,6  operator  -49.6       0.4
+      robot in A (Aula)  1,2,3  R1        -50.0       0.0
+
+    Out of reach
+      D (Taller) at 1,1,1: no open passage leads there.
+
+    """
+  expect_plan("- --rooms A --rooms D", site, without_b)
 }
 
 test "the last two relays go to the room that they can reach" with scenarios {

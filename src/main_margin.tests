@@ -2,7 +2,7 @@
 // are in main_way_out.tests.
 import server/scenarios { run_command }
 import ./main { expect_plan, refusal, with_tool }
-import ./samples { flat, hall, legend }
+import ./samples { flat, hall, legend, ring_with_margin }
 
 test "a negative or malformed margin is refused, in the file or as an option" with scenarios {
   with_tool(() => {
@@ -30,6 +30,13 @@ test "a margin that no link could have is refused, once the option is applied" w
     expect run_command("flat --margin 45").exit_code == 0
     widest = flat + "signal_at_1m 0\nweakest_signal -1000\nmargin 1000"
     expect run_command("-", input: widest).exit_code == 0
+  })
+}
+
+test "a --margin that no link could have is refused, though the file's would do" with scenarios {
+  with_tool(() => {
+    expect run_command("- --margin 20.1", input: ring_with_margin())
+      == refusal("no link could have that margin: signal_at_1m less weakest_signal is 20.0 dB")
   })
 }
 

@@ -5,7 +5,7 @@ import server/scenarios { CommandResult, run_command }
 import ./drawing { Drawing, position, random_drawing, room_symbols }
 import ./main { expect_plan, refusal, with_tool }
 import ./rehearsal { rehearse }
-import ./samples { broken_chain, fallen_behind, hall, legend }
+import ./samples { broken_chain, fallen_behind, hall, legend, ring, ring_with_margin }
 
 fn stranded(message: Str) -> CommandResult {
   CommandResult { exit_code: 4, stderr: "relays: {message}\n" }
@@ -133,11 +133,27 @@ test "with no safe way out, the first reason that applies is given with 4" with 
   })
 }
 
+test "a robot that's cut off both ways has no passage out, though it has contact" with scenarios {
+  with_tool(() => {
+    cut_off = ring_with_margin() + "blocked _ 1,1,5 1,5,5"
+    expect run_command("- --relays 1 --battery 20", input: cut_off)
+      == stranded("no open passage leads out")
+  })
+}
+
 test "a refusal gives the cost of a way out that's over the battery, whatever the margin"
     with scenarios {
   with_tool(() => {
     expect run_command("- --relays 1 --battery 20 --margin {each(0, 5)}", input: fallen_behind)
       == stranded(best_found_takes(11, 10))
+  })
+}
+
+test "the way out that a refusal names may drop no relay" with scenarios {
+  site = ring("relays 1, battery 60, reserve 4, drop_cost 2, weakest_signal -50")
+  with_tool(() => {
+    expect run_command("- --relays 0 --battery 19", input: site)
+      == stranded(best_found_takes(16, 15))
   })
 }
 
@@ -219,6 +235,79 @@ test "a margin doesn't strand a robot that can drive out in contact" with scenar
 
     """
   expect_plan("- --relays 2 --battery 40", hall + "robot 1,1,6", plan)
+}
+
+test "short of the margin, the robot drives the strongest way that its battery allows"
+    with scenarios {
+  long_way = """
+    Rooms:   0 of 0 inspected
+    Relays:  0 of 1 dropped, 5 already down
+    Battery: 16 of 20 used, 4 left (reserve 4)
+    Signal:  -49.6 dBm at worst (a link needs -60.0, margin 12.0)
+    Warning: no way out was found that keeps the margin, so this plan only drives out, with 10.4 dB to spare.
+
+    Floor 1
+      1       5
+    1 @ . . . . . . . *
+    2 * ______________*
+    3 * ______________R5
+    4 R1______________*
+    5 * * R2* * R3* R4*
+
+    {legend}
+
+    Route (north is the top of the map, and positions are floor,row,column)
+      Start at 1,1,9.
+        Drive 4 south, 8 west, 4 north (weakest link -49.6 dBm).
+      Finish at the entrance.
+
+    Links
+      From  At     To          dBm  To spare
+      R1    1,4,1  operator  -49.6      10.4
+      R2    1,5,3  R1        -47.0      13.0
+      R3    1,5,6  R2        -49.6      10.4
+      R4    1,5,8  R3        -46.1      13.9
+      R5    1,3,9  R4        -47.0      13.0
+
+    No room is out of reach.
+
+    """
+  expect_plan("- --relays 1 --battery 20", ring_with_margin(), long_way)
+
+  short_way = """
+    Rooms:   0 of 0 inspected
+    Relays:  0 of 1 dropped, 5 already down
+    Battery: 8 of 19 used, 11 left (reserve 4)
+    Signal:  -52.1 dBm at worst (a link needs -60.0, margin 12.0)
+    Warning: no way out was found that keeps the margin, so this plan only drives out, with 7.9 dB to spare.
+
+    Floor 1
+      1       5
+    1 @ * * * * * * * *
+    2 . ______________.
+    3 . ______________R5
+    4 R1______________.
+    5 . . R2. . R3. R4.
+
+    {legend}
+
+    Route (north is the top of the map, and positions are floor,row,column)
+      Start at 1,1,9.
+        Drive 8 west (weakest link -52.1 dBm).
+      Finish at the entrance.
+
+    Links
+      From  At     To          dBm  To spare
+      R1    1,4,1  operator  -49.6      10.4
+      R2    1,5,3  R1        -47.0      13.0
+      R3    1,5,6  R2        -49.6      10.4
+      R4    1,5,8  R3        -46.1      13.9
+      R5    1,3,9  R4        -47.0      13.0
+
+    No room is out of reach.
+
+    """
+  expect_plan("- --relays 1 --battery 19", ring_with_margin(), short_way)
 }
 
 test "a way out that takes new relays keeps the margin if it can, and else warns" with scenarios {

@@ -88,3 +88,8 @@ pub fn ring(settings: Str, top_row: Str = "@........") -> Text {
     "{top_row} ._______. ._______. ._______. .........",
   ])
 }
+
+// No way out keeps this margin, even with the new relay.
+pub fn ring_with_margin() -> Text {
+  ring("relays 1, battery 60, reserve 4, drop_cost 2, weakest_signal -60, margin 12")
+}
