@@ -31,13 +31,13 @@ pub fn draw(site: Site, plan: Plan) -> Text {
     if network.working_chain(relay) is not none { marks.serving.push(spot) }
   }
 
-  margin = "{site.rows}".size
+  row_number_width = "{site.rows}".size
   for floor, name in site.floor_names {
     text.add(if name.is_empty() { "Floor {floor + 1}\n" } else { "Floor {floor + 1}: {name}\n" })
-    text.add("{" ".repeat(margin)} {ruler(site.columns)}\n")
+    text.add("{" ".repeat(row_number_width)} {ruler(site.columns)}\n")
     for row in 0..site.rows {
       cells = List.filled_by(site.columns, column => cell(site, marks, Spot { floor, row, column }))
-      text.add("{"{row + 1}".pad_start(margin)} {cells.join("").trim_end()}\n")
+      text.add("{"{row + 1}".pad_start(row_number_width)} {cells.join("").trim_end()}\n")
     }
 
     text.add("{hidden_relays(site, marks, floor)}\n")

@@ -10,7 +10,7 @@ const link_memory = 32_000_000
 
 // A radio is named by its node. The numbers after the last node's stand for the groups of relays
 // that are already down, which may lie where the robot can't drive.
-pub type Radio = Int
+pub type RadioId = Int
 
 type Memory = unknown | linked | dead
 
@@ -35,9 +35,9 @@ pub type Navigator {
   links: List<List<Memory>>,  // for each radio that's been used, its link to each node
   links_kept: Int = 0,
   visits: List<Visit>,
-  searches: Int = 0,
-  placed_in: List<Int>,      // for each radio, the last search in which it was in place
-  last_heard: List<Radio?>,  // for each node, a radio that it's known to link to
+  generation: Int = 0,
+  placed_in: List<Int>,        // for each radio, the last search in which it was in place
+  last_heard: List<RadioId?>,  // for each node, a radio that it's known to link to
   queue: Heap<Candidate> = Heap(),
   // The nodes visited and the links worked out. Unlike a time, this is the same in every run.
   pub readonly work: Int = 0,
@@ -62,14 +62,14 @@ pub fn Navigator.new(site: Site, terrain: Terrain) -> Navigator {
 }
 
 // Adds a radio that has a working chain, and with it each group that it joins up.
-pub fn Navigator.place(edit self, edit radios: List<Radio>, node: Node) {
+pub fn Navigator.place(edit self, edit radios: List<RadioId>, node: Node) {
   radios.push(node)
   radios.append(@groups_joined(radios, node))
 }
 
 // Returns the groups that a radio at this node would add to `radios`.
-pub fn Navigator.groups_joined(edit self, radios: [Radio], node: Node) -> List<Radio> {
-  var joined = List<Radio>()
+pub fn Navigator.groups_joined(edit self, radios: [RadioId], node: Node) -> List<RadioId> {
+  var joined = List<RadioId>()
   for group in @terrain.spots.size..@links.size {
     if @has_contact([group], node) and not radios.has(group) { joined.push(group) }
   }
@@ -78,7 +78,7 @@ pub fn Navigator.groups_joined(edit self, radios: [Radio], node: Node) -> List<R
 }
 
 // `radios` only has those with a working chain.
-pub inline fn Navigator.has_contact(edit self, radios: [Radio], node: Node) -> Bool {
+pub inline fn Navigator.has_contact(edit self, radios: [RadioId], node: Node) -> Bool {
   for placed in reverse radios {
     if @links[placed].is_empty() { @make_room_for(placed) }
     if @links[placed][node] is :unknown {
@@ -96,12 +96,12 @@ pub inline fn Navigator.has_contact(edit self, radios: [Radio], node: Node) -> B
 }
 
 // The radio that served a node last time is usually still there, which saves asking all the others.
-fn Navigator.has_contact_in_search(edit self, radios: [Radio], node: Node) -> Bool {
-  (@last_heard[node] is some(placed) and @placed_in[placed] == @searches)
+fn Navigator.has_contact_in_search(edit self, radios: [RadioId], node: Node) -> Bool {
+  (@last_heard[node] is some(placed) and @placed_in[placed] == @generation)
     or @has_contact(radios, node)
 }
 
-fn Navigator.reaches(self, placed: Radio, node: Node) -> Bool {
+fn Navigator.reaches(self, placed: RadioId, node: Node) -> Bool {
   group = @groups.get(placed - @terrain.spots.size) else return @is_linked(placed, node)
   group.any(relay => radio.has_margin(@site, relay, @terrain.spots[node]))
 }
@@ -111,7 +111,7 @@ pub fn Navigator.is_linked(self, a: Node, b: Node) -> Bool {
   radio.has_margin(@site, @terrain.spots[a], @terrain.spots[b])
 }
 
-fn Navigator.make_room_for(edit self, placed: Radio) {
+fn Navigator.make_room_for(edit self, placed: RadioId) {
   if @links_kept > link_memory {
     for edit known in @links { known = [] }
     @links_kept = 0
@@ -122,7 +122,7 @@ fn Navigator.make_room_for(edit self, placed: Radio) {
 }
 
 // Returns the battery for the cheapest way that keeps contact, or none if that's over `limit`.
-pub fn Navigator.cost(edit self, radios: [Radio], from: Node, to: Node, limit: Int) -> Int? {
+pub fn Navigator.cost(edit self, radios: [RadioId], from: Node, to: Node, limit: Int) -> Int? {
   if not @has_contact(radios, from) or not @has_contact(radios, to) { return none }
   (try @search(radios, from, to, limit, :avoid)).cost
 }
@@ -130,7 +130,7 @@ pub fn Navigator.cost(edit self, radios: [Radio], from: Node, to: Node, limit: I
 // Returns the nodes of the cheapest way, with both of its ends.
 pub fn Navigator.path(
   edit self,
-  radios: [Radio],
+  radios: [RadioId],
   from: Node,
   to: Node,
   dead_cells: DeadCells,
@@ -150,7 +150,7 @@ pub fn Navigator.path(
 // out those by which any way to `target` would take more than `limit`. `from` has to have contact.
 pub fn Navigator.costs_from(
   edit self,
-  radios: [Radio],
+  radios: [RadioId],
   from: Node,
   target: Landmark,
   limit: Int,
@@ -166,10 +166,10 @@ pub fn Navigator.costs_from(
     for exit in terrain.exits[here.node] {
       visit = @visits[exit.to]
       cost = here.cost + exit.cost
-      if visit.search == @searches and visit.cost <= cost { continue }
+      if visit.search == @generation and visit.cost <= cost { continue }
       if cost + target.distances[exit.to] > limit { continue }
       if not @has_contact_in_search(radios, exit.to) { continue }
-      @visits[exit.to] = Visit { search: @searches, cost, came_from: here.node }
+      @visits[exit.to] = Visit { search: @generation, cost, came_from: here.node }
       @queue.push(Candidate { total: cost, cost, node: exit.to }, goes_before)
     }
   }
@@ -177,10 +177,10 @@ pub fn Navigator.costs_from(
   reached
 }
 
-fn Navigator.begin_search(edit self, radios: [Radio], start: Node) {
-  @searches += 1
-  for placed in radios { @placed_in[placed] = @searches }
-  @visits[start] = Visit { search: @searches, cost: 0, came_from: start }
+fn Navigator.begin_search(edit self, radios: [RadioId], start: Node) {
+  @generation += 1
+  for placed in radios { @placed_in[placed] = @generation }
+  @visits[start] = Visit { search: @generation, cost: 0, came_from: start }
   @queue.clear()
   @queue.push(Candidate { total: 0, cost: 0, node: start }, goes_before)
 }
@@ -191,7 +191,7 @@ data Found { start: Node, end: Node, cost: Int }
 // distances are a much better guide in that direction.
 fn Navigator.search(
   edit self,
-  radios: [Radio],
+  radios: [RadioId],
   a: Node,
   b: Node,
   limit: Int,
@@ -209,7 +209,7 @@ fn Navigator.search(
     if here.cost > @visits[here.node].cost { continue }
     for exit in terrain.exits[here.node] {
       visit = @visits[exit.to]
-      best = if visit.search == @searches { visit.cost } else { Int.max_value() }
+      best = if visit.search == @generation { visit.cost } else { Int.max_value() }
       var cost = here.cost + exit.cost
       if best <= cost { continue }
       if not @has_contact_in_search(radios, exit.to) {
@@ -219,7 +219,7 @@ fn Navigator.search(
 
       total = cost + max((guide[exit.to] - guide[end]).abs(), @cost_without_walls(exit.to, end))
       if best <= cost or total > limit { continue }
-      @visits[exit.to] = Visit { search: @searches, cost, came_from: here.node }
+      @visits[exit.to] = Visit { search: @generation, cost, came_from: here.node }
       @queue.push(Candidate { total, cost, node: exit.to }, goes_before)
     }
   }

@@ -7,7 +7,7 @@ import ./plan { is_safe, keeps_margin, only_drives }
 import ./reach { is_cut_off, round_trip, takes_at_least }
 import ./search { Goal, improve, searches }
 import ./site { Decibels, Site }
-import ./spare_relays { Effort }
+import ./spare_relays { Budget }
 import ./terrain { Terrain, is_survey, survey }
 import ./trip { Trip }
 import ./way_out { Stranded, WayOut, is_true_reason, needs_new_relays }
@@ -16,7 +16,7 @@ import ./way_out { Stranded, WayOut, is_true_reason, needs_new_relays }
 pub type Reason =
   | no_passage
   | too_far(battery: Int)
-  | no_contact
+  | no_route_found
   | own_trip(relays: Int, battery: Int)
 
 spec fn is_certain(site: Site, room: Size, reason: Reason) -> Bool {
@@ -24,7 +24,7 @@ spec fn is_certain(site: Site, room: Size, reason: Reason) -> Bool {
     :no_passage => is_cut_off(site, room)
     :too_far(battery) =>
       takes_at_least(site, room, battery) and battery > site.robot.battery - site.robot.reserve
-    :no_contact | :own_trip(_, _) => true
+    :no_route_found | :own_trip(_, _) => true
   }
 }
 
@@ -115,8 +115,8 @@ fn best_trip(site: Site, terrain: Terrain, retreat: Trip, own_trips: [Trip?], ro
   })
 
   best = results.max_by(found => found.trip.rank()) else panic("there's at least one search")
-  effort = Effort { rounds: rounds * searches, work: results.sum(found => found.work) }
-  spare_relays.spend(site, terrain, goal, best.trip, effort)
+  budget = Budget { rounds: rounds * searches, work: results.sum(found => found.work) }
+  spare_relays.spend(site, terrain, goal, best.trip, budget)
 }
 
 data Searched { trip: Trip, work: Int }
@@ -152,5 +152,5 @@ fn reason(site: Site, terrain: Terrain, room: Size, own_trip: Trip?) -> Reason {
 
   least = round_trip(site, terrain, room) else return :no_passage
   trip = own_trip else return :too_far(least)
-  if trip.inspects(room) { :own_trip(trip.relay_count(), trip.battery) } else { :no_contact }
+  if trip.inspects(room) { :own_trip(trip.relay_count(), trip.battery) } else { :no_route_found }
 }

@@ -74,7 +74,7 @@ test "a near room is given up for two further ones" {
   expect planned(site, 100)?.score == (2, 0, 10)
 }
 
-test "spare relays stay on the robot" {
+test "needless relays stay on the robot" {
   site = site_of("relays 1000000000, battery 1000000000", ["@..A"])
   expect planned(site, 100)?.score == (1, 0, 6)
 }
@@ -136,7 +136,7 @@ test "each room that's left out has its reason" {
     == [(0, :own_trip(1, 10)), (3, :no_passage), (4, :too_far(24)), (5, :too_far(26))]
   expect misses("relays 1, battery 99, weakest_signal -50", "@........A") == [(0, :own_trip(2, 18))]
   expect misses("relays 9, battery 99, weakest_signal -45, cell_size 2", "@.A")
-    == [(0, :no_contact)]
+    == [(0, :no_route_found)]
 }
 
 // The claims only say that a certain reason is true. They'd allow a vaguer one, or a lower figure.
@@ -150,7 +150,7 @@ test "a certain reason is given wherever there's one, with the exact figure" (se
       none => expect reasons.get(index) == :no_passage
       some(least) if least > drawing.robot.battery - drawing.robot.reserve =>
         expect reasons.get(index) == :too_far(least)
-      else => expect reasons.get(index) is none | some(:no_contact | :own_trip(_, _))
+      else => expect reasons.get(index) is none | some(:no_route_found | :own_trip(_, _))
     }
   }
 }

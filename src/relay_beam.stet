@@ -2,14 +2,14 @@
 // each relay where it reaches furthest. This keeps many layouts side by side, and tries the next
 // relay in any cell that the robot can get to, so it also finds a spot that only pays off later.
 import random { Rng }
-import ./navigator { Navigator, Radio }
+import ./navigator { Navigator, RadioId }
 import ./site { Robot }
 import ./terrain { Landmark, Node }
 import ./trip { Stop }
 
 // A drive to find relays for.
 pub data Crossing {
-  radios: List<Radio>,  // those that serve before any new drop
+  radios: List<RadioId>,  // those that serve before any new drop
   from: Node,
   to: Landmark,
   relays: Int,

@@ -1,7 +1,7 @@
 // Reaches a room, or the entrance, by dropping relays on the way to it. Its choices are partly
 // random, so that the search can try again and get another chain.
 import random { Rng }
-import ./navigator { Navigator, Radio }
+import ./navigator { Navigator, RadioId }
 import ./terrain { Node, entrance_node }
 import ./trip { Stop, Trip, drive }
 
@@ -89,7 +89,7 @@ fn lay_relays(
 fn choose_path(
   edit navigator: Navigator,
   edit rng: Rng,
-  radios: [Radio],
+  radios: [RadioId],
   from: Node,
   to: Node,
 ) -> List<Node> {
@@ -106,7 +106,7 @@ fn choose_path(
 fn choose_spot(
   edit navigator: Navigator,
   edit rng: Rng,
-  radios: [Radio],
+  radios: [RadioId],
   path: [Node],
   reached: Int,
   others: [Size],
@@ -154,7 +154,7 @@ fn choose_spot(
 }
 
 // Whether a new relay would give a node contact, by itself or through the groups that it joins up.
-fn would_serve(edit navigator: Navigator, relay: Node, joined: [Radio], node: Node) -> Bool {
+fn would_serve(edit navigator: Navigator, relay: Node, joined: [RadioId], node: Node) -> Bool {
   navigator.is_linked(relay, node) or navigator.has_contact(joined, node)
 }
 
@@ -163,7 +163,7 @@ fn would_serve(edit navigator: Navigator, relay: Node, joined: [Radio], node: No
 fn cells_beside(
   edit navigator: Navigator,
   edit rng: Rng,
-  radios: [Radio],
+  radios: [RadioId],
   path: [Node],
 ) -> List<(Node, Int)> {
   terrain = navigator.terrain

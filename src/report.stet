@@ -150,7 +150,7 @@ fn explain(site: Site, reason: Reason) -> Text {
     :no_passage => "no open passage leads there"
     :too_far(battery) =>
       "the round trip takes at least {battery} battery, and {robot.usable_battery()} can be used"
-    :no_contact => {
+    :no_route_found => {
       kept = if site.radio.margin > 0 { "the margin" } else { "contact" }
       "no route was found that keeps {kept} within the battery, with any number of relays"
     }

@@ -121,7 +121,7 @@ test "the printed directions give the checked route, step for step" (seed: u32) 
   plan = follow(site, aimless_orders(drawing, edit rng))
   misses = plan.missed_rooms(site).map(room => {
     is_open = drawing.round_trip(site.rooms[room].symbol) is not none
-    Miss { room, reason: if is_open { :no_contact } else { :no_passage } }
+    Miss { room, reason: if is_open { :no_route_found } else { :no_passage } }
   })
 
   visits = rehearse(drawing, room_symbols, write(site, Outcome { plan, misses }, true)).visits

@@ -51,7 +51,7 @@ pub fn improve(
     }
   }
 
-  without_spare_relays(edit navigator, best)
+  without_needless_relays(edit navigator, best)
 }
 
 // Gives a trip from inside a new way out, sometimes by a room, since the same relays may serve
@@ -144,7 +144,7 @@ fn add_rooms(edit navigator: Navigator, edit rng: Rng, goal: Goal, edit trip: Tr
 }
 
 // Leaves out each relay that the trip can do without.
-fn without_spare_relays(edit navigator: Navigator, take trip: Trip) -> Trip {
+fn without_needless_relays(edit navigator: Navigator, take trip: Trip) -> Trip {
   var index = 0
   while index < trip.stops.size {
     if trip.stops[index].task is :drop {

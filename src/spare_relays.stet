@@ -10,22 +10,22 @@ import ./trip { Stop, Trip, drive }
 
 // What the main search took. Its rounds can be very cheap, so what's done here is limited by its
 // work as well.
-pub data Effort { rounds: Int, work: Int }
+pub data Budget { rounds: Int, work: Int }
 
-fn Effort.part(self, parts: Int) -> Effort {
-  Effort { rounds: @rounds / parts, work: @work / parts }
+fn Budget.part(self, parts: Int) -> Budget {
+  Budget { rounds: @rounds / parts, work: @work / parts }
 }
 
 // These shares keep all of this to about a tenth of the main search's time. A round of the beam
 // search tries one layout.
-fn Effort.for_beam(self) -> Effort { Effort { rounds: @rounds / 4, work: @work / 10 } }
-fn Effort.for_shortening(self) -> Effort { Effort { rounds: @rounds / 12, work: @work / 20 } }
+fn Budget.for_beam(self) -> Budget { Budget { rounds: @rounds / 4, work: @work / 10 } }
+fn Budget.for_shortening(self) -> Budget { Budget { rounds: @rounds / 12, work: @work / 20 } }
 
 // A trip in a new order may be shorter, but seldom by more than one part in this many.
 const saving_divisor = 5
 
 // Returns the trip as it is, unless one with more rooms is found.
-pub fn spend(site: Site, terrain: Terrain, goal: Goal, take trip: Trip, effort: Effort) -> Trip {
+pub fn spend(site: Site, terrain: Terrain, goal: Goal, take trip: Trip, budget: Budget) -> Trip {
   if trip.relay_count() >= goal.relay_limit { return trip }
   wanted = goal.rooms.filter(room => {
     not trip.inspects(room) and not affordable_legs(site.robot, terrain, trip, room).is_empty()
@@ -46,15 +46,15 @@ pub fn spend(site: Site, terrain: Terrain, goal: Goal, take trip: Trip, effort: 
       else => rng.choice(legs)
     }
 
-    share = effort.part(count)
+    share = budget.part(count)
     longer = try with_room(edit navigator, edit rng, goal, trip, room, leg, share.for_beam())
     within_battery(edit navigator, edit rng, goal, longer, share.for_shortening())
   })
 
   longer = found.filter_map(longer => longer).max_by(longer => longer.rank()) else return trip
 
-  // Halving the effort bounds the time, however many rooms are gained.
-  spend(site, terrain, goal, longer, effort.part(2))
+  // Halving the budget bounds the time, however many rooms are gained.
+  spend(site, terrain, goal, longer, budget.part(2))
 }
 
 // Returns the legs from which the battery might last for a detour to a room, cheapest first.
@@ -72,7 +72,7 @@ fn with_room(
   trip: Trip,
   room: Size,
   leg: Int,
-  effort: Effort,
+  budget: Budget,
 ) -> Trip? {
   robot = navigator.site.robot
   to = navigator.terrain.room(room)
@@ -86,8 +86,8 @@ fn with_room(
     battery: robot.usable_battery() - elsewhere,
   }
 
-  navigator.work_limit = effort.work
-  layout = try best_layout(edit navigator, edit rng, crossing, effort.rounds)
+  navigator.work_limit = budget.work
+  layout = try best_layout(edit navigator, edit rng, crossing, budget.rounds)
 
   // Such a room only lacks battery, and the main search has done what it can about that.
   if layout.drops.is_empty() { return none }
@@ -104,14 +104,14 @@ fn within_battery(
   edit rng: Rng,
   goal: Goal,
   trip: Trip,
-  effort: Effort,
+  budget: Budget,
 ) -> Trip? {
   var lent = copy navigator.site
   lent.robot.battery = try Amount.of(max(lent.robot.battery, trip.battery + lent.robot.reserve))
   var borrower = Navigator(lent, navigator.terrain)
-  borrower.work_limit = effort.work
+  borrower.work_limit = budget.work
   same_rooms = Goal { ..goal, rooms: goal.rooms.filter(room => trip.inspects(room)) }
-  var shorter = improve(edit borrower, edit rng, same_rooms, trip, effort.rounds)
+  var shorter = improve(edit borrower, edit rng, same_rooms, trip, budget.rounds)
   if not shorter.is_feasible(navigator.site.robot) { return none }
   for room in goal.rooms {
     if not shorter.inspects(room) { _ = shorter.add_room(edit navigator, room) }

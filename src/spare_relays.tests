@@ -12,7 +12,7 @@ fn rank_after(supplies: Str, floor: Str, work: Int = 1_000_000) -> (Int, Int, In
     relay_limit: site.robot.relays,
   }
 
-  spend(site, terrain, goal, trip, Effort { rounds: 4800, work }).rank()
+  spend(site, terrain, goal, trip, Budget { rounds: 4800, work }).rank()
 }
 
 test "spare relays go to one room after another, while they and the battery last" {

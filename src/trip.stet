@@ -1,6 +1,6 @@
 // A route in outline: the order of its stops. Between them the robot takes the cheapest way that
 // keeps contact through the relays already down and those of earlier stops.
-import ./navigator { Navigator, Radio }
+import ./navigator { Navigator, RadioId }
 import ./plan { Order }
 import ./site { Robot }
 import ./terrain { Node, Terrain, entrance_node }
@@ -22,7 +22,7 @@ pub type Trip {
 pub fn drive(edit navigator: Navigator, stops: [Stop]) -> Trip {
   robot = navigator.site.robot
   start = navigator.terrain.start_node()
-  var trip = Trip { start }, radios = List<Radio>(), here = start
+  var trip = Trip { start }, radios = List<RadioId>(), here = start
   navigator.place(edit radios, entrance_node)
   for stop in stops {
     leg = navigator.cost(radios, here, stop.node, robot.usable_battery()) else continue
@@ -70,8 +70,8 @@ pub fn Trip.ends(self, leg: Int) -> (Node, Node) {
 }
 
 // Returns the radios that have a working chain during a leg.
-pub fn Trip.radios(self, edit navigator: Navigator, leg: Int) -> List<Radio> {
-  var radios = List<Radio>()
+pub fn Trip.radios(self, edit navigator: Navigator, leg: Int) -> List<RadioId> {
+  var radios = List<RadioId>()
   radios.reserve(leg + 1)
   navigator.place(edit radios, entrance_node)
   for stop in @stops[..leg] {

@@ -2,7 +2,7 @@
 // built from this one.
 import parallel
 import random
-import ./navigator { Navigator, Radio }
+import ./navigator { Navigator, RadioId }
 import ./network { Link, Network, is_chain, is_unbeaten }
 import ./plan { Leeway, Step, has_no_link_below, is_round_trip, is_safe, relays_down }
 import ./reach { least_to_get_out, stays_in_terrain, used }
@@ -249,7 +249,7 @@ fn best_way(site: Site, terrain: Terrain, rounds: Int) -> Layout? {
 fn beam_search(site: Site, terrain: Terrain, rounds: Int, ceiling: Int) -> Layout? {
   battery = site.robot.usable_battery()
   found = parallel.filled_by(searches, seed => {
-    var navigator = Navigator(site, terrain), rng = random.new(seed), radios = List<Radio>()
+    var navigator = Navigator(site, terrain), rng = random.new(seed), radios = List<RadioId>()
     navigator.place(edit radios, entrance_node)
     crossing = Crossing {
       radios,
