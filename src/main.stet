@@ -7,7 +7,7 @@ import ./planner
 import ./report
 import ./site { Amount, Margin, Site }
 import ./site_file
-import ./way_out { needs_new_relays }
+import ./stranded { needs_new_relays }
 
 // Plans a rescue robot's route through a building, and where it should drop its radio relays.
 data Options {

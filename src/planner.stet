@@ -8,9 +8,10 @@ import ./reach { is_cut_off, round_trip, takes_at_least }
 import ./search { Goal, improve, searches }
 import ./site { Decibels, Site }
 import ./spare_relays { Budget }
+import ./stranded { Stranded, is_true_reason, needs_new_relays }
 import ./terrain { Terrain, is_survey, survey }
 import ./trip { Trip }
-import ./way_out { Stranded, WayOut, is_true_reason, needs_new_relays }
+import ./way_out { WayOut }
 
 // The first two are certain. The others only say what the search found for that room by itself.
 pub type Reason =

@@ -5,7 +5,7 @@ import ./network { Chain, Network }
 import ./plan { Plan, Step }
 import ./planner { Miss, Outcome, Reason }
 import ./site { Decibels, Room, Site, Spot }
-import ./way_out { Stranded }
+import ./stranded { Stranded }
 
 pub fn write(site: Site, outcome: Outcome, lists_steps: Bool) -> Text {
   plan = outcome.plan

@@ -3,13 +3,13 @@
 import parallel
 import random
 import ./navigator { Navigator, RadioId }
-import ./network { Link, Network, is_chain, is_unbeaten }
-import ./plan { Leeway, Step, has_no_link_below, is_round_trip, is_safe, relays_down }
-import ./reach { least_to_get_out, stays_in_terrain, used }
+import ./plan { Leeway }
 import ./relay_beam { Crossing, Layout, best_layout }
 import ./relay_chain { reach_entrance }
 import ./search { Goal, improve, searches }
-import ./site { Decibels, Margin, Site, Spot }
+import ./shortfall { is_unavoidable, least_shortfall }
+import ./site { Decibels, Margin, Site }
+import ./stranded { Stranded, is_true_reason, needs_new_relays, obstacle }
 import ./terrain { Terrain, entrance_node, is_survey }
 import ./trip { Trip, drive }
 
@@ -18,146 +18,6 @@ const tries_per_round = 3
 
 // `leeway` is how much of the margin the trip gives up.
 pub data WayOut { trip: Trip, leeway: Leeway = Leeway {} }
-
-// In the order that they're tried. `not_found` has the battery for the best way that was found.
-pub type Stranded = no_contact | no_passage | too_far(battery: Int) | not_found(battery: Int?)
-
-pub spec fn is_true_reason(site: Site, stranded: Stranded) -> Bool {
-  match stranded {
-    :no_contact => is_below(site, site.start, site.radio.weakest_signal)
-    :no_passage => every steps: List<Step> { not is_round_trip(site, steps) }
-    :too_far(battery) => battery > site.robot.battery - site.robot.reserve
-      and every steps: List<Step> {
-        if is_round_trip(site, steps) { used(site, steps) >= battery }
-      }
-    :not_found(some(battery)) => battery > site.robot.battery - site.robot.reserve
-    :not_found(none) => true
-  }
-}
-
-// From this spot, every chain through the relays already down has a link below `signal`.
-spec fn is_below(site: Site, spot: Spot, signal: Decibels) -> Bool {
-  every links: List<Link> {
-    if is_chain(site, site.dropped, spot, links) {
-      any link in links { link.signal < signal }
-    }
-  }
-}
-
-// No safe route gets out with just the relays that are already down.
-pub spec fn needs_new_relays(site: Site) -> Bool {
-  every steps: List<Step> {
-    if is_safe(site, steps) {
-      any step in steps { step.order is some(:drop) }
-    }
-  }
-}
-
-// Every safe route that drops no relay has a link below `signal`.
-spec fn every_drive_dips_below(site: Site, signal: Decibels) -> Bool {
-  every steps: List<Step> {
-    if is_safe(site, steps) and has_no_link_below(steps, signal) {
-      any step in steps { step.order is some(:drop) }
-    }
-  }
-}
-
-// No safe route gives up less of the margin than this, unless it drops a relay.
-pub spec fn is_unavoidable(site: Site, shortfall: Decibels) -> Bool {
-  shortfall == 0
-    or every_drive_dips_below(site, site.radio.weakest_signal + site.radio.margin - shortfall + 0.1)
-}
-
-// Returns the certain reason that the robot can't get out, if there's one.
-fn obstacle(site: Site, terrain: Terrain) -> Stranded? {
-  proved require is_survey(site, terrain)
-  claim if result is some(stranded) { is_true_reason(site, stranded) }
-  claim if result is not none {
-    every steps: List<Step> { not is_safe(site, steps) }
-  }
-
-  prove every steps: List<Step> {
-    if is_round_trip(site, steps) {
-      every step in steps { terrain.spots.has(step.spot) }
-    }
-  } by {
-    stays_in_terrain(site, terrain.spots, steps, 0)
-  }
-
-  if Network(site).best_chain(site.start).weakest < site.radio.weakest_signal { return :no_contact }
-  if terrain.start is none { return :no_passage }
-  least = least_to_get_out(site, terrain, Set.of(terrain.spots))
-  if least > site.robot.usable_battery() { :too_far(least) } else { none }
-}
-
-// Whether the robot can drive out within the battery, without dropping a relay, and with no link
-// below `needed`. `signals` has the weakest link of each node's chain.
-fn can_drive_out(site: Site, terrain: Terrain, signals: [Decibels], needed: Decibels) -> Bool {
-  proved require is_survey(site, terrain) and signals.size == terrain.spots.size
-  proved require every node, spot in terrain.spots {
-    is_unbeaten(site, site.dropped, spot, signals[node])
-  }
-
-  claim result or every_drive_dips_below(site, needed)
-
-  prove every steps: List<Step> {
-    if is_round_trip(site, steps) {
-      every step in steps { terrain.spots.has(step.spot) }
-    }
-  } by {
-    stays_in_terrain(site, terrain.spots, steps, 0)
-  }
-
-  var covered = Set<Spot>()
-  for node, spot in terrain.spots {
-    invariant every seen in terrain.spots[..node] {
-      covered.has(seen) or is_below(site, seen, needed)
-    }
-
-    if signals[node] >= needed { covered.add(spot) }
-  }
-
-  prove every steps: List<Step> {
-    if is_safe(site, steps)
-        and has_no_link_below(steps, needed)
-        and not any step in steps { step.order is some(:drop) } {
-      every i in 0..steps.size { not is_below(site, steps[i].spot, needed) }
-    }
-  } by {
-    prove every i in 0..steps.size { relays_down(site, steps[..i]) == site.dropped }
-  }
-
-  least_to_get_out(site, terrain, covered) <= site.robot.usable_battery()
-}
-
-// Returns how much of the margin the robot has to give up to drive out without dropping a relay, or
-// none if it can't even do that in contact.
-fn least_shortfall(site: Site, terrain: Terrain) -> Margin? {
-  proved require is_survey(site, terrain)
-  claim match result {
-    none => needs_new_relays(site)
-    some(shortfall) => is_unavoidable(site, shortfall)
-  }
-
-  network = Network(site)
-  signals = terrain.spots.map(spot => network.best_chain(spot).weakest)
-  if not can_drive_out(site, terrain, signals, site.radio.weakest_signal) { return none }
-
-  var low: Margin = 0, high = site.radio.margin
-  while low < high {
-    // Giving up `high` is enough to get out, and less than `low` isn't.
-    invariant is_unavoidable(site, low)
-
-    middle = Decibels.units((low.units + high.units) / 2)
-    if can_drive_out(site, terrain, signals, site.radio.weakest_with_margin() - middle) {
-      high = middle
-    } else {
-      low = middle + 0.1
-    }
-  }
-
-  low
-}
 
 // Keeps the margin if it can. If not, the margin gives way, since it mustn't strand a robot (rule 7
 // in NOTES.md).
