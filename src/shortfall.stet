@@ -3,8 +3,10 @@ import ./network { Network, is_unbeaten }
 import ./plan { Step, has_no_link_below, is_round_trip, is_safe, relays_down }
 import ./reach { least_to_get_out, stays_in_terrain }
 import ./site { Decibels, Margin, Site, Spot }
-import ./stranded { is_below, needs_new_relays }
+import ./stranded { Stranded, is_below, is_true_reason, needs_new_relays }
 import ./terrain { Terrain, is_survey }
+import ./trip { Trip }
+import ./way_out_search
 
 // Every safe route that drops no relay has a link below `signal`.
 spec fn every_drive_dips_below(site: Site, signal: Decibels) -> Bool {
@@ -88,4 +90,27 @@ pub fn least_shortfall(site: Site, terrain: Terrain) -> Margin? {
   }
 
   low
+}
+
+// Returns the way out with new relays that gives up the least of the margin that can be found, and
+// how much that is.
+pub fn strongest_with_new_relays(site: Site, terrain: Terrain, rounds: Int) -> (Trip, Margin) {
+  claim if fails Stranded(stranded) { is_true_reason(site, stranded) }
+
+  // This is the very search that's made with no margin, so no robot is refused for its margin.
+  var shortfall = site.radio.margin
+  var best = way_out_search.find(site.with_margin_less(shortfall), terrain, rounds)
+
+  var low: Decibels = 0, high: Decibels = shortfall
+  while low <= high {
+    middle = Decibels.units((low.units + high.units) / 2)
+    if way_out_search.by_beam(site.with_margin_less(middle), terrain, rounds) is some(trip) {
+      if middle < shortfall or trip.rank() > best.rank() { best = trip }
+      (shortfall, high) = (middle, middle - 0.1)
+    } else {
+      low = middle + 0.1
+    }
+  }
+
+  (best, shortfall)
 }

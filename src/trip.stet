@@ -2,7 +2,7 @@
 // keeps contact through the relays already down and those of earlier stops.
 import ./navigator { Navigator, RadioId }
 import ./plan { Order }
-import ./site { Robot }
+import ./site { Robot, Site }
 import ./terrain { Node, Terrain, entrance_node }
 
 pub type Task = drop | inspect(Size)
@@ -38,6 +38,12 @@ pub fn drive(edit navigator: Navigator, stops: [Stop]) -> Trip {
   trip.legs.push(way_out else 0)
   trip.battery += way_out else 0
   trip
+}
+
+// The navigator finds the cheapest way that keeps the margin, so no effort or luck comes into this.
+pub fn drive_out(site: Site, terrain: Terrain, drops: [Stop] = []) -> Trip {
+  var navigator = Navigator(site, terrain)
+  drive(edit navigator, drops)
 }
 
 pub fn Trip.is_feasible(self, robot: Robot) -> Bool {
