@@ -11,7 +11,7 @@ import ./spare_relays { Budget }
 import ./stranded { Stranded, is_true_reason, needs_new_relays }
 import ./terrain { Terrain, is_survey, survey }
 import ./trip { Trip }
-import ./way_out { WayOut }
+import ./way_out
 
 // The first two are certain. The others only say what the search found for that room by itself.
 pub type Reason =
@@ -75,13 +75,14 @@ pub fn make_plan(site: Site, rounds: Int) -> Outcome {
   claim if fails Stranded(stranded) { is_true_reason(site, stranded) }
 
   terrain = survey(site)
-  WayOut { trip: retreat, leeway } = way_out.find(site, terrain, rounds)
+  retreat = way_out.find(site, terrain, rounds)
   own_trips =
-    parallel.filled_by(site.rooms.size, room => own_trip(site, terrain, retreat, room, rounds))
-  best = best_trip(site, terrain, retreat, own_trips, rounds)
+    parallel.filled_by(site.rooms.size, room => own_trip(site, terrain, retreat.trip, room, rounds))
+  plan = match better_trip(site, terrain, retreat.trip, own_trips, rounds) {
+    some(trip) => to_plan(site, terrain, trip)
+    none => to_plan(site, terrain, retreat.trip, retreat.leeway)
+  }
 
-  // Any trip that the searches made keeps the whole margin.
-  plan = to_plan(site, terrain, best, if best == retreat { leeway } else { Leeway {} })
   misses = plan.missed_rooms(site)
     .map(room => Miss { room, reason: reason(site, terrain, room, own_trips[room]) })
   Outcome { plan, misses }
@@ -100,7 +101,14 @@ fn own_trip(site: Site, terrain: Terrain, retreat: Trip, room: Size, rounds: Int
   run_search(site, terrain, goal, retreat, room, rounds.ceil_div(20)).trip
 }
 
-fn best_trip(site: Site, terrain: Terrain, retreat: Trip, own_trips: [Trip?], rounds: Int) -> Trip {
+// Returns the best trip that's found with the whole margin, or none if the way out is as good.
+fn better_trip(
+  site: Site,
+  terrain: Terrain,
+  retreat: Trip,
+  own_trips: [Trip?],
+  rounds: Int,
+) -> Trip? {
   var goal = Goal { rooms: [], relay_limit: site.robot.relays }, starts: List<Trip> = [retreat]
   for room, found in own_trips {
     trip = found else continue
@@ -117,7 +125,8 @@ fn best_trip(site: Site, terrain: Terrain, retreat: Trip, own_trips: [Trip?], ro
 
   best = results.max_by(found => found.trip.rank()) else panic("there's at least one search")
   budget = Budget { rounds: rounds * searches, work: results.sum(found => found.work) }
-  spare_relays.spend(site, terrain, goal, best.trip, budget)
+  trip = spare_relays.spend(site, terrain, goal, best.trip, budget)
+  if trip.rank() > retreat.rank() { trip } else { none }
 }
 
 data Searched { trip: Trip, work: Int }

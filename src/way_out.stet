@@ -2,7 +2,7 @@
 // built from this one.
 import ./plan { Leeway }
 import ./shortfall { is_unavoidable, least_shortfall, strongest_with_new_relays }
-import ./site { Site }
+import ./site { Margin, Site }
 import ./stranded { Stranded, is_true_reason, needs_new_relays, obstacle }
 import ./terrain { Terrain, is_survey }
 import ./trip { Trip, drive_out }
@@ -11,12 +11,8 @@ import ./way_out_search
 // `leeway` is how much of the margin the trip gives up.
 pub data WayOut { trip: Trip, leeway: Leeway = Leeway {} }
 
-// A margin mustn't strand a robot (rule 7 in NOTES.md), so this takes the first of these that it
-// can find:
-// 1. the whole margin, through the relays already down
-// 2. the whole margin, with new relays
-// 3. as much of it as the relays already down allow
-// 4. as much of it as new relays allow
+// Keeps the margin if it can. If not, the margin gives way, since it mustn't strand a robot (rule 7
+// in NOTES.md). Either way, the relays already down are preferred to new ones.
 pub fn find(site: Site, terrain: Terrain, rounds: Int) -> WayOut {
   proved require is_survey(site, terrain)
   claim if succeeds {
@@ -32,19 +28,33 @@ pub fn find(site: Site, terrain: Terrain, rounds: Int) -> WayOut {
   if not site.starts_inside() { return WayOut { trip: drive_out(site, terrain) } }
   if obstacle(site, terrain) is some(stranded) { fail stranded }
 
-  least = least_shortfall(site, terrain)
-  if least == 0 { return WayOut { trip: drive_out(site, terrain) } }
-  (WayOut { trip: way_out_search.find(site, terrain, rounds) }) catch stranded {
-    match least {
-      some(shortfall) => WayOut {
-        trip: drive_out(site.with_margin_less(shortfall), terrain),
-        leeway: Leeway { shortfall },
-      }
-      none if site.radio.margin > 0 => {
-        (trip, shortfall) = strongest_with_new_relays(site, terrain, rounds)
-        WayOut { trip, leeway: Leeway { shortfall, may_drop: true } }
-      }
-      none => fail stranded
+  match least_shortfall(site, terrain) {
+    // The relays already down keep the whole margin.
+    some(0) => WayOut { trip: drive_out(site, terrain) }
+
+    // They keep part of it, so new ones are only dropped to keep it all.
+    some(shortfall) => dropping_to_keep_margin(site, terrain, rounds) catch _ {
+      driving_short_of_margin(site, terrain, shortfall)
+    }
+
+    // They can't bring the robot out, so new ones keep all of it, or else as much as they can.
+    none => dropping_to_keep_margin(site, terrain, rounds) catch stranded {
+      if site.radio.margin == 0 { fail stranded }
+      dropping_short_of_margin(site, terrain, rounds)
     }
   }
+}
+
+fn dropping_to_keep_margin(site: Site, terrain: Terrain, rounds: Int) -> WayOut {
+  WayOut { trip: way_out_search.find(site, terrain, rounds) }
+}
+
+fn driving_short_of_margin(site: Site, terrain: Terrain, shortfall: Margin) -> WayOut {
+  trip = drive_out(site.with_margin_less(shortfall), terrain)
+  WayOut { trip, leeway: Leeway { shortfall } }
+}
+
+fn dropping_short_of_margin(site: Site, terrain: Terrain, rounds: Int) -> WayOut {
+  (trip, shortfall) = strongest_with_new_relays(site, terrain, rounds)
+  WayOut { trip, leeway: Leeway { shortfall, may_drop: true } }
 }
