@@ -41,11 +41,7 @@ pub type Navigator {
   queue: Heap<Candidate> = Heap(),
   // The nodes visited and the links worked out. Unlike a time, this is the same in every run.
   pub readonly work: Int = 0,
-  pub work_limit: Int = Int.max_value(),
 }
-
-// A search that uses this navigator should then stop, and return the best that it has.
-pub fn Navigator.is_over_limit(self) -> Bool { @work >= @work_limit }
 
 pub fn Navigator.new(site: Site, terrain: Terrain) -> Navigator {
   nodes = terrain.spots.size

@@ -1,13 +1,14 @@
 // Chooses a route and its relays, and says why any room was left out.
 import parallel
 import random
+import ./budget { Budget }
 import ./navigator { Navigator }
 import ./plan { Leeway, Plan, Step, has_no_link_below, has_strongest_chains, inspects_nothing }
 import ./plan { is_safe, keeps_margin, only_drives }
 import ./reach { is_cut_off, round_trip, takes_at_least }
 import ./search { Goal, improve, searches }
 import ./site { Decibels, Site }
-import ./spare_relays { Budget }
+import ./spare_relays
 import ./stranded { Stranded, is_true_reason, needs_new_relays }
 import ./terrain { Terrain, is_survey, survey }
 import ./trip { Trip }
@@ -140,7 +141,7 @@ fn run_search(
   rounds: Int,
 ) -> Searched {
   var navigator = Navigator(site, terrain), rng = random.new(seed)
-  trip = improve(edit navigator, edit rng, goal, start, rounds)
+  trip = improve(edit navigator, edit rng, goal, start, Budget { rounds })
   Searched { trip, work: navigator.work }
 }
 

@@ -2,6 +2,7 @@
 // each relay where it reaches furthest. This keeps many layouts side by side, and tries the next
 // relay in any cell that the robot can get to, so it also finds a spot that only pays off later.
 import random { Rng }
+import ./budget { Budget }
 import ./navigator { Navigator, RadioId }
 import ./site { Robot }
 import ./terrain { Landmark, Node }
@@ -37,21 +38,22 @@ fn Offer.layout(self, beam: [Layout]) -> Layout {
 }
 
 // The crossing's limits come down as better layouts are found.
-type Search { crossing: Crossing, tries_left: Size, best: Layout? = none }
+type Search { crossing: Crossing, tries_left: Size, work_limit: Int, best: Layout? = none }
 
 const first_width = 4
 
-// Tries at most `tries` layouts, in ever wider beams, and returns the best that gets to the end.
-// Until one fits, nothing here depends on `crossing.battery`. So if the result is over the battery,
-// a robot that's given that much is sure to find it again.
+// Tries one layout for each round of the budget, in ever wider beams, and returns the best that
+// gets to the end. Until one fits, nothing here depends on `crossing.battery`. So if the result is
+// over the battery, a robot that's given that much is sure to find it again.
 pub fn best_layout(
   edit navigator: Navigator,
   edit rng: Rng,
   take crossing: Crossing,
-  tries: Size,
+  budget: Budget,
 ) -> Layout? {
   if not navigator.has_contact(crossing.radios, crossing.from) { return none }
-  var search = Search { crossing, tries_left: tries }, width = first_width
+  var search = Search { crossing, tries_left: budget.rounds, work_limit: budget.work }
+  var width = first_width
   loop {
     before = search.tries_left
     search.pass(edit navigator, edit rng, width)
@@ -104,7 +106,7 @@ fn Search.pass(edit self, edit navigator: Navigator, edit rng: Rng, width: Int) 
 // Returns the cells that the robot can get to after a layout's last drop, each with its battery
 // from there. If the end is one, the layout may be the best so far.
 fn Search.try_layout(edit self, edit navigator: Navigator, layout: Layout) -> List<(Node, Int)> {
-  if navigator.is_over_limit() { @tries_left = 0 }
+  if navigator.work >= @work_limit { @tries_left = 0 }
   if @tries_left == 0 { return [] }
   @tries_left -= 1
   var radios = copy @crossing.radios

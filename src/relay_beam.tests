@@ -18,7 +18,7 @@ fn layout_out(site: Site) -> Layout? {
     battery: site.robot.usable_battery(),
   }
 
-  best_layout(edit navigator, edit rng, crossing, 100)
+  best_layout(edit navigator, edit rng, crossing, Budget { rounds: 100 })
 }
 
 fn relays_and_battery(supplies: Str) -> (Int, Int)? {

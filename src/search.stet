@@ -1,6 +1,7 @@
 // Improves a trip by simulated annealing. Each round breaks part of the trip, and then adds back as
 // many rooms as it can.
 import random { Rng }
+import ./budget { Budget }
 import ./navigator { Navigator }
 import ./relay_chain { reach_entrance, reach_room }
 import ./terrain { Node }
@@ -29,13 +30,13 @@ pub fn improve(
   edit rng: Rng,
   goal: Goal,
   start: Trip,
-  rounds: Int,
+  budget: Budget,
 ) -> Trip {
   // Either relays or battery may be what's short, so each search strikes its own balance.
   relay_penalty = 0.3 * rng.float().powi(2)
   var best = copy start, current = copy start
-  for round in 0..rounds {
-    if navigator.is_over_limit() { break }
+  for round in 0..budget.rounds {
+    if navigator.work >= budget.work { break }
     var next = drive(edit navigator, disturb(navigator, edit rng, current))
     if not next.is_feasible(navigator.site.robot) {
       next = mend(edit navigator, edit rng, goal, next) else continue
@@ -44,7 +45,7 @@ pub fn improve(
     add_rooms(edit navigator, edit rng, goal, edit next)
     if next.rank() > best.rank() { best = next }
 
-    cooling = (last_temperature / first_temperature).pow(F64(round) / F64(rounds))
+    cooling = (last_temperature / first_temperature).pow(F64(round) / F64(budget.rounds))
     if rng.float()
         < (-setback(current, next, relay_penalty) / (first_temperature * cooling)).exp() {
       current = next

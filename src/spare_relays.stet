@@ -1,6 +1,7 @@
 // Spends the relays that a trip would bring home on rooms that it misses.
 import parallel
 import random { Rng }
+import ./budget { Budget }
 import ./navigator { Navigator }
 import ./relay_beam { Crossing, best_layout }
 import ./search { Goal, improve, searches }
@@ -8,23 +9,19 @@ import ./site { Amount, Robot, Site }
 import ./terrain { Terrain }
 import ./trip { Stop, Trip, drive }
 
-// What the main search took. Its rounds can be very cheap, so what's done here is limited by its
-// work as well.
-pub data Budget { rounds: Int, work: Int }
-
-fn Budget.part(self, parts: Int) -> Budget {
-  Budget { rounds: @rounds / parts, work: @work / parts }
-}
-
 // These shares keep all of this to about a tenth of the main search's time. A round of the beam
 // search tries one layout.
-fn Budget.for_beam(self) -> Budget { Budget { rounds: @rounds / 4, work: @work / 10 } }
-fn Budget.for_shortening(self) -> Budget { Budget { rounds: @rounds / 12, work: @work / 20 } }
+fn for_beam(share: Budget) -> Budget { Budget { rounds: share.rounds / 4, work: share.work / 10 } }
+
+fn for_shortening(share: Budget) -> Budget {
+  Budget { rounds: share.rounds / 12, work: share.work / 20 }
+}
 
 // A trip in a new order may be shorter, but seldom by more than one part in this many.
 const saving_divisor = 5
 
-// Returns the trip as it is, unless one with more rooms is found.
+// Returns the trip as it is, unless one with more rooms is found. `budget` is what the main search
+// took. Its rounds can be very cheap, so what's done here is limited by its work as well.
 pub fn spend(site: Site, terrain: Terrain, goal: Goal, take trip: Trip, budget: Budget) -> Trip {
   if trip.relay_count() >= goal.relay_limit { return trip }
   wanted = goal.rooms.filter(room => {
@@ -47,8 +44,8 @@ pub fn spend(site: Site, terrain: Terrain, goal: Goal, take trip: Trip, budget: 
     }
 
     share = budget.part(count)
-    longer = try with_room(edit navigator, edit rng, goal, trip, room, leg, share.for_beam())
-    within_battery(edit navigator, edit rng, goal, longer, share.for_shortening())
+    longer = try with_room(edit navigator, edit rng, goal, trip, room, leg, for_beam(share))
+    within_battery(edit navigator, edit rng, goal, longer, for_shortening(share))
   })
 
   longer = found.filter_map(longer => longer).max_by(longer => longer.rank()) else return trip
@@ -86,8 +83,7 @@ fn with_room(
     battery: robot.usable_battery() - elsewhere,
   }
 
-  navigator.work_limit = budget.work
-  layout = try best_layout(edit navigator, edit rng, crossing, budget.rounds)
+  layout = try best_layout(edit navigator, edit rng, crossing, budget)
 
   // Such a room only lacks battery, and the main search has done what it can about that.
   if layout.drops.is_empty() { return none }
@@ -109,9 +105,8 @@ fn within_battery(
   var lent = copy navigator.site
   lent.robot.battery = try Amount.of(max(lent.robot.battery, trip.battery + lent.robot.reserve))
   var borrower = Navigator(lent, navigator.terrain)
-  borrower.work_limit = budget.work
   same_rooms = Goal { ..goal, rooms: goal.rooms.filter(room => trip.inspects(room)) }
-  var shorter = improve(edit borrower, edit rng, same_rooms, trip, budget.rounds)
+  var shorter = improve(edit borrower, edit rng, same_rooms, trip, budget)
   if not shorter.is_feasible(navigator.site.robot) { return none }
   for room in goal.rooms {
     if not shorter.inspects(room) { _ = shorter.add_room(edit navigator, room) }

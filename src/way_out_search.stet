@@ -2,6 +2,7 @@
 // site that it's given, and fits the robot's relays and battery.
 import parallel
 import random
+import ./budget { Budget }
 import ./navigator { Navigator, RadioId }
 import ./relay_beam { Crossing, Layout, best_layout }
 import ./relay_chain { reach_entrance }
@@ -47,7 +48,7 @@ fn chain_out(site: Site, terrain: Terrain, direct: Trip, seed: Int, rounds: Int)
   for _ in 0..rounds {
     trip = reach_entrance(edit navigator, edit rng, direct, [], goal.relay_limit) else continue
     if trip.relay_count() <= site.robot.relays { return trip }
-    return improve(edit navigator, edit rng, goal, trip, rounds)
+    return improve(edit navigator, edit rng, goal, trip, Budget { rounds })
   }
 
   none
@@ -67,7 +68,7 @@ fn best_of_beams(site: Site, terrain: Terrain, rounds: Int, ceiling: Int) -> Lay
       ceiling,
     }
 
-    best_layout(edit navigator, edit rng, crossing, tries_per_round * rounds)
+    best_layout(edit navigator, edit rng, crossing, Budget { rounds: tries_per_round * rounds })
   })
 
   found.filter_map(layout => layout).max_by(layout => layout.rank(battery))
