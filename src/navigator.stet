@@ -1,18 +1,8 @@
-// Finds the cheapest way between two nodes, given the radios that are in place. Here, and in all of
-// the search, a link only counts as working if it has the site's margin to spare.
-import ./radio
-import ./relay_groups { relay_groups }
-import ./site { Site, Spot }
+// Finds the cheapest way between two nodes, given the radios that are in place.
+import ./coverage { Coverage }
+import ./roster { RadioId }
+import ./site { Site }
 import ./terrain { Landmark, Node, Terrain }
-
-// How many links a navigator remembers before it starts afresh. Each takes a byte.
-const link_memory = 32_000_000
-
-// A radio is named by its node. The numbers after the last node's stand for the groups of relays
-// that are already down, which may lie where the robot can't drive.
-pub type RadioId = Int
-
-type Memory = unknown | linked | dead
 
 // What a path does about cells without contact: it avoids them, or counts each several times over.
 pub type DeadCells = avoid | weigh(Int)
@@ -31,95 +21,27 @@ fn goes_before(a: Candidate, b: Candidate) -> Bool {
 pub type Navigator {
   pub readonly site: read Site,
   pub readonly terrain: read Terrain,
-  groups: List<List<Spot>>,
-  links: List<List<Memory>>,  // for each radio that's been used, its link to each node
-  links_kept: Int = 0,
+  pub coverage: Coverage,
   visits: List<Visit>,
   generation: Int = 0,
-  placed_in: List<Int>,        // for each radio, the last search in which it was in place
-  last_heard: List<RadioId?>,  // for each node, a radio that it's known to link to
   queue: Heap<Candidate> = Heap(),
-  // The nodes visited and the links worked out. Unlike a time, this is the same in every run.
-  pub readonly work: Int = 0,
+  nodes_taken: Int = 0,
 }
 
 pub fn Navigator.new(site: Site, terrain: Terrain) -> Navigator {
-  nodes = terrain.spots.size
-  groups = relay_groups(site)
-  Navigator {
-    site,
-    terrain,
-    groups,
-    links: List.filled(nodes + groups.size, []),
-    visits: List.filled(nodes, Visit {}),
-    placed_in: List.filled(nodes + groups.size, 0),
-    last_heard: List.filled(nodes, none),
-  }
+  visits = List.filled(terrain.spots.size, Visit {})
+  Navigator { site, terrain, coverage: Coverage(site, terrain), visits }
 }
 
-// Adds a radio that has a working chain, and with it each group that it joins up.
-pub fn Navigator.place(edit self, edit radios: List<RadioId>, node: Node) {
-  radios.push(node)
-  radios.append(@groups_joined(radios, node))
-}
-
-// Returns the groups that a radio at this node would add to `radios`.
-pub fn Navigator.groups_joined(edit self, radios: [RadioId], node: Node) -> List<RadioId> {
-  var joined = List<RadioId>()
-  for group in @terrain.spots.size..@links.size {
-    if @has_contact([group], node) and not radios.has(group) { joined.push(group) }
-  }
-
-  joined
-}
-
-// `radios` only has those with a working chain.
-pub inline fn Navigator.has_contact(edit self, radios: [RadioId], node: Node) -> Bool {
-  for placed in reverse radios {
-    if @links[placed].is_empty() { @make_room_for(placed) }
-    if @links[placed][node] is :unknown {
-      @work += 1
-      @links[placed][node] = if @reaches(placed, node) { :linked } else { :dead }
-    }
-
-    if @links[placed][node] is :linked {
-      @last_heard[node] = placed
-      return true
-    }
-  }
-
-  false
-}
-
-// The radio that served a node last time is usually still there, which saves asking all the others.
-fn Navigator.has_contact_in_search(edit self, radios: [RadioId], node: Node) -> Bool {
-  (@last_heard[node] is some(placed) and @placed_in[placed] == @generation)
-    or @has_contact(radios, node)
-}
-
-fn Navigator.reaches(self, placed: RadioId, node: Node) -> Bool {
-  group = @groups.get(placed - @terrain.spots.size) else return @is_linked(placed, node)
-  group.any(relay => radio.has_margin(@site, relay, @terrain.spots[node]))
-}
-
-// This remembers nothing, so it suits a spot that's only being considered for a relay.
-pub fn Navigator.is_linked(self, a: Node, b: Node) -> Bool {
-  radio.has_margin(@site, @terrain.spots[a], @terrain.spots[b])
-}
-
-fn Navigator.make_room_for(edit self, placed: RadioId) {
-  if @links_kept > link_memory {
-    for edit known in @links { known = [] }
-    @links_kept = 0
-  }
-
-  @links[placed] = List.filled(@terrain.spots.size, Memory.unknown)
-  @links_kept += @terrain.spots.size
-}
+// The nodes visited and the links worked out. Unlike a time, this is the same in every run.
+pub fn Navigator.work(self) -> Int { @nodes_taken + @coverage.links_worked_out }
 
 // Returns the battery for the cheapest way that keeps contact, or none if that's over `limit`.
 pub fn Navigator.cost(edit self, radios: [RadioId], from: Node, to: Node, limit: Int) -> Int? {
-  if not @has_contact(radios, from) or not @has_contact(radios, to) { return none }
+  if not @coverage.has_contact(radios, from) or not @coverage.has_contact(radios, to) {
+    return none
+  }
+
   (try @search(radios, from, to, limit, :avoid)).cost
 }
 
@@ -156,7 +78,7 @@ pub fn Navigator.costs_from(
   if target.distances[from] > limit { return reached }
   @begin_search(radios, from)
   while @queue.pop(goes_before) is some(here) {
-    @work += 1
+    @nodes_taken += 1
     if here.cost > @visits[here.node].cost { continue }
     reached.push((here.node, here.cost))
     for exit in terrain.exits[here.node] {
@@ -164,7 +86,7 @@ pub fn Navigator.costs_from(
       cost = here.cost + exit.cost
       if visit.search == @generation and visit.cost <= cost { continue }
       if cost + target.distances[exit.to] > limit { continue }
-      if not @has_contact_in_search(radios, exit.to) { continue }
+      if not @coverage.has_contact_in_search(radios, exit.to) { continue }
       @visits[exit.to] = Visit { search: @generation, cost, came_from: here.node }
       @queue.push(Candidate { total: cost, cost, node: exit.to }, goes_before)
     }
@@ -175,7 +97,7 @@ pub fn Navigator.costs_from(
 
 fn Navigator.begin_search(edit self, radios: [RadioId], start: Node) {
   @generation += 1
-  for placed in radios { @placed_in[placed] = @generation }
+  @coverage.begin_search(radios)
   @visits[start] = Visit { search: @generation, cost: 0, came_from: start }
   @queue.clear()
   @queue.push(Candidate { total: 0, cost: 0, node: start }, goes_before)
@@ -200,7 +122,7 @@ fn Navigator.search(
 
   @begin_search(radios, start)
   while @queue.pop(goes_before) is some(here) {
-    @work += 1
+    @nodes_taken += 1
     if here.node == end { return Found { start, end, cost: here.cost } }
     if here.cost > @visits[here.node].cost { continue }
     for exit in terrain.exits[here.node] {
@@ -208,7 +130,7 @@ fn Navigator.search(
       best = if visit.search == @generation { visit.cost } else { Int.max_value() }
       var cost = here.cost + exit.cost
       if best <= cost { continue }
-      if not @has_contact_in_search(radios, exit.to) {
+      if not @coverage.has_contact_in_search(radios, exit.to) {
         :weigh(times) = dead_cells else continue
         cost = here.cost + times * exit.cost
       }

@@ -1,5 +1,6 @@
 import random
 import ./helpers { random_site, site_of }
+import ./radio
 import ./terrain { entrance_node, survey }
 
 // Relaxes every move until nothing changes, without a heap, a guide or a memory of links.
@@ -73,13 +74,4 @@ test "a path may cross dead cells, if it's told to" {
   var navigator = Navigator(site, terrain)
   expect navigator.path([entrance_node], entrance_node, 5, :avoid) is none
   expect navigator.path([entrance_node], entrance_node, 5, :weigh(3)) == [0, 1, 2, 3, 4, 5]
-}
-
-test "links that were forgotten are worked out again" {
-  site = site_of("relays 0, battery 0, weakest_signal -50", ["@....A"])
-  terrain = survey(site)
-  var navigator = Navigator(site, terrain)
-  expect navigator.has_contact([entrance_node], 3)
-  navigator.links_kept = link_memory + 1
-  expect navigator.has_contact([entrance_node, 5], 1) and navigator.links_kept == 12
 }

@@ -142,7 +142,7 @@ fn run_search(
 ) -> Searched {
   var navigator = Navigator(site, terrain), rng = random.new(seed)
   trip = improve(edit navigator, edit rng, goal, start, Budget { rounds })
-  Searched { trip, work: navigator.work }
+  Searched { trip, work: navigator.work() }
 }
 
 fn to_plan(site: Site, terrain: Terrain, trip: Trip, leeway: Leeway = Leeway {}) -> Plan {

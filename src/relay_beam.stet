@@ -3,7 +3,8 @@
 // relay in any cell that the robot can get to, so it also finds a spot that only pays off later.
 import random { Rng }
 import ./budget { Budget }
-import ./navigator { Navigator, RadioId }
+import ./navigator { Navigator }
+import ./roster { RadioId }
 import ./site { Robot }
 import ./terrain { Landmark, Node }
 import ./trip { Stop }
@@ -51,7 +52,7 @@ pub fn best_layout(
   take crossing: Crossing,
   budget: Budget,
 ) -> Layout? {
-  if not navigator.has_contact(crossing.radios, crossing.from) { return none }
+  if not navigator.coverage.has_contact(crossing.radios, crossing.from) { return none }
   var search = Search { crossing, tries_left: budget.rounds, work_limit: budget.work }
   var width = first_width
   loop {
@@ -106,11 +107,11 @@ fn Search.pass(edit self, edit navigator: Navigator, edit rng: Rng, width: Int) 
 // Returns the cells that the robot can get to after a layout's last drop, each with its battery
 // from there. If the end is one, the layout may be the best so far.
 fn Search.try_layout(edit self, edit navigator: Navigator, layout: Layout) -> List<(Node, Int)> {
-  if navigator.work >= @work_limit { @tries_left = 0 }
+  if navigator.work() >= @work_limit { @tries_left = 0 }
   if @tries_left == 0 { return [] }
   @tries_left -= 1
   var radios = copy @crossing.radios
-  for node in layout.drops { navigator.place(edit radios, node) }
+  for node in layout.drops { navigator.coverage.place(edit radios, node) }
   here = layout.drops.last() else @crossing.from
   reached = navigator.costs_from(radios, here, @crossing.to, @crossing.ceiling - layout.battery)
   if reached.first_where(((node, _)) => node == @crossing.to.node) is some((_, cost)) {

@@ -11,7 +11,7 @@ fn layout_out(site: Site) -> Layout? {
   terrain = survey(site)
   var navigator = Navigator(site, terrain), rng = random.new(1)
   crossing = Crossing {
-    radios: drive(edit navigator, []).radios(edit navigator, 0),
+    radios: navigator.coverage.starting_radios(),
     from: terrain.start_node(),
     to: terrain.entrance,
     relays: site.robot.relays,

@@ -1,7 +1,8 @@
 // Reaches a room, or the entrance, by dropping relays on the way to it. Its choices are partly
 // random, so that the search can try again and get another chain.
 import random { Rng }
-import ./navigator { Navigator, RadioId }
+import ./navigator { Navigator }
+import ./roster { RadioId }
 import ./terrain { Node, entrance_node }
 import ./trip { Stop, Trip, drive }
 
@@ -70,17 +71,17 @@ fn lay_relays(
   var radios = trip.radios(edit navigator, leg), added = List<Stop>(), reached = 0
 
   // No relay helps a robot that starts without the margin.
-  if not navigator.has_contact(radios, trip.ends(leg).0) { return none }
+  if not navigator.coverage.has_contact(radios, trip.ends(leg).0) { return none }
   path = choose_path(edit navigator, edit rng, radios, trip.ends(leg).0, target)
   loop {
-    while reached + 1 < path.size and navigator.has_contact(radios, path[reached + 1]) {
+    while reached + 1 < path.size and navigator.coverage.has_contact(radios, path[reached + 1]) {
       reached += 1
     }
 
     if reached + 1 == path.size { return added }
     if trip.relay_count() + added.size >= relay_limit { return none }
     node = try choose_spot(edit navigator, edit rng, radios, path, reached, others)
-    navigator.place(edit radios, node)
+    navigator.coverage.place(edit radios, node)
     added.push(Stop { node, task: :drop })
   }
 }
@@ -130,11 +131,11 @@ fn choose_spot(
   sharing_weight = 20.0 * rng.float()
   var best: Node? = none, best_score = -F64.infinity()
   for (node, detour) in candidates {
-    joined = navigator.groups_joined(radios, node)
+    joined = navigator.coverage.groups_joined(radios, node)
     var reach = reached
     while reach + 1 < path.size
-        and (navigator.has_contact(radios, path[reach + 1])
-          or would_serve(edit navigator, node, joined, path[reach + 1])) {
+        and (navigator.coverage.has_contact(radios, path[reach + 1])
+          or navigator.coverage.would_serve(node, joined, path[reach + 1])) {
       reach += 1
     }
 
@@ -142,7 +143,7 @@ fn choose_spot(
     var score = F64(reach) - detour_weight * F64(detour)
     if reach + 1 == path.size {
       shared = others.count(
-        other => would_serve(edit navigator, node, joined, navigator.terrain.room(other).node)
+        other => navigator.coverage.would_serve(node, joined, navigator.terrain.room(other).node)
       )
       score += sharing_weight * F64(1 + shared)
     }
@@ -151,11 +152,6 @@ fn choose_spot(
   }
 
   best
-}
-
-// Whether a new relay would give a node contact, by itself or through the groups that it joins up.
-fn would_serve(edit navigator: Navigator, relay: Node, joined: [RadioId], node: Node) -> Bool {
-  navigator.is_linked(relay, node) or navigator.has_contact(joined, node)
 }
 
 // Returns cells that the robot can drive to from a path without losing contact, each with its
@@ -176,7 +172,7 @@ fn cells_beside(
     (node, moves) = found[next]
     next += 1
     for exit in terrain.exits[node] {
-      if not replace(edit seen[exit.to], true) and navigator.has_contact(radios, exit.to) {
+      if not replace(edit seen[exit.to], true) and navigator.coverage.has_contact(radios, exit.to) {
         found.push((exit.to, moves + 1))
       }
     }

@@ -36,7 +36,7 @@ pub fn improve(
   relay_penalty = 0.3 * rng.float().powi(2)
   var best = copy start, current = copy start
   for round in 0..budget.rounds {
-    if navigator.work >= budget.work { break }
+    if navigator.work() >= budget.work { break }
     var next = drive(edit navigator, disturb(navigator, edit rng, current))
     if not next.is_feasible(navigator.site.robot) {
       next = mend(edit navigator, edit rng, goal, next) else continue

@@ -1,7 +1,8 @@
 // A route in outline: the order of its stops. Between them the robot takes the cheapest way that
 // keeps contact through the relays already down and those of earlier stops.
-import ./navigator { Navigator, RadioId }
+import ./navigator { Navigator }
 import ./plan { Order }
+import ./roster { RadioId }
 import ./site { Robot, Site }
 import ./terrain { Node, Terrain, entrance_node }
 
@@ -22,14 +23,13 @@ pub type Trip {
 pub fn drive(edit navigator: Navigator, stops: [Stop]) -> Trip {
   robot = navigator.site.robot
   start = navigator.terrain.start_node()
-  var trip = Trip { start }, radios = List<RadioId>(), here = start
-  navigator.place(edit radios, entrance_node)
+  var trip = Trip { start }, radios = navigator.coverage.starting_radios(), here = start
   for stop in stops {
     leg = navigator.cost(radios, here, stop.node, robot.usable_battery()) else continue
     trip.stops.push(stop)
     trip.legs.push(leg)
     trip.battery += leg + stop.task.cost(robot)
-    if stop.task is :drop { navigator.place(edit radios, stop.node) }
+    if stop.task is :drop { navigator.coverage.place(edit radios, stop.node) }
     here = stop.node
   }
 
@@ -77,11 +77,9 @@ pub fn Trip.ends(self, leg: Int) -> (Node, Node) {
 
 // Returns the radios that have a working chain during a leg.
 pub fn Trip.radios(self, edit navigator: Navigator, leg: Int) -> List<RadioId> {
-  var radios = List<RadioId>()
-  radios.reserve(leg + 1)
-  navigator.place(edit radios, entrance_node)
+  var radios = navigator.coverage.starting_radios(drops: leg)
   for stop in @stops[..leg] {
-    if stop.task is :drop { navigator.place(edit radios, stop.node) }
+    if stop.task is :drop { navigator.coverage.place(edit radios, stop.node) }
   }
 
   radios

@@ -3,13 +3,13 @@
 import parallel
 import random
 import ./budget { Budget }
-import ./navigator { Navigator, RadioId }
+import ./navigator { Navigator }
 import ./relay_beam { Crossing, Layout, best_layout }
 import ./relay_chain { reach_entrance }
 import ./search { Goal, improve, searches }
 import ./site { Site }
 import ./stranded { Stranded, is_true_reason }
-import ./terrain { Terrain, entrance_node }
+import ./terrain { Terrain }
 import ./trip { Trip, drive_out }
 
 // A layout is much quicker to try than a round of the main search.
@@ -57,10 +57,9 @@ fn chain_out(site: Site, terrain: Terrain, direct: Trip, seed: Int, rounds: Int)
 fn best_of_beams(site: Site, terrain: Terrain, rounds: Int, ceiling: Int) -> Layout? {
   battery = site.robot.usable_battery()
   found = parallel.filled_by(searches, seed => {
-    var navigator = Navigator(site, terrain), rng = random.new(seed), radios = List<RadioId>()
-    navigator.place(edit radios, entrance_node)
+    var navigator = Navigator(site, terrain), rng = random.new(seed)
     crossing = Crossing {
-      radios,
+      radios: navigator.coverage.starting_radios(),
       from: terrain.start_node(),
       to: terrain.entrance,
       relays: site.robot.relays,
