@@ -1,5 +1,6 @@
 // Finds the cheapest way between two nodes, given the radios that are in place.
 import ./coverage { Coverage }
+import ./frontier { Candidate, Frontier }
 import ./roster { RadioId }
 import ./site { Site }
 import ./terrain { Landmark, Node, Terrain }
@@ -7,34 +8,24 @@ import ./terrain { Landmark, Node, Terrain }
 // What a path does about cells without contact: it avoids them, or counts each several times over.
 pub type DeadCells = avoid | weigh(Int)
 
-// A visit only counts if it's from the current search, so the list never needs clearing.
-data Visit { search: Int = 0, cost: Int = 0, came_from: Node = 0 }
-
-data Candidate { total: Int, cost: Int, node: Node }
-
-// Of two equally promising nodes, the one that's further along goes first. Otherwise, A* would fill
-// every open room that it crosses.
-fn goes_before(a: Candidate, b: Candidate) -> Bool {
-  a.total < b.total or (a.total == b.total and a.cost > b.cost)
-}
-
 pub type Navigator {
   pub readonly site: read Site,
   pub readonly terrain: read Terrain,
   pub coverage: Coverage,
-  visits: List<Visit>,
-  generation: Int = 0,
-  queue: Heap<Candidate> = Heap(),
-  nodes_taken: Int = 0,
+  frontier: Frontier,
 }
 
 pub fn Navigator.new(site: Site, terrain: Terrain) -> Navigator {
-  visits = List.filled(terrain.spots.size, Visit {})
-  Navigator { site, terrain, coverage: Coverage(site, terrain), visits }
+  Navigator {
+    site,
+    terrain,
+    coverage: Coverage(site, terrain),
+    frontier: Frontier(terrain.spots.size),
+  }
 }
 
 // The nodes visited and the links worked out. Unlike a time, this is the same in every run.
-pub fn Navigator.work(self) -> Int { @nodes_taken + @coverage.links_worked_out }
+pub fn Navigator.work(self) -> Int { @frontier.nodes_taken + @coverage.links_worked_out }
 
 // Returns the battery for the cheapest way that keeps contact, or none if that's over `limit`.
 pub fn Navigator.cost(edit self, radios: [RadioId], from: Node, to: Node, limit: Int) -> Int? {
@@ -54,12 +45,7 @@ pub fn Navigator.path(
   dead_cells: DeadCells,
 ) -> List<Node>? {
   Found { start, end, .. } = try @search(radios, from, to, Int.max_value(), dead_cells)
-  var nodes: List<Node> = [end], node = end
-  while node != start {
-    node = @visits[node].came_from
-    nodes.push(node)
-  }
-
+  var nodes = @frontier.way_back(end)
   if start == from { nodes.reverse() }
   nodes
 }
@@ -76,31 +62,21 @@ pub fn Navigator.costs_from(
   terrain = @terrain
   var reached = List<(Node, Int)>()
   if target.distances[from] > limit { return reached }
-  @begin_search(radios, from)
-  while @queue.pop(goes_before) is some(here) {
-    @nodes_taken += 1
-    if here.cost > @visits[here.node].cost { continue }
+  @coverage.begin_search(radios)
+  @frontier.begin(from)
+  while @frontier.take_next() is some(here) {
     reached.push((here.node, here.cost))
     for exit in terrain.exits[here.node] {
-      visit = @visits[exit.to]
       cost = here.cost + exit.cost
-      if visit.search == @generation and visit.cost <= cost { continue }
-      if cost + target.distances[exit.to] > limit { continue }
-      if not @coverage.has_contact_in_search(radios, exit.to) { continue }
-      @visits[exit.to] = Visit { search: @generation, cost, came_from: here.node }
-      @queue.push(Candidate { total: cost, cost, node: exit.to }, goes_before)
+      if @frontier.is_cheapest(exit.to, cost)
+          and cost + target.distances[exit.to] <= limit
+          and @coverage.has_contact_in_search(radios, exit.to) {
+        @frontier.add(Candidate { total: cost, cost, node: exit.to }, came_from: here.node)
+      }
     }
   }
 
   reached
-}
-
-fn Navigator.begin_search(edit self, radios: [RadioId], start: Node) {
-  @generation += 1
-  @coverage.begin_search(radios)
-  @visits[start] = Visit { search: @generation, cost: 0, came_from: start }
-  @queue.clear()
-  @queue.push(Candidate { total: 0, cost: 0, node: start }, goes_before)
 }
 
 data Found { start: Node, end: Node, cost: Int }
@@ -120,25 +96,23 @@ fn Navigator.search(
   (start, end) = if guide[a] >= guide[b] { (a, b) } else { (b, a) }
   if guide[start] - guide[end] > limit { return none }
 
-  @begin_search(radios, start)
-  while @queue.pop(goes_before) is some(here) {
-    @nodes_taken += 1
+  @coverage.begin_search(radios)
+  @frontier.begin(start)
+  while @frontier.take_next() is some(here) {
     if here.node == end { return Found { start, end, cost: here.cost } }
-    if here.cost > @visits[here.node].cost { continue }
     for exit in terrain.exits[here.node] {
-      visit = @visits[exit.to]
-      best = if visit.search == @generation { visit.cost } else { Int.max_value() }
       var cost = here.cost + exit.cost
-      if best <= cost { continue }
+      if not @frontier.is_cheapest(exit.to, cost) { continue }
       if not @coverage.has_contact_in_search(radios, exit.to) {
         :weigh(times) = dead_cells else continue
         cost = here.cost + times * exit.cost
+        if not @frontier.is_cheapest(exit.to, cost) { continue }
       }
 
       total = cost + max((guide[exit.to] - guide[end]).abs(), @cost_without_walls(exit.to, end))
-      if best <= cost or total > limit { continue }
-      @visits[exit.to] = Visit { search: @generation, cost, came_from: here.node }
-      @queue.push(Candidate { total, cost, node: exit.to }, goes_before)
+      if total <= limit {
+        @frontier.add(Candidate { total, cost, node: exit.to }, came_from: here.node)
+      }
     }
   }
 
