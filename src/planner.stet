@@ -89,6 +89,10 @@ pub fn make_plan(site: Site, rounds: Int) -> Outcome {
   Outcome { plan, misses }
 }
 
+// Every room gets a search of its own, which only starts the main search off and words a reason. So
+// it has one round in this many, rounded up so that there's at least one.
+const own_trip_divisor = 20
+
 // Returns a trip to just this room, with as few relays as can be found, however many that is. It's
 // none if the room can't be reached even without a radio.
 fn own_trip(site: Site, terrain: Terrain, retreat: Trip, room: Size, rounds: Int) -> Trip? {
@@ -99,7 +103,7 @@ fn own_trip(site: Site, terrain: Terrain, retreat: Trip, room: Size, rounds: Int
 
   if (try round_trip(site, terrain, room)) > site.robot.usable_battery() { return none }
   goal = Goal { rooms: [room], relay_limit: Int.max_value() }
-  run_search(site, terrain, goal, retreat, room, rounds.ceil_div(20)).trip
+  run_search(site, terrain, goal, retreat, room, rounds.ceil_div(own_trip_divisor)).trip
 }
 
 // Returns the best trip that's found with the whole margin, or none if the way out is as good.

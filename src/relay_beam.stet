@@ -5,6 +5,7 @@ import random { Rng }
 import ./budget { Budget }
 import ./navigator { Navigator }
 import ./roster { RadioId }
+import ./scale { random_scale }
 import ./site { Robot }
 import ./terrain { Landmark, Node }
 import ./trip { Stop }
@@ -38,6 +39,59 @@ fn Offer.layout(self, beam: [Layout]) -> Layout {
   Layout { drops: beam[@parent].drops + [@node], battery: @battery }
 }
 
+// What one pass looks for. The layout to go on from may be the cheapest, or the one that opens up
+// the most cells, or neither. So each pass strikes its own balance.
+data Taste {
+  cell_worth: F64,        // the battery that it's worth to open up one more cell
+  noise: F64,             // the most cells that luck adds to a layout's count
+  favorites: List<Node>,  // some of the best layout's drops, to find what could replace its others
+}
+
+// A cell is worth from this share of a move, where little but the battery counts, to a whole move.
+const least_cell_worth = 0.001
+
+// The noise is from one cell, which only breaks ties, to this many, which drowns out the count.
+const most_noise = 1000.0
+
+fn random_taste(edit rng: Rng, drive_cost: Int, best: Layout?) -> Taste {
+  cell_worth = F64(drive_cost) * random_scale(edit rng, least_cell_worth)
+  noise = random_scale(edit rng, most_noise)
+  var favorites = List<Node>()
+  if best is some(layout) and rng.chance(0.5) {
+    favorites = layout.drops.filter(_ => rng.chance(0.6))
+  }
+
+  Taste { cell_worth, noise, favorites }
+}
+
+// Returns what a layout that opens up so many cells is worth, in battery.
+fn Taste.worth(self, edit rng: Rng, cells: Int) -> F64 {
+  @cell_worth * (F64(cells) + @noise * rng.float())
+}
+
+// There would be too many layouts to keep, so each cell takes the next relay for just the one with
+// the best score. A favorite cell takes it for the others too.
+data Offers { by_cell: Map<Node, Offer> = Map(), favored: List<Layout> = [] }
+
+fn Offers.add(edit self, offer: Offer, beam: [Layout], taste: Taste) {
+  if taste.favorites.has(offer.node) and not beam[offer.parent].drops.has(offer.node) {
+    @favored.push(offer.layout(beam))
+  }
+
+  if @by_cell.get(offer.node) is some(rival) and rival.score >= offer.score { return }
+  @by_cell[offer.node] = offer
+}
+
+// Returns at most `count` favored layouts: those with the most favorites, and then the cheapest.
+fn Offers.most_favored(take self, taste: Taste, count: Int) -> List<Layout> {
+  var layouts = take @favored
+  layouts.sort_by(
+    layout => (-layout.drops.count(node => taste.favorites.has(node)), layout.battery)
+  )
+  layouts.truncate(count)
+  layouts
+}
+
 // The crossing's limits come down as better layouts are found.
 type Search { crossing: Crossing, tries_left: Size, work_limit: Int, best: Layout? = none }
 
@@ -56,52 +110,57 @@ pub fn best_layout(
   var search = Search { crossing, tries_left: budget.rounds, work_limit: budget.work }
   var width = first_width
   loop {
-    before = search.tries_left
-    search.pass(edit navigator, edit rng, width)
-
     // A pass that had no relay to try would only go the same way again.
-    if search.tries_left == 0 or search.tries_left == before - 1 { return search.best }
+    has_tried_relays = search.pass(edit navigator, edit rng, width)
+    if search.tries_left == 0 or not has_tried_relays { return search.best }
     width = min(2 * width, navigator.terrain.spots.size)
   }
 }
 
-// Adds one relay after another, for as long as that gets the robot anywhere new or for less. There
-// would be too many layouts to keep, so each cell takes the next relay for just one of them.
-fn Search.pass(edit self, edit navigator: Navigator, edit rng: Rng, width: Int) {
+// Adds one relay after another, for as long as that gets the robot anywhere new or for less.
+// Returns whether it had any relay to try.
+fn Search.pass(edit self, edit navigator: Navigator, edit rng: Rng, width: Int) -> Bool {
   Robot { drive_cost, drop_cost, .. } = navigator.site.robot
-
-  // The one to go on from may be the cheapest, or the one that opens up the most cells, or neither.
-  // So each pass strikes its own balance.
-  cell_worth = F64(drive_cost) * 0.001.pow(rng.float())
-  noise = 1000.0.pow(rng.float())
-
-  // These cells take a relay for many layouts, to find what could replace the best one's others.
-  var favorites = List<Node>()
-  if @best is some(best) and rng.chance(0.5) { favorites = best.drops.filter(_ => rng.chance(0.6)) }
-
-  var beam: List<Layout> = [Layout {}]
+  taste = random_taste(edit rng, drive_cost, @best)
+  var beam: List<Layout> = [Layout {}], dropped = 0
   var cheapest = List.filled(navigator.terrain.spots.size, Int.max_value())
-  for dropped in 0..=@crossing.relays {
-    var offers = Map<Node, Offer>(), favored = List<Layout>(), has_gained = false
+  loop {
+    var offers = Offers {}, has_gained = false
     for parent, layout in beam {
       reached = @try_layout(edit navigator, layout)
-      worth = cell_worth * (F64(reached.size) + noise * rng.float())
+      if lower_costs(edit cheapest, layout, reached) { has_gained = true }
+      worth = taste.worth(edit rng, reached.size)
       for (node, cost) in reached {
         used = layout.battery + cost
-        if used < cheapest[node] { (cheapest[node], has_gained) = (used, true) }
         offer = Offer { parent, node, battery: used + drop_cost, score: worth - F64(used) }
-        if offer.battery + @crossing.to.distances[node] > @crossing.ceiling { continue }
-        if favorites.has(node) and not layout.drops.has(node) { favored.push(offer.layout(beam)) }
-        if offers.get(node) is some(rival) and rival.score >= offer.score { continue }
-        offers[node] = offer
+        if @crossing.may_finish_after(offer) { offers.add(offer, beam, taste) }
       }
     }
 
-    if not has_gained or dropped == @crossing.relays { return }
-    favored.sort_by(layout => (-layout.drops.count(node => favorites.has(node)), layout.battery))
-    drawn = draw(edit rng, offers.values(), @crossing.to, drive_cost, width)
-    beam = drawn.map(offer => offer.layout(beam)) + favored.first_items(width)
+    if not has_gained or dropped == @crossing.relays or offers.by_cell.is_empty() { break }
+    drawn = draw(edit rng, offers.by_cell.values(), @crossing.to, drive_cost, width)
+    beam = drawn.map(offer => offer.layout(beam)) + offers.most_favored(taste, width)
+    dropped += 1
   }
+
+  dropped > 0
+}
+
+// `cheapest` has the least battery with which any layout gets to each cell. Returns whether this
+// one lowers any of those.
+fn lower_costs(edit cheapest: [Int], layout: Layout, reached: [(Node, Int)]) -> Bool {
+  var has_lowered = false
+  for (node, cost) in reached {
+    used = layout.battery + cost
+    if used < cheapest[node] { (cheapest[node], has_lowered) = (used, true) }
+  }
+
+  has_lowered
+}
+
+// Whether the cheapest drive of all, from the offer's cell to the end, is within the ceiling.
+fn Crossing.may_finish_after(self, offer: Offer) -> Bool {
+  offer.battery + @to.distances[offer.node] <= @ceiling
 }
 
 // Returns the cells that the robot can get to after a layout's last drop, each with its battery
