@@ -9,8 +9,9 @@ fn best_drops(settings: Str, floors: [Str]) -> List<Text>? {
   terrain = survey(site)
   var navigator = Navigator(site, terrain), rng = random.new(1), found = List<Trip>()
   stay_put = drive(edit navigator, [])
+  terms = Terms { relay_limit: site.robot.relays, other_rooms: [] }
   for _ in 0..50 {
-    trip = reach_room(edit navigator, edit rng, stay_put, 0, [], site.robot.relays) else continue
+    trip = reach_room(edit navigator, edit rng, stay_put, 0, terms) else continue
     _ = plan.follow(site, trip.orders(edit navigator))
     found.push(trip)
   }

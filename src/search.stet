@@ -3,7 +3,7 @@
 import random { Rng }
 import ./budget { Budget }
 import ./navigator { Navigator }
-import ./relay_chain { reach_entrance, reach_room }
+import ./relay_chain { Terms, reach_entrance, reach_room }
 import ./terrain { Node }
 import ./trip { Stop, Trip, drive }
 
@@ -60,10 +60,11 @@ pub fn improve(
 fn mend(edit navigator: Navigator, edit rng: Rng, goal: Goal, take trip: Trip) -> Trip? {
   if not navigator.site.starts_inside() { return none }
   missing = goal.rooms.filter(room => not trip.inspects(room))
+  terms = Terms { relay_limit: goal.relay_limit, other_rooms: missing }
   if rng.chance(0.5) and rng.choice(missing) is some(room) {
-    reach_room(edit navigator, edit rng, trip, room, missing, goal.relay_limit)
+    reach_room(edit navigator, edit rng, trip, room, terms)
   } else {
-    reach_entrance(edit navigator, edit rng, trip, missing, goal.relay_limit)
+    reach_entrance(edit navigator, edit rng, trip, terms)
   }
 }
 
@@ -133,7 +134,8 @@ fn add_rooms(edit navigator: Navigator, edit rng: Rng, goal: Goal, edit trip: Tr
   while trip.relay_count() < goal.relay_limit
       and failures < failures_per_round
       and missing.pop() is some(room) {
-    if reach_room(edit navigator, edit rng, trip, room, missing, goal.relay_limit) is some(longer) {
+    terms = Terms { relay_limit: goal.relay_limit, other_rooms: missing }
+    if reach_room(edit navigator, edit rng, trip, room, terms) is some(longer) {
       trip = longer
       missing.retain(other => not trip.add_room(edit navigator, other))
     } else if not trip.add_room(edit navigator, room) {

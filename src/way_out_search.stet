@@ -5,7 +5,7 @@ import random
 import ./budget { Budget }
 import ./navigator { Navigator }
 import ./relay_beam { Crossing, Layout, best_layout }
-import ./relay_chain { reach_entrance }
+import ./relay_chain { Terms, reach_entrance }
 import ./search { Goal, improve, searches }
 import ./site { Site }
 import ./stranded { Stranded, is_true_reason }
@@ -45,8 +45,9 @@ fn by_chains(site: Site, terrain: Terrain, rounds: Int) -> Trip? {
 fn chain_out(site: Site, terrain: Terrain, direct: Trip, seed: Int, rounds: Int) -> Trip? {
   var navigator = Navigator(site, terrain), rng = random.new(seed)
   goal = Goal { rooms: [], relay_limit: Int.max_value() }
+  terms = Terms { relay_limit: goal.relay_limit, other_rooms: goal.rooms }
   for _ in 0..rounds {
-    trip = reach_entrance(edit navigator, edit rng, direct, [], goal.relay_limit) else continue
+    trip = reach_entrance(edit navigator, edit rng, direct, terms) else continue
     if trip.relay_count() <= site.robot.relays { return trip }
     return improve(edit navigator, edit rng, goal, trip, Budget { rounds })
   }
