@@ -50,23 +50,35 @@ fn read_site(options: Options) -> Site {
     options.relays == result.robot.relays and options.battery == result.robot.battery
   }
 
-  bytes = io.reader_or_stdin(options.site.path()).read_all() catch e {
-    fail BadInput { message: "{e}" }
-  }
+  var site = parse_file(options.site)
+  override_figures(edit site, options)
+  check_figures(site, options)
+  choose_rooms(edit site, options.rooms)
+  site
+}
 
+fn parse_file(file: cli.FileOrDash) -> Site {
+  bytes = io.reader_or_stdin(file.path()).read_all() catch e { fail BadInput { message: "{e}" } }
   text = bytes.utf8() else fail BadInput { message: "the site file has to be saved as UTF-8" }
-  var site = site_file.parse(text) catch mistake {
+  site_file.parse(text) catch mistake {
     place = if mistake.line is some(line) { "line {line}: " } else { "" }
     fail BadInput { message: place + mistake.message }
   }
+}
 
+fn override_figures(edit site: Site, options: Options) {
   if options.relays is some(relays) { site.robot.relays = relays }
   if options.battery is some(battery) { site.robot.battery = battery }
+  if options.margin is some(margin) { site.radio.margin = margin }
+}
+
+// These checks wait until the options are applied. A figure that's wrong is reported before one
+// that's missing.
+fn check_figures(site: Site, options: Options) {
   if site.robot.reserve > site.robot.battery {
     fail BadInput { message: "--battery is less than the reserve, {site.robot.reserve}" }
   }
 
-  if options.margin is some(margin) { site.radio.margin = margin }
   most = site.radio.signal_at_1m - site.radio.weakest_signal
   if site.radio.margin > most {
     fail BadInput {
@@ -77,26 +89,23 @@ fn read_site(options: Options) -> Site {
   if site.starts_inside() and (options.relays is none or options.battery is none) {
     fail BadInput { message: "the robot is inside, so give --relays and --battery as they are now" }
   }
-
-  still_to_do = site.rooms.filter(room => not room.is_done).map(room => "{room.symbol}").join("")
-  keep_rooms(edit site, if options.rooms.is_empty() { still_to_do } else { options.rooms.join("") })
-  site
 }
 
-fn keep_rooms(edit site: Site, symbols: Str) {
+// Keeps the rooms that --rooms names, or without it, those that are still to do.
+fn choose_rooms(edit site: Site, named: [Symbols]) {
+  if named.is_empty() {
+    site.keep_rooms(room => not room.is_done)
+    return
+  }
+
+  symbols = named.join("")
   for symbol in symbols.chars {
     if not site.rooms.any(room => room.symbol == symbol) {
       fail BadInput { message: "--rooms has `{symbol}`, which isn't a room's symbol" }
     }
   }
 
-  // The other rooms become plain floor, or the map would show them as inspected.
-  for room in site.rooms {
-    index = site.index(room.spot)
-    if not symbols.chars.has(room.symbol) { site.tiles[index].symbol = '.' }
-  }
-
-  site.rooms.retain(room => symbols.chars.has(room.symbol))
+  site.keep_rooms(room => symbols.chars.has(room.symbol))
 }
 
 fn main() -> u8 {

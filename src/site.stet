@@ -73,6 +73,16 @@ pub fn Site.with_margin_less(self, shortfall: Margin) -> Site {
   Site { ..self, radio: Radio { ..@radio, margin: @radio.margin - shortfall } }
 }
 
+// The other rooms become plain floor, or the map would show them as inspected.
+pub fn Site.keep_rooms(edit self, is_wanted: fn(Room) -> Bool) {
+  for room in @rooms {
+    index = @index(room.spot)
+    if not is_wanted(room) { @tiles[index].symbol = '.' }
+  }
+
+  @rooms.retain(is_wanted)
+}
+
 pub fn Site.contains(self, spot: Spot) -> Bool {
   0 <= spot.floor < @floor_names.size and 0 <= spot.row < @rows and 0 <= spot.column < @columns
 }
