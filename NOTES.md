@@ -50,8 +50,6 @@
 - A `robot` line that names the entrance is the same as none.
 - A margin above `signal_at_1m` less `weakest_signal` is refused, unless `--margin` replaces it. A
   negative or malformed one in the file is refused even then.
-- A battery that's already below the reserve is refused with 2, even if the robot is inside.
-  Lowering `reserve` gives a plan that spends it.
 - A mistake in the file, or a margin that no link could have, is reported before a missing
   `--relays` or `--battery`.
 - If `--rooms` is given several times, all the rooms that they name count. An empty one is refused.

@@ -1,45 +1,99 @@
 # Radio relays for rescue robots
 
-Plans a robot's route through a damaged building, and where it should drop its few radio relays so
-that it never loses contact with the operator at the entrance. It prints marked maps, driving
-directions, each link's strength, and the rooms that stay out of reach, with the reason.
+`relays` is a command for teams that send a robot into a building damaged by an earthquake. Thick
+walls block the robot's radio, so it carries a few relays, which pass its signal back to the
+operator at the entrance. You describe the building and the rooms to inspect. The command plans a
+route, and where to drop each relay, so that the robot never loses contact and has the battery to
+get back out.
+
+## Making a plan
+
+A site file describes the robot and the building. This one is examples/house.txt:
+
+    relays 2                  // how many the robot carries
+    battery 60
+    material # 25 concrete    // its symbol, the dB lost in each cell of it, and a name
+    material % 12 rubble
+    room C Cocina             // its symbol and its name
+    room B Bodega
+    blocked % 1,2,5           // what blocks it, and one or more of floor,row,column
+
+    floor Planta baja
+      #########
+      @......B#
+      #.#######
+      #......C#
+      #########
+    end
+
+Build the command, and give it the file:
 
     stet build -o relays
-    ./relays examples/school.txt
+    ./relays examples/house.txt
+
+It prints a summary, a marked map, driving directions, each link's strength, and the rooms that stay
+out of reach, with the reason:
+
+    Rooms:   1 of 2 inspected
+    Relays:  1 of 2 dropped
+    Battery: 18 of 60 used, 42 left (reserve 0)
+    Signal:  -76.2 dBm at worst (a link needs -85.0)
+
+    Floor 1: Planta baja
+      1       5
+    1 ##################
+    2 @ * . . !!. . B!##
+    3 ##* ##############
+    4 ##* * R1* * * C ##
+    5 ##################
+
+    @  entrance   ^  stairs   *  route   R1 relay 1 (A1 if it's in room A)   !! blocked passage
+    A  inspected room   A! room out of reach   ~  no signal, even with every relay in place
+
+    Route (north is the top of the map, and positions are floor,row,column)
+      Start at the entrance, 1,2,1.
+        Drive 1 east, 2 south, 2 east (weakest link -76.2 dBm).
+      Drop R1 at 1,4,4, leaving 55 battery.
+        Drive 4 east (weakest link -76.2 dBm).
+      Inspect C (Cocina) at 1,4,8, leaving 51 battery.
+        Drive 6 west, 2 north, 1 west (weakest link -76.2 dBm).
+      Finish at the entrance.
+
+    Links
+      From                 At     To          dBm  To spare
+      R1                   1,4,4  operator  -76.2       8.8
+      robot in C (Cocina)  1,4,8  R1        -52.1      32.9
+
+    Out of reach
+      B (Bodega) at 1,2,8: no open passage leads there.
+
+**The strengths are estimates.** Read [Signal strength](#signal-strength) before you rely on a plan.
+
+You can try other plans without editing the file. examples/school.txt has two floors to try them on:
+
     ./relays examples/school.txt --margin 3                  # keep 3 dB to spare on every link
     ./relays examples/school.txt --relays 5 --battery 400    # what if it carried more?
     ./relays examples/school.txt --rooms TM --steps          # two rooms, with every step's chain
 
-It looks for the most rooms, then the fewest relays, and then the least battery. The search may miss
-the best plan, and `--effort 100` searches ten times as long as usual. With 8 relays, three floors of
-40 by 60 cells take some 10 seconds, and five of 100 by 100 about a minute. 30 relays take several
-times as long, so use `--effort 1` or larger cells beyond that. The same file and options always
-give the same plan.
+The planner looks for the most rooms, then the fewest relays, and then the least battery. **Its
+search may miss the best plan,** and `--effort 100` searches ten times as long as usual. With 8
+relays, three floors of 40 by 60 cells take some 10 seconds, and five of 100 by 100 about a minute.
+With 30 relays it takes several times as long, so use `--effort 1` or larger cells beyond that. The
+same file and options always give the same plan.
 
 If a plan would bring relays home and miss a room, a second search tries to reach the room with
 those. That may miss a route too, and the reason for a missed room comes from a short search. If "no
 route was found" to a room that matters, ask for it alone with `--rooms`, which gives it the whole
 search.
 
-It exits with 0 if it printed a plan, even one that misses rooms, with 2 for a mistake in the input,
-with 3 if the output couldn't be written, and with 4 if the robot has no safe way out.
+The command exits with 0 if it printed a plan, even one that misses rooms. It exits with 2 for a
+mistake in the input, with 3 if the output couldn't be written, and with 4 if the robot has no safe
+way out.
 
 ## The site file
 
-    relays 2
-    battery 60                // a comment
-    material # 25 concrete    // its symbol, the dB lost in each cell of it, and a name
-    material % 12 rubble
-    room C Cocina             // its symbol and its name
-    blocked % 1,2,4           // what blocks it, and one or more of floor,row,column
-
-    floor Planta baja
-      #########
-      @......C#
-      #.#####.#
-      #.......#
-      #########
-    end
+A site file has settings, materials, rooms, blocked passages and a grid for each floor, as in the
+example above. A comment starts with `//`.
 
 In a grid, `.` is open floor, `@` is the entrance, and `^` is stairs, which lead to a `^` directly
 above or below. A room's symbol marks the one cell that it's inspected from. The robot can't enter
@@ -60,6 +114,12 @@ among them or on its `end` line. Floors, rows and columns count from 1.
 | `margin` | 0 | the dB that every link of the route has to spare above that |
 | `distance_loss` | 20 | the dB lost each time the distance grows tenfold |
 | `floor_loss` | 20 | the dB lost in each slab between floors, except straight up a stairwell |
+
+A file whose `battery` is below its `reserve` is refused with 2, even with `--battery`, and even if
+the robot is inside. So is a `--battery` below the reserve. To spend the reserve, lower it in the
+file.
+
+## Signal strength
 
 A link's strength is `signal_at_1m`, less the losses for its distance, its slabs and each wall cell
 on the straight line between its ends. Between floors, each cell on that line counts as the heaviest
@@ -96,11 +156,15 @@ door blocked. Write down what it has done and found, as examples/partway.txt doe
 
 Add that to the site file, and give the relays and the battery that the robot has **now**:
 
-    cat examples/school.txt examples/partway.txt | ./relays - --relays 0 --battery 165
+    awk 1 examples/school.txt examples/partway.txt | ./relays - --relays 0 --battery 165
+
+`awk 1` ends each file with a newline. `cat` doesn't, so a comment on the first file's last line
+could swallow the next line, and the plan would then drive through the blocked door.
 
 The new route starts at 2,7,11, inspects M and A, and ends at the entrance, where the operator
-stays. With the robot inside, both options are required, and it exits with 2 if either is missing.
-For a second trip, leave out `robot`. With those four relays down, one more reaches the laboratory.
+stays. With the robot inside, both options are required, and the command exits with 2 if either is
+missing. For a second trip, leave out `robot`. With those four relays down, one more reaches the
+laboratory.
 
 Relays already down cost no battery, and only new ones count toward the fewest relays. One with no
 working chain serves nobody until a new relay joins it up. One in a blocked cell is buried: it keeps
@@ -112,8 +176,8 @@ has as much to spare as they and the battery allow. If they can't, it has the mo
 be found with new ones, then the fewest relays, and then the least battery. A `Warning:` line in the
 summary gives what it has to spare. Pass that as `--margin` to plan for rooms too.
 
-If getting out takes new relays, the search looks for such a route. With no safe way out, it prints
-no plan, and gives the first of these that applies:
+If getting out takes new relays, the search looks for such a route. With no safe way out, the
+command prints no plan, and gives the first of these that applies:
 
 1. `the robot has no contact at 1,6,9`
 2. `no open passage leads out`
@@ -144,7 +208,8 @@ written for a plan that keeps these rules:
 
 A step is a whole move, so contact is checked in each cell, and not between two.
 
-**Proved,** unless the program crashes or the checker stops it. That neither happens is only tested.
+**Proved.** These hold unless the program crashes or the checker stops it. That neither happens is
+only tested.
 
 - A plan from inside goes by `--relays` and `--battery`, and never by the file's figures.
 - A robot gets a plan if it's at the entrance, or if it can get out in contact through the relays
@@ -165,30 +230,27 @@ A step is a whole move, so contact is checked in each cell, and not between two.
   src/radio_model.stet spells out. That line can miss a wall's corner. The search and the maps judge
   a single link by the same strength as the checker. The loss for distance is only tested.
 
-**Only tested:**
+**Only tested.** Tests check the rest, on written cases and on generated buildings.
 
-- Reading the file, the options, and all that's printed. On generated buildings of up to four
-  floors, a test drives by the printed directions, with its own models of the robot and the radio.
-  It checks every position, battery figure, chain and map mark against that drive, also from inside
-  and with relays already down. That covers those relays' rows in the Links table. It does so with
-  and without a margin, which its radio model ignores, and checks the warning.
+- Reading the file and the options is only tested, and so is all that's printed. A test drives by
+  the printed directions, with its own models of the robot and the radio. It checks every position,
+  battery figure, chain, link, map mark and warning against that drive. It does so from the entrance
+  and from inside, with and without relays already down, and with and without a margin.
 - test/large.sh works out every step's position, battery and links again from the site file, for the
-  example and for three floors of 37 by 61 cells, each from the entrance and from partway, and
-  with a margin. It also replays ways out of those floors that take new relays.
-- The loss for distance, against exact arithmetic and on generated buildings.
-- That the model charges for each wall cell whose middle a link goes through, however high the
-  radios are held.
-- That a certain reason is given wherever one applies, with the exact figure, and that a room's own
-  trip keeps the margin, and takes the relays and battery that are stated. "No route was found"
-  doesn't mean that there's none.
-- That a robot with no way out is given the first reason that applies, with the exact figure. If
-  it's told the cost of the best way found, that much battery gets it a plan, and on 60 small
-  buildings no way out takes less.
-- That a robot that gets a plan with no margin gets one with any margin, when it takes new relays.
-- That the search finds good routes, and ways out that take new relays. On 180 small buildings, its
-  plan is compared with the best of all possible routes. 60 of those have relays already down, and
-  in 60 more the robot can't get out without new ones. Another 180 have a margin, with the robot
-  inside in 120, where the plan has to keep as much of it as the rules above allow.
-- That the search does well at a real size. In 300 buildings of 15 by 27 cells, a robot with just
-  the relays and battery of a known way out gets a plan. In 200 of 11 by 41, with ample battery, no
-  room is missed that one or two of the relays brought home would reach.
+  school and for a large building of three floors. It does so from the entrance, from partway and
+  with a margin, and it replays ways out that take new relays.
+- The loss for distance is compared with exact arithmetic. The model is checked to charge for each
+  wall cell whose middle a link goes through, however high the radios are held.
+- A missed room gets a certain reason wherever one applies, with the exact figure. A room's own trip
+  keeps the margin, and takes the relays and battery that are stated. "No route was found" doesn't
+  mean that there's none.
+- A robot with no way out is given the first reason that applies, with the exact figure. If it's
+  told the cost of the best way found, that much battery gets it a plan, and in small buildings no
+  way out takes less.
+- If getting out takes new relays, a robot that gets a plan with no margin gets one with any margin.
+- In small buildings, the plan is compared with the best of all possible routes. That includes
+  relays already down, robots that can't get out without new ones, and margins, of which the plan
+  has to keep as much as the rules above allow.
+- In buildings of a real size, a robot with just the relays and battery of a known way out gets a
+  plan. With ample battery, no room is missed that one or two of the relays brought home would
+  reach.

@@ -43,6 +43,8 @@ test "bad input is refused with 2" with scenarios {
     expect run_command("-", input: flat + "relays 2") == refusal("line 11: `relays` is given twice")
     expect run_command("-", input: "") == refusal("there's no `relays` line")
     expect run_command("flat --battery 4") == refusal("--battery is less than the reserve, 5")
+    expect run_command("- --battery 30", input: flat.replace("battery 30", "battery 4"))
+      == refusal("the reserve is more than the battery")
     expect run_command("flat --relays=-1").exit_code == 2
     scenarios.write_file("latin1", [u8(0xf1)])
     expect run_command("latin1") == refusal("the site file has to be saved as UTF-8")
