@@ -74,7 +74,7 @@ pub inline fn Coverage.has_contact(edit self, radios: [RadioId], node: Node) -> 
 
 // Whether a new relay would give a node contact, by itself or through the groups that it joins up.
 // Its own link isn't remembered, since its spot is only being considered.
-pub fn Coverage.would_serve(edit self, relay: Node, joined: [RadioId], node: Node) -> Bool {
+pub inline fn Coverage.would_serve(edit self, relay: Node, joined: [RadioId], node: Node) -> Bool {
   @roster.is_linked(relay, node) or @has_contact(joined, node)
 }
 

@@ -116,7 +116,7 @@ fn choose_path(
   first + second[1..]
 }
 
-fn Trail.ends_at(self, position: Int) -> Bool { position + 1 == @path.size }
+fn Trail.ends_at(self, position: Int) -> Bool { position + 1 >= @path.size }
 
 fn Trail.advance(edit self, edit coverage: Coverage) {
   while not @ends_at(@reached) and coverage.has_contact(@radios, @path[@reached + 1]) {
